@@ -1,0 +1,17 @@
+# Notes
+
+## Open questions
+- **Is a game one bowler's, or a whole team's?** SPEC.md says that it has ten frames, so here it's one bowler's, and the captains sign each bowler's game.
+- **Is a frame's total its own score, or the running one?** Here it's the running total, as on a score sheet.
+- **Who says which captains sign a game?** Here the terminal names them when it opens the game, from the captains that the server knows.
+- **Can a game move between lanes?** Here it stays with the lane that opened it.
+- **Is the center's network trusted?** Tokens cross it as plain text, so whoever can read the traffic can sign as a captain.
+
+## Rules that must always hold
+1. A frame's total is never shown until every roll that it depends on is in, and is shown as soon as they are.
+2. Every total that's shown is right for the rolls as they now stand, corrections included.
+3. A roll or a correction that's sent again counts only once.
+4. Once both captains have signed, the game never changes.
+5. A captain's signature stands only on the finished game that they signed. A correction voids it.
+6. Nobody signs for a captain, and only a lane's own terminal scores its games.
+7. What the server has confirmed is never lost, even in a power cut.
