@@ -1,0 +1,37 @@
+// lanescore --listen HOST:PORT
+//
+// Collects bowling rolls from lane terminals, publishes frame totals, and locks each game when both
+// captains have signed it. README.md has the settings and the messages.
+import cli
+import net
+import system
+import tasks
+import server/listener
+import server/saved_state
+import server/saved_state_disk
+import ./state { database }
+import ./talk
+
+data Options is cli.Cli {
+  listen: net.Address,  // where terminals, captains and scoreboards connect
+}
+
+fn serve(address: net.Address) {
+  has_listened = listener.serve(
+    address.host,
+    address.port,
+    talk.options,
+    port => Console.line("listening on {address.line_with_port(port)}"),
+    connection => talk.handle_connection(edit connection),
+    talk.send_goodbye,
+  )
+  if not has_listened { tasks.quit(1) }
+}
+
+fn main() {
+  system.private_file_modes()  // so that this machine's other users can't read what it saves
+  options = cli.read<Options>("lanescore")
+  with saved_state.Store = saved_state_disk.open(database) {
+    database.upkeep().run(() => serve(options.listen))
+  }
+}
