@@ -1,0 +1,50 @@
+// The rules of ten-pin bowling, on a game's rolls in the order that they were bowled. Frames and
+// rolls count from 0.
+
+pub const frame_count = 10
+const all_pins = 10
+
+pub type Pins = Int where 0 <= it <= all_pins
+
+// Returns the running total of each frame that's settled. Those are always the first frames.
+pub fn totals(rolls: [Pins]) -> List<Int> {
+  var settled = List<Int>(), start = 0, total = 0
+  while settled.size < frame_count and start + 2 <= rolls.size {
+    is_strike = rolls[start] == all_pins
+    var score = rolls[start] + rolls[start + 1]
+
+    // Either way it takes a third roll: a strike's second bonus, or a spare's only one.
+    if is_strike or score == all_pins { score += rolls.get(start + 2) else break }
+
+    total += score
+    settled.push(total)
+    start += if is_strike { 1 } else { 2 }
+  }
+
+  settled
+}
+
+pub fn is_finished(rolls: [Pins]) -> Bool { totals(rolls).size == frame_count }
+
+// Returns false if a roll knocks down more pins than were standing, or comes after the game's end.
+pub fn is_possible(rolls: [Pins]) -> Bool {
+  var start = 0
+  for _ in 0..frame_count - 1 {
+    if start >= rolls.size { return true }
+    if not fits_rack(rolls, start) { return false }
+    start += if rolls[start] == all_pins { 1 } else { 2 }
+  }
+
+  if start + 2 > rolls.size { return true }
+  if rolls[start] == all_pins {
+    return fits_rack(rolls, start + 1) and rolls.size <= start + 3
+  }
+
+  is_spare = rolls[start] + rolls[start + 1] == all_pins
+  fits_rack(rolls, start) and rolls.size <= start + if is_spare { 3 } else { 2 }
+}
+
+// `first` is a roll at a full rack. Unless it's a strike, the next has only the pins that it left.
+fn fits_rack(rolls: [Pins], first: Size) -> Bool {
+  first + 2 > rolls.size or rolls[first] == all_pins or rolls[first] + rolls[first + 1] <= all_pins
+}
