@@ -1,5 +1,6 @@
 // These tests run the real main on a simulated network, disk and clock.
-import server/scenarios { checkpoint, power_loss, send_sigterm, start, write_bytes }
+import tasks
+import server/scenarios { checkpoint, close, power_loss, send_sigterm, start, write_bytes }
 
 with scenarios
 
@@ -12,6 +13,15 @@ fn send(connection: Str, line: Str) -> Text {
   write_bytes(connection, "{line}\n", 10s).bytes().utf8_lossy().trim_end()
 }
 
+// Returns a field of a GAME line.
+fn field(line: Str, name: Str) -> Text {
+  word = line.words().first_where(word => word.starts_with("{name}=")) else panic("no such field")
+  word.trim_prefix("{name}=")
+}
+
+// Returns a field of lane 7's game g1, as anyone can see it.
+fn shown(name: Str) -> Text { field(send("viewer", "SHOW 7 g1"), name) }
+
 test "a game is opened once, and outlasts a power cut" {
   with_server(() => {
     expect send("lane", "OPEN 7 g1 dee ann ann") == "ERR same_captain"
@@ -21,6 +31,40 @@ test "a game is opened once, and outlasts a power cut" {
     start([])
     expect send("again", "OPEN 7 g1 dee ann bo") == "OK repeat"
     expect send("again", "OPEN 7 g1 eli ann bo") == "ERR id_in_use"
+  })
+}
+
+test "a strike's total is shown once its two bonus rolls are in" {
+  with_server(() => {
+    expect send("lane", "ROLL 7 g1 1 10") == "ERR no_such_game"
+    expect send("viewer", "SHOW 7 g1") == "ERR no_such_game"
+    expect send("lane", "OPEN 7 g1 dee ann bo\nROLL 7 g1 1 10\nROLL 7 g1 2 7") == "OK\nOK\nOK"
+    expect shown("totals") == ""
+    expect send("lane", "ROLL 7 g1 3 3") == "OK"
+    expect shown("totals") == "20"
+  })
+}
+
+test "a roll that's resent after a dropped connection counts once" {
+  with_server(() => {
+    expect send("lane", "OPEN 7 g1 dee ann bo") == "OK"
+
+    // The line may have arrived whole, or been cut where it looks like a roll of one pin.
+    sent = each("ROLL 7 g1 1 10\n", "ROLL 7 g1 1 1")
+    _ = write_bytes("lane", sent, 1ms)
+    close("lane")
+    expect send("lane", "ROLL 7 g1 1 10") == if sent.ends_with("\n") { "OK repeat" } else { "OK" }
+    expect shown("rolls") == "10"
+  })
+}
+
+test "a roll that arrives on two connections at once counts once" {
+  with_server(() => {
+    expect send("lane", "OPEN 7 g1 dee ann bo") == "OK"
+    replies =
+      simulate(only: [], () => tasks.map(["lane", "new"], name => send(name, "ROLL 7 g1 1 4")))
+    expect replies.sorted() == ["OK", "OK repeat"]
+    expect shown("rolls") == "4"
   })
 }
 

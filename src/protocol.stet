@@ -1,10 +1,13 @@
 // The text of the messages, which README.md describes.
-import ./game { Lineup, Outcome }
+import ./game { EntryNumber, Game, Lineup, Outcome }
 import ./names { GameKey, Name }
 import ./refusal { Refusal }
+import ./scoring { Pins }
 import ./state { Command }
 
-pub type Request = | change(GameKey, Command)
+pub type Request = change(GameKey, Command) | show(GameKey)
+
+// ## Requests
 
 pub fn parse(line: [u8]) -> Request {
   text = line.utf8_lossy()
@@ -13,7 +16,11 @@ pub fn parse(line: [u8]) -> Request {
       lineup = Lineup { bowler: parse_name(bowler), home: parse_name(home), away: parse_name(away) }
       :change(parse_key(lane, id), :open(lineup))
     }
-    ["OPEN", ..] => fail Refusal.bad_arguments
+    ["ROLL", lane, id, number, pins] => {
+      :change(parse_key(lane, id), :record(parse_entry_number(number), :roll(parse_pins(pins))))
+    }
+    ["SHOW", lane, id] => :show(parse_key(lane, id))
+    ["OPEN" | "ROLL" | "SHOW", ..] => fail Refusal.bad_arguments
     else => fail Refusal.unknown_command
   }
 }
@@ -24,9 +31,35 @@ fn parse_key(lane: Str, id: Str) -> GameKey {
   GameKey { lane: parse_name(lane), id: parse_name(id) }
 }
 
+fn parse_number(word: Str) -> Int { word.parse_digits(10) else fail Refusal.bad_arguments }
+
+fn parse_entry_number(word: Str) -> EntryNumber {
+  EntryNumber.of(parse_number(word)) else fail Refusal.bad_arguments
+}
+
+fn parse_pins(word: Str) -> Pins { Pins.of(parse_number(word)) else fail Refusal.bad_arguments }
+
+// ## Replies
+
 pub table outcome_line(outcome: Outcome) -> Str {
   :applied  => "OK"
   :repeated => "OK repeat"
 }
 
 pub fn refusal_line(reason: Refusal) -> Text { "ERR {reason.name}" }
+
+// Totals are never saved. They're worked out here each time, so none can outlast a correction.
+pub fn game_line(key: GameKey, game: Game) -> Text {
+  Lineup { bowler, home, away } = game.lineup
+  fields = [
+    "GAME {key.lane} {key.id}",
+    "bowler={bowler}",
+    "captains={home},{away}",
+    "revision={game.revision()}",
+    "rolls={comma_list(game.rolls)}",
+    "totals={comma_list(scoring.totals(game.rolls))}",
+  ]
+  fields.join(" ")
+}
+
+fn comma_list<T: Shown>(items: [T]) -> Text { items.map(item => "{item}").join(",") }

@@ -1,5 +1,8 @@
 // The rules of ten-pin bowling, on a game's rolls in the order that they were bowled. Frames and
 // rolls count from 0.
+must not panic
+
+import ./rulebook { first_roll, rolls_needed, running_total }
 
 pub const frame_count = 10
 const all_pins = 10
@@ -8,8 +11,22 @@ pub type Pins = Int where 0 <= it <= all_pins
 
 // Returns the running total of each frame that's settled. Those are always the first frames.
 pub fn totals(rolls: [Pins]) -> List<Int> {
+  // A frame has a total exactly when every roll that it depends on is in, and the total is right.
+  claim result.size <= 10
+  claim every frame in 0..10 {
+    (frame < result.size) == (rolls_needed(rolls, frame) <= rolls.size)
+  }
+
+  claim every frame, total in result { total == running_total(rolls, frame + 1) }
+
   var settled = List<Int>(), start = 0, total = 0
   while settled.size < frame_count and start + 2 <= rolls.size {
+    invariant start == first_roll(rolls, settled.size)
+    invariant total == running_total(rolls, settled.size)
+    invariant every frame, shown in settled {
+      rolls_needed(rolls, frame) <= rolls.size and shown == running_total(rolls, frame + 1)
+    }
+
     is_strike = rolls[start] == all_pins
     var score = rolls[start] + rolls[start + 1]
 
@@ -21,15 +38,40 @@ pub fn totals(rolls: [Pins]) -> List<Int> {
     start += if is_strike { 1 } else { 2 }
   }
 
+  prove every frame in settled.size..10 {
+    rolls_needed(rolls, settled.size) <= rolls_needed(rolls, frame)
+  } by {
+    rulebook.frames_settle_in_order(rolls, settled.size, frame)
+  }
+
   settled
+}
+
+// No later roll takes back or changes a total that has been shown.
+pub proof fn totals_are_final(rolls: [Pins], longer: [Pins]) {
+  require rolls.size <= longer.size and longer[..rolls.size] == rolls
+
+  claim every frame, total in totals(rolls) { totals(longer).get(frame) == total }
+
+  prove every frame in 0..totals(rolls).size {
+    rolls_needed(longer, frame) == rolls_needed(rolls, frame)
+      and running_total(longer, frame + 1) == running_total(rolls, frame + 1)
+  } by {
+    rulebook.later_rolls_are_ignored(rolls, longer, frame)
+  }
 }
 
 pub fn is_finished(rolls: [Pins]) -> Bool { totals(rolls).size == frame_count }
 
 // Returns false if a roll knocks down more pins than were standing, or comes after the game's end.
 pub fn is_possible(rolls: [Pins]) -> Bool {
+  claim result == rulebook.can_be_bowled(rolls)
+
   var start = 0
-  for _ in 0..frame_count - 1 {
+  for frame in 0..frame_count - 1 {
+    invariant start == first_roll(rolls, frame)
+    invariant every rack in 0..frame { rulebook.is_within_rack(rolls, rack) }
+
     if start >= rolls.size { return true }
     if not fits_rack(rolls, start) { return false }
     start += if rolls[start] == all_pins { 1 } else { 2 }

@@ -1,11 +1,11 @@
 // The saved games, and the commands that change them.
 import server/saved_state
 import server/store
-import ./game { Game, Lineup, Outcome }
+import ./game { Entry, EntryNumber, Game, Lineup, Outcome }
 import ./names { GameKey }
 import ./refusal { Refusal }
 
-pub type Command = | open(Lineup)
+pub type Command = open(Lineup) | record(EntryNumber, Entry)
 
 // Games are never removed, so they're kept on disk and not in memory.
 pub type State { games: store.Table<GameKey, Game, store.OnDisk> = store.Table() }
@@ -18,9 +18,12 @@ pub State is saved_state.Stored {
   fn rules(_before: State, _after: State, edit _tx: saved_state.Tx) {}
 }
 
+pub fn State.game(self, key: GameKey) -> Game { @games.get(key) else fail Refusal.no_such_game }
+
 pub fn State.run(edit self, key: GameKey, command: Command) -> Outcome {
   match command {
     :open(lineup) => @open(key, lineup)
+    :record(number, entry) => @edit_game(key, game => game.record(number, entry))
   }
 }
 
@@ -32,4 +35,15 @@ fn State.open(edit self, key: GameKey, lineup: Lineup) -> Outcome {
 
   @games.insert(key, Game(lineup))
   :applied
+}
+
+fn State.edit_game(
+  edit self,
+  key: GameKey,
+  make_edit: fn(edit Game) -> Outcome fails Refusal,
+) -> Outcome {
+  var game = @game(key)
+  outcome = make_edit(edit game)
+  if outcome is :applied { @games.put(key, game) }
+  outcome
 }

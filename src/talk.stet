@@ -3,6 +3,7 @@ import error
 import net
 import server/listener
 import server/rules
+import server/store
 import ./protocol { Request }
 import ./refusal { Refusal }
 import ./state { database }
@@ -43,6 +44,9 @@ fn respond(request: Request) -> Text {
     :change(key, command) => {
       outcome = database.change(rules.no_caller(), (state, _) => state.run(key, command))
       protocol.outcome_line(outcome)
+    }
+    :show(key) => {
+      protocol.game_line(key, store.read_state(database.state(), state => state.game(key)))
     }
   }
 }

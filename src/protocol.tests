@@ -1,0 +1,23 @@
+test "a malformed argument is refused" {
+  line = each(
+    "ROLL 7 g1 1",
+    "ROLL 7 g1 1 5 5",
+    "ROLL 7 g1 0 5",
+    "ROLL 7 g1 99999999999999999999 5",
+    "ROLL 7 g1 1 11",
+    "ROLL 7 g1 1 -1",
+    "ROLL 7 g1 1 X",
+    "OPEN 7 g1 totals=300 ann bo",
+    "OPEN 7 g1 dee ann,cy bo",
+  )
+  expect parse(line) fails :bad_arguments
+}
+
+test "a name has at most 64 characters" {
+  expect parse("SHOW 7 {"g".repeat(64)}") is :show(_)
+  expect parse("SHOW 7 {"g".repeat(65)}") fails :bad_arguments
+}
+
+test "no line makes the parser panic" (rest: List<u8>) {
+  _ = parse(concat([each("", "SHOW 7 ", "ROLL 7 g1 1 "), rest])) catch _ { return }
+}
