@@ -28,3 +28,32 @@ test "a finished game takes no more rolls" {
   var game = game_with([10; 12])
   expect game.record(13, :roll(0)) fails :game_over
 }
+
+test "a late resend doesn't undo a correction, or the rolls after one" {
+  var game = game_with([4])
+  expect game.record(2, :correction([5])) == :applied
+  expect game.record(3, :roll(2)) == :applied
+  expect game.record(1, :roll(4)) == :repeated
+  expect game.record(2, :correction([5])) == :repeated
+  expect game.rolls == [5, 2]
+}
+
+test "a correction has to leave a game that could have been bowled" {
+  var game = game_with([10, 7, 2])
+  expect game.record(4, :correction([9, 7, 2])) fails :impossible
+  expect game.record(4, :correction([9, 1, 7, 2])) == :applied
+}
+
+test "a correction can grant a finished game an extra roll" {
+  var game = game_with([0; 20])
+  expect game.record(21, :correction(game.rolls[..19] + [10])) == :applied
+  expect game.record(22, :roll(6)) == :applied
+  expect scoring.totals(game.rolls).last() == 16
+}
+
+test "a game that's out of corrections can still be bowled" {
+  var game = game_with([])
+  for number in 1..=1_000 { _ = game.record(number, :correction([1])) }
+  expect game.record(1_001, :correction([2])) fails :too_many_corrections
+  expect game.record(1_001, :roll(2)) == :applied
+}

@@ -45,6 +45,19 @@ test "a strike's total is shown once its two bonus rolls are in" {
   })
 }
 
+test "a correction updates the totals before and after it, and withdraws any that it unsettles" {
+  with_server(() => {
+    expect send("lane", "OPEN 7 g1 dee ann bo\nCORRECT 7 g1 1 10,10,4,2,3,3") == "OK\nOK"
+    expect shown("totals") == "24,40,46,52"
+    expect send("lane", "CORRECT 7 g1 2 10,10,5,2,3,3") == "OK"
+    expect shown("totals") == "25,42,49,55"
+    expect send("lane", "CORRECT 7 g1 3 10,10,5,2,3,7") == "OK"
+    expect shown("totals") == "25,42,49"
+    expect send("lane", "CORRECT 7 g1 4 none") == "OK"
+    expect shown("totals") == ""
+  })
+}
+
 test "a roll that's resent after a dropped connection counts once" {
   with_server(() => {
     expect send("lane", "OPEN 7 g1 dee ann bo") == "OK"

@@ -1,5 +1,5 @@
 // The text of the messages, which README.md describes.
-import ./game { EntryNumber, Game, Lineup, Outcome }
+import ./game { Entry, EntryNumber, Game, Lineup, Outcome }
 import ./names { GameKey, Name }
 import ./refusal { Refusal }
 import ./scoring { Pins }
@@ -19,8 +19,12 @@ pub fn parse(line: [u8]) -> Request {
     ["ROLL", lane, id, number, pins] => {
       :change(parse_key(lane, id), :record(parse_entry_number(number), :roll(parse_pins(pins))))
     }
+    ["CORRECT", lane, id, number, rolls] => {
+      correction = Entry.correction(parse_rolls(rolls))
+      :change(parse_key(lane, id), :record(parse_entry_number(number), correction))
+    }
     ["SHOW", lane, id] => :show(parse_key(lane, id))
-    ["OPEN" | "ROLL" | "SHOW", ..] => fail Refusal.bad_arguments
+    ["OPEN" | "ROLL" | "CORRECT" | "SHOW", ..] => fail Refusal.bad_arguments
     else => fail Refusal.unknown_command
   }
 }
@@ -38,6 +42,13 @@ fn parse_entry_number(word: Str) -> EntryNumber {
 }
 
 fn parse_pins(word: Str) -> Pins { Pins.of(parse_number(word)) else fail Refusal.bad_arguments }
+
+fn parse_rolls(word: Str) -> List<Pins> {
+  var rolls = List<Pins>()
+  if word == "none" { return rolls }
+  for pins in word.split(',') { rolls.push(parse_pins(pins)) }
+  rolls
+}
 
 // ## Replies
 

@@ -7,6 +7,9 @@ test "a malformed argument is refused" {
     "ROLL 7 g1 1 11",
     "ROLL 7 g1 1 -1",
     "ROLL 7 g1 1 X",
+    "CORRECT 7 g1 1",
+    "CORRECT 7 g1 1 4,,5",
+    "CORRECT 7 g1 1 4,11",
     "OPEN 7 g1 totals=300 ann bo",
     "OPEN 7 g1 dee ann,cy bo",
   )
@@ -19,5 +22,7 @@ test "a name has at most 64 characters" {
 }
 
 test "no line makes the parser panic" (rest: List<u8>) {
-  _ = parse(concat([each("", "SHOW 7 ", "ROLL 7 g1 1 "), rest])) catch _ { return }
+  _ = parse(concat([each("", "SHOW 7 ", "ROLL 7 g1 1 ", "CORRECT 7 g1 1 "), rest])) catch _ {
+    return
+  }
 }

@@ -9,3 +9,4 @@ pub type Refusal =
   | conflict      // The game has a different entry with that number.
   | impossible    // The rolls couldn't have been bowled.
   | game_over     // The game has all of its rolls.
+  | too_many_corrections
