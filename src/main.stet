@@ -1,4 +1,4 @@
-// lanescore --listen HOST:PORT
+// LANES=LANE:TOKEN,… CAPTAINS=NAME:TOKEN,… lanescore --listen HOST:PORT
 //
 // Collects bowling rolls from lane terminals, publishes frame totals, and locks each game when both
 // captains have signed it. README.md has the settings and the messages.
@@ -9,6 +9,7 @@ import tasks
 import server/listener
 import server/saved_state
 import server/saved_state_disk
+import ./access { Roster }
 import ./state { database }
 import ./talk
 
@@ -16,13 +17,13 @@ data Options is cli.Cli {
   listen: net.Address,  // where terminals, captains and scoreboards connect
 }
 
-fn serve(address: net.Address) {
+fn serve(address: net.Address, roster: Roster) {
   has_listened = listener.serve(
     address.host,
     address.port,
     talk.options,
     port => Console.line("listening on {address.line_with_port(port)}"),
-    connection => talk.handle_connection(edit connection),
+    connection => talk.handle_connection(edit connection, roster),
     talk.send_goodbye,
   )
   if not has_listened { tasks.quit(1) }
@@ -31,7 +32,8 @@ fn serve(address: net.Address) {
 fn main() {
   system.private_file_modes()  // so that this machine's other users can't read what it saves
   options = cli.read<Options>("lanescore")
+  roster = access.load_roster()
   with saved_state.Store = saved_state_disk.open(database) {
-    database.upkeep().run(() => serve(options.listen))
+    database.upkeep().run(() => serve(options.listen, roster))
   }
 }

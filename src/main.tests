@@ -1,12 +1,27 @@
 // These tests run the real main on a simulated network, disk and clock.
 import tasks
-import server/scenarios { checkpoint, close, power_loss, send_sigterm, start, write_bytes }
+import server/scenarios { checkpoint, close, power_loss, send_sigterm, start, wait, write_bytes }
 
 with scenarios
 
+fn token_of(name: Str) -> Text { "the-secret-token-of-{name}" }
+
+// Starts the server, with lane 7's terminal signed in on the connection named "lane".
 fn with_server(scenario: fn()) {
-  scenarios.run(main, settings: ["--listen", "127.0.0.1:8090"], scenario)
+  lanes = "LANES=7:{token_of("7")},8:{token_of("8")}"
+  captains = "CAPTAINS=ann:{token_of("ann")},bo:{token_of("bo")},cy:{token_of("cy")}"
+  scenarios.run(main, settings: ["--listen", "127.0.0.1:8090", lanes, captains], () => {
+    connect_terminal("lane")
+    scenario()
+  })
 }
+
+fn connect_terminal(connection: Str, lane: Str = "7") {
+  expect send(connection, "AUTH lane {token_of(lane)}") == "OK"
+}
+
+// The connection has the captain's name.
+fn connect_captain(name: Str) { expect send(name, "AUTH captain {token_of(name)}") == "OK" }
 
 // Sends a line on the named connection, which stays open. Returns what arrives, if anything does.
 fn send(connection: Str, line: Str) -> Text {
@@ -25,10 +40,12 @@ fn shown(name: Str) -> Text { field(send("viewer", "SHOW 7 g1"), name) }
 test "a game is opened once, and outlasts a power cut" {
   with_server(() => {
     expect send("lane", "OPEN 7 g1 dee ann ann") == "ERR same_captain"
+    expect send("lane", "OPEN 7 g1 dee ann bob") == "ERR no_such_captain"
     expect send("lane", "OPEN 7 g1 dee ann bo") == "OK"
 
     power_loss()
     start([])
+    connect_terminal("again")
     expect send("again", "OPEN 7 g1 dee ann bo") == "OK repeat"
     expect send("again", "OPEN 7 g1 eli ann bo") == "ERR id_in_use"
   })
@@ -66,6 +83,7 @@ test "a roll that's resent after a dropped connection counts once" {
     sent = each("ROLL 7 g1 1 10\n", "ROLL 7 g1 1 1")
     _ = write_bytes("lane", sent, 1ms)
     close("lane")
+    connect_terminal("lane")
     expect send("lane", "ROLL 7 g1 1 10") == if sent.ends_with("\n") { "OK repeat" } else { "OK" }
     expect shown("rolls") == "10"
   })
@@ -74,10 +92,40 @@ test "a roll that's resent after a dropped connection counts once" {
 test "a roll that arrives on two connections at once counts once" {
   with_server(() => {
     expect send("lane", "OPEN 7 g1 dee ann bo") == "OK"
+    connect_terminal("new")
     replies =
       simulate(only: [], () => tasks.map(["lane", "new"], name => send(name, "ROLL 7 g1 1 4")))
     expect replies.sorted() == ["OK", "OK repeat"]
     expect shown("rolls") == "4"
+  })
+}
+
+test "only a lane's own terminal can score its games" {
+  with_server(() => {
+    expect send("lane", "OPEN 7 g1 dee ann bo") == "OK"
+    connect_terminal("neighbor", "8")
+    connect_captain("ann")
+    for client in ["stranger", "neighbor", "ann"] {
+      for line in ["OPEN 7 g2 dee ann bo", "ROLL 7 g1 1 0", "CORRECT 7 g1 1 0"] {
+        expect send(client, line) == "ERR forbidden"
+      }
+    }
+  })
+}
+
+test "a wrong token, or one for another role, closes the connection" {
+  with_server(() => {
+    for token in ["guess", token_of("7")] {
+      reply = write_bytes(token, "AUTH captain {token}\nSHOW 7 g1\n", 1s)
+      expect reply.bytes() == "ERR bad_token\n" and reply.is_closed()
+    }
+  })
+}
+
+test "a quiet terminal stays connected" {
+  with_server(() => {
+    wait(2h)
+    expect send("lane", "OPEN 7 g1 dee ann bo") == "OK"
   })
 }
 

@@ -1,17 +1,20 @@
 // The text of the messages, which README.md describes.
+import ./access { Role }
 import ./game { Entry, EntryNumber, Game, Lineup, Outcome }
 import ./names { GameKey, Name }
 import ./refusal { Refusal }
 import ./scoring { Pins }
 import ./state { Command }
 
-pub type Request = change(GameKey, Command) | show(GameKey)
+pub type Request = authenticate(Role, token: Text) | change(GameKey, Command) | show(GameKey)
 
 // ## Requests
 
 pub fn parse(line: [u8]) -> Request {
   text = line.utf8_lossy()
   match text.words().list() {
+    ["AUTH", role, token] =>
+      :authenticate(Role.from_name(role) else fail Refusal.bad_arguments, token)
     ["OPEN", lane, id, bowler, home, away] => {
       lineup = Lineup { bowler: parse_name(bowler), home: parse_name(home), away: parse_name(away) }
       :change(parse_key(lane, id), :open(lineup))
@@ -24,7 +27,7 @@ pub fn parse(line: [u8]) -> Request {
       :change(parse_key(lane, id), :record(parse_entry_number(number), correction))
     }
     ["SHOW", lane, id] => :show(parse_key(lane, id))
-    ["OPEN" | "ROLL" | "CORRECT" | "SHOW", ..] => fail Refusal.bad_arguments
+    ["AUTH" | "OPEN" | "ROLL" | "CORRECT" | "SHOW", ..] => fail Refusal.bad_arguments
     else => fail Refusal.unknown_command
   }
 }

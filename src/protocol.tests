@@ -1,5 +1,6 @@
 test "a malformed argument is refused" {
   line = each(
+    "AUTH manager token",
     "ROLL 7 g1 1",
     "ROLL 7 g1 1 5 5",
     "ROLL 7 g1 0 5",

@@ -1,12 +1,21 @@
-// Why a request was refused. The client gets "ERR" and the case's name.
-pub type Refusal =
-  | unknown_command
-  | bad_arguments
-  | same_captain  // One person was named as both captains.
-  | id_in_use     // The lane has a game with that id, and another bowler or other captains.
-  | no_such_game
-  | out_of_order  // An entry with an earlier number hasn't arrived.
-  | conflict      // The game has a different entry with that number.
-  | impossible    // The rolls couldn't have been bowled.
-  | game_over     // The game has all of its rolls.
-  | too_many_corrections
+// Why a request was refused. The client gets "ERR" and the case's name, which README.md explains.
+//
+// After a line that isn't a command, the client may be speaking another protocol, so its later
+// lines mustn't be run.
+pub table Refusal      | ends_connection: Bool {
+  unknown_command      | true
+  too_long             | true
+  bad_token            | true
+  unavailable          | true
+  bad_arguments        | false
+  forbidden            | false
+  no_such_captain      | false
+  same_captain         | false
+  id_in_use            | false
+  no_such_game         | false
+  out_of_order         | false
+  conflict             | false
+  impossible           | false
+  game_over            | false
+  too_many_corrections | false
+}

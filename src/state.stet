@@ -1,6 +1,7 @@
 // The saved games, and the commands that change them.
 import server/saved_state
 import server/store
+import ./access { Caller }
 import ./game { Entry, EntryNumber, Game, Lineup, Outcome }
 import ./names { GameKey }
 import ./refusal { Refusal }
@@ -20,7 +21,11 @@ pub State is saved_state.Stored {
 
 pub fn State.game(self, key: GameKey) -> Game { @games.get(key) else fail Refusal.no_such_game }
 
-pub fn State.run(edit self, key: GameKey, command: Command) -> Outcome {
+pub fn State.run(edit self, caller: Caller, key: GameKey, command: Command) -> Outcome {
+  // Only a lane's own terminal scores its games.
+  claim if succeeds { caller == :terminal(key.lane) }
+
+  if caller != :terminal(key.lane) { fail Refusal.forbidden }
   match command {
     :open(lineup) => @open(key, lineup)
     :record(number, entry) => @edit_game(key, game => game.record(number, entry))

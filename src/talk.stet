@@ -4,9 +4,11 @@ import net
 import server/listener
 import server/rules
 import server/store
+import ./access { Caller, Roster }
+import ./names { GameKey }
 import ./protocol { Request }
 import ./refusal { Refusal }
-import ./state { database }
+import ./state { Command, database }
 
 const max_line_size = 1_024
 
@@ -15,46 +17,70 @@ pub const options: listener.Options = listener.Options {
   shutdown_timeout: 4s,
 }
 
-pub fn handle_connection(edit connection: listener.Connection) {
-  loop {
-    connection.mark_idle()  // A shutdown doesn't wait for a connection that is between requests.
-    line = connection.read_line(max_line_size)
-    reply = respond(protocol.parse(line)) catch e {
-      match e {
-        Refusal(reason) => {
-          connection.send("{protocol.refusal_line(reason)}\n")
+type Session { caller: Caller = :visitor }
 
-          // The client may be speaking another protocol, so its later lines mustn't be run.
-          if reason is :unknown_command { return }
-          continue
-        }
+pub fn handle_connection(edit connection: listener.Connection, roster: Roster) {
+  var session = Session {}
+  loop {
+    session.take_turn(edit connection, roster) catch e {
+      refusal = match e {
+        listener.EndReason(reason) => fail reason
+        Refusal(reason) => reason
         error.Error(failure) => {
           Log.line("the store failed: {failure}")
-          return connection.send("ERR unavailable\n")
+          Refusal.unavailable
         }
       }
-    }
 
-    connection.send("{reply}\n")
+      connection.send("{protocol.refusal_line(refusal)}\n")
+      if refusal.ends_connection { return }
+    }
   }
 }
 
-fn respond(request: Request) -> Text {
+fn Session.take_turn(edit self, edit connection: listener.Connection, roster: Roster) {
+  connection.mark_idle()  // A shutdown doesn't wait for a connection that is between requests.
+  line = connection.read_line(max_line_size)
+  reply = @respond(edit connection, roster, protocol.parse(line))
+  connection.send("{reply}\n")
+}
+
+fn Session.respond(
+  edit self,
+  edit connection: listener.Connection,
+  roster: Roster,
+  request: Request,
+) -> Text {
   match request {
-    :change(key, command) => {
-      outcome = database.change(rules.no_caller(), (state, _) => state.run(key, command))
-      protocol.outcome_line(outcome)
+    :authenticate(role, token) => {
+      @caller = roster.identify(connection.socket, role, token)
+      connection.idle_timeout = forever  // A lane can be quiet for hours.
+      "OK"
     }
+    :change(key, command) => change(roster, @caller, key, command)
     :show(key) => {
       protocol.game_line(key, store.read_state(database.state(), state => state.game(key)))
     }
   }
 }
 
-pub fn send_goodbye(socket: net.Conn, reason: listener.EndReason) {
-  match reason {
-    :full => _ = Net.write(socket, "ERR unavailable\n")
-    :too_long => _ = Net.write(socket, "ERR too_long\n")
-    :draining | :idle | :stopped(_) | :closed | :aborted => {}
+fn change(roster: Roster, caller: Caller, key: GameKey, command: Command) -> Text {
+  // A game with a misspelled captain could never be signed.
+  if command is :open(lineup) {
+    roster.check_captain(lineup.home)
+    roster.check_captain(lineup.away)
   }
+
+  outcome = database.change(rules.no_caller(), (state, _) => state.run(caller, key, command))
+  protocol.outcome_line(outcome)
+}
+
+pub fn send_goodbye(socket: net.Conn, reason: listener.EndReason) {
+  refusal: Refusal = match reason {
+    :full => :unavailable
+    :too_long => :too_long
+    :draining | :idle | :stopped(_) | :closed | :aborted => return
+  }
+
+  _ = Net.write(socket, "{protocol.refusal_line(refusal)}\n")
 }
