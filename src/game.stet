@@ -25,14 +25,27 @@ pub type Entry =
 
 pub type EntryNumber = Int where it >= 1
 
+pub type Status = playing | finished | locked
+
 pub type Game {
   pub readonly lineup: Lineup,
   pub readonly rolls: List<Pins> = [],
   // Every entry is kept, so that a resend can be told from a number that's used twice.
   pub readonly entries: List<Entry> = [],
+  pub readonly has_home_signed: Bool = false,
+  pub readonly has_away_signed: Bool = false,
 }
   claim @lineup.home != @lineup.away
   claim scoring.is_possible(@rolls)
+  claim if @has_home_signed or @has_away_signed { scoring.is_finished(@rolls) }
+  // Once both captains have signed, nothing changes.
+  claim every method {
+    if old @has_home_signed and old @has_away_signed { identical(self, old self) }
+  }
+  // No signature is carried over to rolls that the captain didn't sign.
+  claim every method {
+    if @has_home_signed or @has_away_signed { @rolls == old @rolls and @entries == old @entries }
+  }
 
 pub Game is store.Row
 
@@ -44,26 +57,40 @@ pub fn Game.new(lineup: Lineup) -> Game {
 // The number of the latest entry.
 pub fn Game.revision(self) -> Size { @entries.size }
 
+pub fn Game.is_locked(self) -> Bool { @has_home_signed and @has_away_signed }
+
+pub fn Game.status(self) -> Status {
+  if @is_locked() { :locked } else if scoring.is_finished(@rolls) { :finished } else { :playing }
+}
+
+// ## Rolls and corrections
+
 pub fn Game.record(edit self, number: EntryNumber, entry: Entry) -> Outcome {
   // An entry that's sent again is confirmed again, and changes nothing. Nor does a refusal.
   claim (succeeds and result is :repeated) == ((old @entries).get(number - 1) == entry)
   claim if fails or result is :repeated { identical(self, old self) }
 
-  // The next entry is accepted exactly when it could have been bowled, and there's room for it.
+  // Until the game is locked, the next entry is accepted exactly when it could have been bowled,
+  // and there's room for it.
   spec has_room = entry is :roll(_) or old @entries.size < max_entries
   claim (succeeds and result is :applied)
     == (number == old @entries.size + 1
+      and not old @is_locked()
       and has_room
       and rulebook.can_be_bowled(rolls_after(old @rolls, entry)))
   claim if succeeds and result is :applied {
     @entries == old @entries + [entry] and @rolls == rolls_after(old @rolls, entry)
   }
 
+  // It voids any signature.
+  claim if succeeds and result is :applied { not @has_home_signed and not @has_away_signed }
+
   if @entries.get(number - 1) is some(recorded) {
     if recorded != entry { fail Refusal.conflict }
     return :repeated
   }
 
+  if @is_locked() { fail Refusal.locked }
   if number != @revision() + 1 { fail Refusal.out_of_order }
   rolls = match entry {
     :roll(pins) => {
@@ -79,6 +106,8 @@ pub fn Game.record(edit self, number: EntryNumber, entry: Entry) -> Outcome {
   if not scoring.is_possible(rolls) { fail Refusal.impossible }
   @rolls = rolls
   @entries.push(entry)
+  @has_home_signed = false
+  @has_away_signed = false
   :applied
 }
 
@@ -87,4 +116,36 @@ spec fn rolls_after(rolls: [Pins], entry: Entry) -> [Pins] {
     :roll(pins) => rolls + [pins]
     :correction(corrected) => corrected
   }
+}
+
+// ## Signatures
+
+// `revision` is the one that the captain looked at. Without it, a correction that arrived just
+// before the signature would be signed unseen.
+pub fn Game.sign(edit self, captain: Name, revision: Int) -> Outcome {
+  // The game's captains, and nobody else, can sign its latest revision once the last roll is in.
+  claim succeeds
+    == ((captain == old @lineup.home or captain == old @lineup.away)
+      and revision == old @entries.size
+      and old @rolls.size >= rulebook.rolls_needed(old @rolls, 9))
+
+  // A captain signs only for their own team.
+  claim @has_home_signed == (old @has_home_signed or (succeeds and captain == @lineup.home))
+  claim @has_away_signed == (old @has_away_signed or (succeeds and captain == @lineup.away))
+
+  if captain != @lineup.home and captain != @lineup.away { fail Refusal.forbidden }
+  if revision != @revision() { fail Refusal.stale }
+  if not scoring.is_finished(@rolls) { fail Refusal.unfinished }
+
+  edit has_signed = if captain == @lineup.home { @has_home_signed } else { @has_away_signed }
+  if has_signed { return :repeated }
+  has_signed = true
+  :applied
+}
+
+pub fn Game.signers(self) -> List<Name> {
+  var signers = List<Name>()
+  if @has_home_signed { signers.push(@lineup.home) }
+  if @has_away_signed { signers.push(@lineup.away) }
+  signers
 }

@@ -57,3 +57,29 @@ test "a game that's out of corrections can still be bowled" {
   expect game.record(1_001, :correction([2])) fails :too_many_corrections
   expect game.record(1_001, :roll(2)) == :applied
 }
+
+test "a game can't be signed until its last bonus roll is in" {
+  var game = game_with([10; 11])
+  expect game.sign("ann", 11) fails :unfinished
+}
+
+test "one captain can't lock a game by signing twice" {
+  var game = game_with([10; 12])
+  expect game.sign("ann", 12) == :applied
+  expect game.sign("ann", 12) == :repeated
+  expect game.status() == :finished
+}
+
+test "only a correction that's accepted voids a signature, even if it leaves the rolls the same" {
+  var game = game_with([10; 12])
+  same = Entry.correction(game.rolls)
+  _ = game.sign("bo", 12)
+  expect game.record(13, :correction([9, 9])) fails :impossible
+  expect game.signers() == ["bo"]
+  expect game.record(13, same) == :applied
+  expect game.signers() == []
+
+  _ = game.sign("bo", 13)
+  expect game.record(13, same) == :repeated
+  expect game.signers() == ["bo"]
+}

@@ -37,6 +37,14 @@ fn field(line: Str, name: Str) -> Text {
 // Returns a field of lane 7's game g1, as anyone can see it.
 fn shown(name: Str) -> Text { field(send("viewer", "SHOW 7 g1"), name) }
 
+// Leaves lane 7's game g1 finished at revision 1, and both of its captains connected.
+fn finish_game() {
+  expect send("lane", "OPEN 7 g1 dee ann bo\nCORRECT 7 g1 1 {strikes_then(10)}") == "OK\nOK"
+  for name in ["ann", "bo"] { connect_captain(name) }
+}
+
+fn strikes_then(last_roll: Int) -> Text { "{"10,".repeat(11)}{last_roll}" }
+
 test "a game is opened once, and outlasts a power cut" {
   with_server(() => {
     expect send("lane", "OPEN 7 g1 dee ann ann") == "ERR same_captain"
@@ -97,6 +105,63 @@ test "a roll that arrives on two connections at once counts once" {
       simulate(only: [], () => tasks.map(["lane", "new"], name => send(name, "ROLL 7 g1 1 4")))
     expect replies.sorted() == ["OK", "OK repeat"]
     expect shown("rolls") == "4"
+  })
+}
+
+test "a correction voids a signature, and two signatures lock the game" {
+  with_server(() => {
+    finish_game()
+    expect send("ann", "SIGN 7 g1 1") == "OK"
+    expect shown("signed") == "ann" and shown("status") == "finished"
+    expect send("lane", "CORRECT 7 g1 2 {strikes_then(9)}") == "OK"
+    expect send("ann", "SIGN 7 g1 1") == "ERR stale"
+    expect shown("signed") == ""
+
+    for name in ["bo", "ann"] { expect send(name, "SIGN 7 g1 2") == "OK" }
+    expect send("lane", "CORRECT 7 g1 3 {strikes_then(10)}") == "ERR locked"
+    expect send("lane", "CORRECT 7 g1 2 {strikes_then(9)}") == "OK repeat"
+    expect send("lane", "OPEN 7 g1 dee ann bo") == "OK repeat"
+    expect send("viewer", "SHOW 7 g1")
+      == "GAME 7 g1 bowler=dee captains=ann,bo revision=2 status=locked signed=ann,bo "
+        + "rolls={strikes_then(9)} totals=30,60,90,120,150,180,210,240,270,299"
+  })
+}
+
+test "when a correction races the second signature, exactly one of them wins" {
+  with_server(() => {
+    finish_game()
+    expect send("ann", "SIGN 7 g1 1") == "OK"
+    replies = simulate(
+      only: [],
+      () => tasks.all(
+        () => send("lane", "CORRECT 7 g1 2 {strikes_then(9)}"),
+        () => send("bo", "SIGN 7 g1 1"),
+      ),
+    )
+
+    ending = (replies.0, replies.1, shown("signed"), shown("rolls"))
+    expect ending == ("OK", "ERR stale", "", strikes_then(9))
+      or ending == ("ERR locked", "OK", "ann,bo", strikes_then(10))
+  })
+}
+
+test "captains who sign at once lock the game" {
+  with_server(() => {
+    finish_game()
+    replies = simulate(only: [], () => tasks.map(["ann", "bo"], name => send(name, "SIGN 7 g1 1")))
+    expect replies == ["OK", "OK"] and shown("status") == "locked"
+  })
+}
+
+test "only the game's own captains can sign it" {
+  with_server(() => {
+    finish_game()
+    connect_captain("cy")
+    for client in ["stranger", "lane", "cy"] {
+      expect send(client, "SIGN 7 g1 1") == "ERR forbidden"
+    }
+
+    expect shown("signed") == ""
   })
 }
 

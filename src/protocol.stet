@@ -26,8 +26,9 @@ pub fn parse(line: [u8]) -> Request {
       correction = Entry.correction(parse_rolls(rolls))
       :change(parse_key(lane, id), :record(parse_entry_number(number), correction))
     }
+    ["SIGN", lane, id, revision] => :change(parse_key(lane, id), :sign(parse_number(revision)))
     ["SHOW", lane, id] => :show(parse_key(lane, id))
-    ["AUTH" | "OPEN" | "ROLL" | "CORRECT" | "SHOW", ..] => fail Refusal.bad_arguments
+    ["AUTH" | "OPEN" | "ROLL" | "CORRECT" | "SIGN" | "SHOW", ..] => fail Refusal.bad_arguments
     else => fail Refusal.unknown_command
   }
 }
@@ -70,6 +71,8 @@ pub fn game_line(key: GameKey, game: Game) -> Text {
     "bowler={bowler}",
     "captains={home},{away}",
     "revision={game.revision()}",
+    "status={game.status().name}",
+    "signed={comma_list(game.signers())}",
     "rolls={comma_list(game.rolls)}",
     "totals={comma_list(scoring.totals(game.rolls))}",
   ]

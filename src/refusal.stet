@@ -18,4 +18,7 @@ pub table Refusal      | ends_connection: Bool {
   impossible           | false
   game_over            | false
   too_many_corrections | false
+  unfinished           | false
+  stale                | false
+  locked               | false
 }
