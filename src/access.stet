@@ -53,3 +53,7 @@ fn owner_of(socket: net.Conn, token: Str, tokens: config.Tokens) -> Name {
 pub fn Roster.check_captain(self, name: Name) {
   if not @captains.has(name) { fail Refusal.no_such_captain }
 }
+
+pub fn Roster.check_lane(self, name: Name) {
+  if not @lanes.has(name) { fail Refusal.no_such_lane }
+}

@@ -28,6 +28,10 @@ fn send(connection: Str, line: Str) -> Text {
   write_bytes(connection, "{line}\n", 10s).bytes().utf8_lossy().trim_end()
 }
 
+fn receive(connection: Str) -> List<Text> {
+  write_bytes(connection, "", 1s).bytes().utf8_lossy().lines().map(line => copy line)
+}
+
 // Returns a field of a GAME line.
 fn field(line: Str, name: Str) -> Text {
   word = line.words().first_where(word => word.starts_with("{name}=")) else panic("no such field")
@@ -122,7 +126,7 @@ test "a correction voids a signature, and two signatures lock the game" {
     expect send("lane", "CORRECT 7 g1 2 {strikes_then(9)}") == "OK repeat"
     expect send("lane", "OPEN 7 g1 dee ann bo") == "OK repeat"
     expect send("viewer", "SHOW 7 g1")
-      == "GAME 7 g1 bowler=dee captains=ann,bo revision=2 status=locked signed=ann,bo "
+      == "OK GAME 7 g1 bowler=dee captains=ann,bo revision=2 status=locked signed=ann,bo "
         + "rolls={strikes_then(9)} totals=30,60,90,120,150,180,210,240,270,299"
   })
 }
@@ -165,6 +169,66 @@ test "only the game's own captains can sign it" {
   })
 }
 
+test "a scoreboard is sent each change, with only the totals that are settled" {
+  with_server(() => {
+    expect send("board", "FOLLOW 9\nFOLLOW 7") == "ERR no_such_lane\nOK"
+    steps = [
+      ("OPEN 7 g1 dee ann bo", ""),
+      ("ROLL 7 g1 1 10", ""),
+      ("ROLL 7 g1 2 7", ""),
+      ("ROLL 7 g1 3 2", "19,28"),
+      ("CORRECT 7 g1 4 10,7,3", "20"),
+    ]
+    for (request, totals) in steps {
+      expect send("lane", request) == "OK"
+      expect receive("board").map(line => field(line, "totals")) == [totals]
+    }
+
+    expect send("lane", "ROLL 7 g1 3 2\nROLL 7 g1 9 2") == "OK repeat\nERR out_of_order"
+    expect receive("board") == []
+  })
+}
+
+test "a scoreboard hears of just the lanes that it follows" {
+  with_server(() => {
+    connect_terminal("neighbor", "8")
+    expect send("one", "FOLLOW 8") == "OK"
+    expect send("both", "FOLLOW 7\nFOLLOW 8") == "OK\nOK"
+    expect send("lane", "OPEN 7 g1 dee ann bo") == "OK"
+    expect send("neighbor", "OPEN 8 g1 eli ann bo") == "OK"
+    expect receive("one").map(line => field(line, "bowler")) == ["eli"]
+    expect receive("both").map(line => field(line, "bowler")) == ["dee", "eli"]
+  })
+}
+
+test "a late scoreboard gets the latest fifty games, and an older one when it's corrected" {
+  with_server(() => {
+    for number in 1..=52 {
+      expect send("lane", "OPEN 7 g{number} b{number} ann bo") == "OK"
+    }
+
+    reply = send("board", "FOLLOW 7")
+    expect reply.lines()[1..].map(line => field(line, "bowler"))
+      == List.filled_by(50, i => "b{i + 3}")
+    expect send("lane", "CORRECT 7 g1 1 4,5") == "OK"
+    expect receive("board").map(line => field(line, "totals")) == ["9"]
+  })
+}
+
+test "a scoreboard that joins as a roll arrives doesn't miss it" {
+  with_server(() => {
+    expect send("lane", "OPEN 7 g1 dee ann bo") == "OK"
+    (joined, _) = simulate(
+      only: [],
+      () => tasks.all(() => send("board", "FOLLOW 7"), () => send("lane", "ROLL 7 g1 1 4")),
+    )
+
+    later = receive("board")
+    latest: Text = later.last() else (joined.lines().last() else "")
+    expect field(latest, "rolls") == "4"
+  })
+}
+
 test "only a lane's own terminal can score its games" {
   with_server(() => {
     expect send("lane", "OPEN 7 g1 dee ann bo") == "OK"
@@ -187,10 +251,12 @@ test "a wrong token, or one for another role, closes the connection" {
   })
 }
 
-test "a quiet terminal stays connected" {
+test "a quiet terminal and a quiet scoreboard stay connected" {
   with_server(() => {
+    expect send("board", "FOLLOW 7") == "OK"
     wait(2h)
     expect send("lane", "OPEN 7 g1 dee ann bo") == "OK"
+    expect receive("board").size == 1
   })
 }
 
@@ -206,6 +272,7 @@ test "a line that isn't a command closes the connection, and the lines after it 
 test "a shutdown doesn't wait for an idle client" {
   with_server(() => {
     expect send("lane", "OPEN 7 g1 dee ann bo") == "OK"
+    expect send("board", "FOLLOW 8") == "OK"
     since = checkpoint()
     send_sigterm()
     expect since.exit_codes() == [0]

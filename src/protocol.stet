@@ -6,7 +6,11 @@ import ./refusal { Refusal }
 import ./scoring { Pins }
 import ./state { Command }
 
-pub type Request = authenticate(Role, token: Text) | change(GameKey, Command) | show(GameKey)
+pub type Request =
+  | authenticate(Role, token: Text)
+  | change(GameKey, Command)
+  | show(GameKey)
+  | follow(lane: Name)
 
 // ## Requests
 
@@ -28,7 +32,9 @@ pub fn parse(line: [u8]) -> Request {
     }
     ["SIGN", lane, id, revision] => :change(parse_key(lane, id), :sign(parse_number(revision)))
     ["SHOW", lane, id] => :show(parse_key(lane, id))
-    ["AUTH" | "OPEN" | "ROLL" | "CORRECT" | "SIGN" | "SHOW", ..] => fail Refusal.bad_arguments
+    ["FOLLOW", lane] => :follow(parse_name(lane))
+    ["AUTH" | "OPEN" | "ROLL" | "CORRECT" | "SIGN" | "SHOW" | "FOLLOW", ..] =>
+      fail Refusal.bad_arguments
     else => fail Refusal.unknown_command
   }
 }

@@ -9,6 +9,7 @@ pub table Refusal      | ends_connection: Bool {
   unavailable          | true
   bad_arguments        | false
   forbidden            | false
+  no_such_lane         | false
   no_such_captain      | false
   same_captain         | false
   id_in_use            | false

@@ -3,13 +3,26 @@ import server/saved_state
 import server/store
 import ./access { Caller }
 import ./game { Entry, EntryNumber, Game, Lineup, Outcome }
-import ./names { GameKey }
+import ./names { GameKey, Name }
 import ./refusal { Refusal }
 
 pub type Command = open(Lineup) | record(EntryNumber, Entry) | sign(revision: Int)
 
-// Games are never removed, so they're kept on disk and not in memory.
-pub type State { games: store.Table<GameKey, Game, store.OnDisk> = store.Table() }
+// Each change to one of a lane's games is an update, and they're numbered from 1. A game is saved
+// with the number of its latest, which is how a follower finds what it hasn't been sent.
+pub data Sheet { game: Game, update: Int }
+
+data SheetIndexes { update: store.Index<(Name, Int)> }
+
+SheetIndexes is store.Indexes<GameKey, Sheet> {
+  fn add_keys(edit self, key: GameKey, sheet: Sheet) { @update.add((key.lane, sheet.update)) }
+}
+
+pub type State {
+  // Games are never removed, so they're kept on disk and not in memory.
+  games: store.Table<GameKey, Sheet, store.OnDisk, SheetIndexes> = store.Table(),
+  latest_updates: store.Table<Name, Int> = store.Table(),
+}
 
 pub State is store.Tables
 
@@ -18,13 +31,34 @@ pub const database = saved_state.Database<State>.new()
 pub State is saved_state.Stored {
   // Game's claims cover its methods. This also covers code that would replace or remove a row.
   fn rules(before: State, after: State, edit tx: saved_state.Tx) {
-    only_unlocked = after.games.all_old_rows(before.games, game => not game.is_locked())
+    only_unlocked = after.games.all_old_rows(before.games, sheet => not sheet.game.is_locked())
     is_kept = tx.keeps_rule("a locked game is never changed or removed", only_unlocked)
     proved require is_kept
   }
 }
 
-pub fn State.game(self, key: GameKey) -> Game { @games.get(key) else fail Refusal.no_such_game }
+// ## Reading
+
+pub fn State.game(self, key: GameKey) -> Game {
+  @games.get(key)?.game else fail Refusal.no_such_game
+}
+
+pub fn State.latest_update(self, lane: Name) -> Int { @latest_updates.get(lane) else 0 }
+
+// Returns the first `limit` of a lane's games that changed after `update`, oldest change first.
+pub fn State.updated_after(self, lane: Name, update: Int, limit: Size) -> List<(GameKey, Sheet)> {
+  if update >= @latest_update(lane) { return [] }  // A quiet lane costs no read of the disk.
+  @games.all_by(it => it.update).under(lane).after((lane, update)).limit(limit).to_list()
+}
+
+// Returns the update after which just a lane's latest `count` games have changed.
+pub fn State.update_before_latest(self, lane: Name, count: Size) -> Int {
+  latest = @games.all_by(it => it.update).under(lane).reversed().limit(count).values()
+  oldest = latest.last() else return 0
+  oldest.update - 1
+}
+
+// ## Changing
 
 pub fn State.run(edit self, caller: Caller, key: GameKey, command: Command) -> Outcome {
   // Only a captain signs, and only a lane's own terminal scores its games.
@@ -44,11 +78,11 @@ pub fn State.run(edit self, caller: Caller, key: GameKey, command: Command) -> O
 
 fn State.open(edit self, key: GameKey, lineup: Lineup) -> Outcome {
   if @games.get(key) is some(existing) {
-    if existing.lineup != lineup { fail Refusal.id_in_use }
+    if existing.game.lineup != lineup { fail Refusal.id_in_use }
     return :repeated
   }
 
-  @games.insert(key, Game(lineup))
+  @save(key, Game(lineup))
   :applied
 }
 
@@ -59,6 +93,12 @@ fn State.edit_game(
 ) -> Outcome {
   var game = @game(key)
   outcome = make_edit(edit game)
-  if outcome is :applied { @games.put(key, game) }
+  if outcome is :applied { @save(key, game) }
   outcome
+}
+
+fn State.save(edit self, key: GameKey, take game: Game) {
+  update = @latest_update(key.lane) + 1
+  @latest_updates.put(key.lane, update)
+  @games.put(key, Sheet { game, update })
 }

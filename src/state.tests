@@ -7,7 +7,7 @@ test "the store lets a game be removed only until both captains have signed" {
   if is_locked { _ = game.sign("bo", 12) }
 
   var before = State {}
-  before.games.insert(key, game)
+  before.save(key, game)
   var after = copy before, tx = saved_state.fake_tx("", Moment.epoch())
   after.games.remove(key)
   saved_state.run_rules(before, after, edit tx)

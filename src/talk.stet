@@ -5,6 +5,7 @@ import server/listener
 import server/rules
 import server/store
 import ./access { Caller, Roster }
+import ./following { Follower }
 import ./names { GameKey }
 import ./protocol { Request }
 import ./refusal { Refusal }
@@ -14,10 +15,11 @@ const max_line_size = 1_024
 
 pub const options: listener.Options = listener.Options {
   request_read_timeout: 30s,
+  memory_per_connection: 64 << 10,
   shutdown_timeout: 4s,
 }
 
-type Session { caller: Caller = :visitor }
+type Session { caller: Caller = :visitor, follower: Follower = Follower() }
 
 pub fn handle_connection(edit connection: listener.Connection, roster: Roster) {
   var session = Session {}
@@ -40,7 +42,7 @@ pub fn handle_connection(edit connection: listener.Connection, roster: Roster) {
 
 fn Session.take_turn(edit self, edit connection: listener.Connection, roster: Roster) {
   connection.mark_idle()  // A shutdown doesn't wait for a connection that is between requests.
-  line = connection.read_line(max_line_size)
+  line = @follower.next_line(edit connection, max_line_size)
   reply = @respond(edit connection, roster, protocol.parse(line))
   connection.send("{reply}\n")
 }
@@ -59,7 +61,14 @@ fn Session.respond(
     }
     :change(key, command) => change(roster, @caller, key, command)
     :show(key) => {
-      protocol.game_line(key, store.read_state(database.state(), state => state.game(key)))
+      game = store.read_state(database.state(), state => state.game(key))
+      "OK {protocol.game_line(key, game)}"
+    }
+    :follow(lane) => {
+      roster.check_lane(lane)
+      @follower.follow(lane)
+      connection.idle_timeout = forever  // A scoreboard only listens.
+      "OK"
     }
   }
 }
