@@ -1,6 +1,8 @@
 // These tests run the real main on a simulated network, disk and clock.
 import tasks
-import server/scenarios { checkpoint, close, power_loss, send_sigterm, start, wait, write_bytes }
+import server/scenarios {
+  checkpoint, close, power_loss, send_sigterm, set_disk_fault, start, wait, write_bytes,
+}
 
 with scenarios
 
@@ -278,5 +280,73 @@ test "a shutdown doesn't wait for an idle client" {
     expect since.exit_codes() == [0]
     elapsed_ms = checkpoint().at - since.at
     expect elapsed_ms < 1000
+  })
+}
+
+// This runs many times, with a crash, a power cut or a disk fault at each write in turn.
+test "whatever fails, a roll that was confirmed or shown is kept, and a resent one counts once" {
+  with_server(() => {
+    expect send("lane", "OPEN 7 g1 dee ann bo") == "OK"
+    _ = send("board", "FOLLOW 7")
+    (reply, pushed) =
+      simulate(() => tasks.all(() => send("lane", "ROLL 7 g1 1 4"), () => receive("board")))
+
+    connect_terminal("again")
+    second_reply = send("again", "ROLL 7 g1 1 4")
+    was_known = reply == "OK" or pushed.any(line => line.contains("rolls=4"))
+    expect second_reply == "OK repeat" or (second_reply == "OK" and not was_known)
+
+    power_loss()
+    start([])
+    expect shown("rolls") == "4"
+  })
+}
+
+test "whatever fails, a correction and the voiding of a signature are saved together" {
+  with_server(() => {
+    finish_game()
+    expect send("ann", "SIGN 7 g1 1") == "OK"
+    reply = simulate(() => send("lane", "CORRECT 7 g1 2 {strikes_then(9)}"))
+
+    ending = (shown("rolls"), shown("signed"))
+    expect ending == (strikes_then(9), "")
+      or (ending == (strikes_then(10), "ann") and reply != "OK")
+  })
+}
+
+test "neither a resend nor a scoreboard hears of a roll until it's on disk" {
+  with_server(() => {
+    expect send("lane", "OPEN 7 g1 dee ann bo") == "OK"
+    _ = send("board", "FOLLOW 7")
+    connect_terminal("again")
+
+    set_disk_fault(:slow(3s))
+    for name in ["lane", "again"] {
+      expect write_bytes(name, "ROLL 7 g1 1 4\n", 200ms).bytes() == ""
+    }
+
+    expect receive("board") == []
+
+    wait(20s)
+    expect receive("lane") == ["OK"] and receive("again") == ["OK repeat"]
+    expect receive("board").size == 1
+  })
+}
+
+test "a roll that can't be saved isn't confirmed or shown" {
+  with_server(() => {
+    expect send("lane", "OPEN 7 g1 dee ann bo") == "OK"
+    set_disk_fault(:full)
+    expect send("lane", "ROLL 7 g1 1 4") == "ERR unavailable"
+    expect shown("rolls") == ""
+  })
+}
+
+test "the server won't start if a terminal could sign, or a captain couldn't be named" {
+  with_server(() => {
+    send_sigterm()
+    since = checkpoint()
+    start([each("CAPTAINS=ann:{token_of("7")}", "CAPTAINS=ann/lee:{token_of("ann")}")])
+    expect since.exit_codes() == [2]
   })
 }
