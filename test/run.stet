@@ -1,0 +1,119 @@
+// A league night on the built server, for what a simulation can't show: real sockets, many clients,
+// the largest game, and a kill. It runs in an empty folder, with PROGRAM and PORT set.
+import exec
+import net
+import settings
+import tasks
+import server/listener { Connection }
+
+const lane_count = 40
+const games_per_lane = 15
+const rolls = [10, 7, 3, 9, 0, 10, 0, 8, 8, 2, 0, 6, 10, 10, 10, 8, 1]
+const totals = [20, 39, 48, 66, 74, 84, 90, 120, 148, 167]
+const rolls_needed = [3, 4, 5, 8, 8, 11, 12, 15, 16, 17]
+
+fn token_of(name: Str) -> Text { "the-secret-token-of-{name}" }
+
+fn token_list(names: [Text]) -> Text { names.map(name => "{name}:{token_of(name)}").join(",") }
+
+fn server_port() -> net.Port { settings.port("PORT") else panic("PORT isn't set") }
+
+fn start_server() -> exec.Child {
+  program = Env.get("PROGRAM") else panic("PROGRAM isn't set")
+  command = exec.any_program(program, ["--listen", "127.0.0.1:{server_port()}"])
+  lanes = exec.Variable {
+    name: "LANES",
+    value: token_list(List.filled_by(lane_count, lane => "{lane}")),
+  }
+
+  captains = exec.Variable { name: "CAPTAINS", value: token_list(["ann", "bo"]) }
+  :started(server) = exec.start(command, exec.Start {
+    output: :pipe,
+    error: :inherit,
+    env: [lanes, captains],
+  }) else panic("the server didn't start")
+
+  if Exec.stream(server, :output)?.next() is none { panic("the server didn't start") }
+  server
+}
+
+fn with_client<E>(first_request: Str, act: fn(edit Connection) fails E) {
+  socket = net.connect("127.0.0.1", server_port())
+  var client = listener.wrap_outgoing(socket.id(), 60s)
+  confirm(edit client, first_request)
+  act(edit client)
+}
+
+fn next_line(edit client: Connection) -> Text { client.read_line(1_024).utf8_lossy() }
+
+fn confirm(edit client: Connection, request: Str, expected: Str = "OK") {
+  client.send("{request}\n")
+  reply = next_line(edit client)
+  if reply != expected { panic("{request} gave {reply}") }
+}
+
+fn bowl_and_sign(lane: Int) {
+  with_client("AUTH lane {token_of("{lane}")}", terminal => {
+    for game in 0..games_per_lane {
+      confirm(edit terminal, "OPEN {lane} {game} dee ann bo")
+      for at, pins in rolls {
+        for reply in ["OK", "OK repeat"] {
+          confirm(edit terminal, "ROLL {lane} {game} {at + 1} {pins}", reply)
+        }
+      }
+    }
+  })
+
+  for name in ["ann", "bo"] {
+    with_client("AUTH captain {token_of(name)}", captain => {
+      for game in 0..games_per_lane { confirm(edit captain, "SIGN {lane} {game} {rolls.size}") }
+    })
+  }
+}
+
+// Checks the totals of every line that's pushed, until all of the lane's games are locked.
+fn follow(lane: Int) {
+  with_client("FOLLOW {lane}", board => {
+    var locked = 0
+    while locked < games_per_lane {
+      line = next_line(edit board)
+      revision = line.words().filter_map(word => word.strip_prefix("revision=")?.to_int())[0]
+      settled = totals[..rolls_needed.count(needed => needed <= revision)]
+      if not line.ends_with(" totals={settled.map(total => "{total}").join(",")}") {
+        panic("wrong totals: {line}")
+      }
+
+      if line.contains("status=locked") { locked += 1 }
+    }
+  })
+}
+
+fn fill_largest_game() {
+  name = "x".repeat(64)
+  longest = "{"5,".repeat(20)}5"
+  with_client("AUTH lane {token_of("0")}", terminal => {
+    confirm(edit terminal, "OPEN 0 {name} {name} ann bo".pad_end(1_024))
+    confirm(edit terminal, "CORRECT 0 {name} 1 {"0,".repeat(470)}0", "ERR impossible")
+    for number in 1..=1_000 {
+      confirm(edit terminal, "CORRECT 0 {name} {number} {longest}")
+    }
+
+    confirm(edit terminal, "CORRECT 0 {name} 1001 none", "ERR too_many_corrections")
+  })
+}
+
+fn main() {
+  server = start_server()
+  _ = tasks.map_index(lane_count, lane => tasks.all(() => follow(lane), () => bowl_and_sign(lane)))
+  fill_largest_game()
+  _ = exec.stop(server, :kill, 10s)
+
+  restarted = start_server()
+  follow(7)
+  with_client("AUTH lane {token_of("7")}", terminal => {
+    confirm(edit terminal, "ROLL 7 0 17 1", "OK repeat")
+    confirm(edit terminal, "CORRECT 7 0 18 none", "ERR locked")
+  })
+
+  if exec.stop(restarted, :term, 10s) is not :exited(0) { panic("the server didn't stop cleanly") }
+}
