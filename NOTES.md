@@ -15,3 +15,12 @@
 5. A captain's signature stands only on the finished game that they signed. A correction voids it.
 6. Nobody signs for a captain, and only a lane's own terminal scores its games.
 7. What the server has confirmed is never lost, even in a power cut.
+
+## Other rules
+- A correction voids a signature even if it leaves the rolls as they were.
+- A resend of an earlier roll or correction gets `OK repeat` even once the game is locked, and voids nothing.
+- A correction can make a finished game unfinished, and withdraws any total that it unsettles.
+- Nobody can unlock or remove a game, or change its bowler or captains. For a wrong name, open another game.
+- A scoreboard that falls behind skips to each game's latest state.
+- A connection that hasn't signed in or followed a lane is closed after a minute of silence.
+- The server won't start if two lanes or captains share a token.

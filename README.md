@@ -1,2 +1,98 @@
 # Lane frame score server
 A TCP server that collects bowling rolls from lane terminals, publishes frame totals once their bonuses are settled, and locks each game when both captains have signed it.
+
+## Running it
+Give each lane and each captain a random token, and start the server:
+
+    stet build
+    token() { od -An -N16 -tx1 /dev/urandom | tr -d ' '; }
+    export LANES="7:$(token),8:$(token)" CAPTAINS="ann:$(token),bo:$(token)"
+    echo "$LANES $CAPTAINS"
+    tmp/main --listen 127.0.0.1:9000
+
+Games are saved in the folder that `DATA` names, or in ./data. Tokens are read at startup, so keep them for the next one. They aren't encrypted on the wire, so run the server on a network that you trust.
+
+## A game
+Each name on the left is a connection. `>` is what it sends, and `<` what it receives.
+
+    lane  > AUTH lane TOKEN
+    lane  < OK
+    lane  > OPEN 7 jan6-dee-1 dee ann bo
+    lane  < OK
+    lane  > ROLL 7 jan6-dee-1 1 10
+    lane  < OK
+    lane  > ROLL 7 jan6-dee-1 2 7
+    lane  < OK
+    board > FOLLOW 7
+    board < OK
+    board < GAME 7 jan6-dee-1 bowler=dee captains=ann,bo revision=2 status=playing signed= rolls=10,7 totals=
+    lane  > ROLL 7 jan6-dee-1 3 2
+    lane  < OK
+    board < GAME 7 jan6-dee-1 bowler=dee captains=ann,bo revision=3 status=playing signed= rolls=10,7,2 totals=19,28
+    lane  > ROLL 7 jan6-dee-1 3 2
+    lane  < OK repeat
+    lane  > CORRECT 7 jan6-dee-1 4 10,7,3,9,0,10,0,8,8,2,0,6,10,10,10,8,1
+    lane  < OK
+    ann   > AUTH captain TOKEN
+    ann   < OK
+    ann   > SHOW 7 jan6-dee-1
+    ann   < OK GAME 7 jan6-dee-1 bowler=dee captains=ann,bo revision=4 status=finished signed= rolls=10,7,3,9,0,10,0,8,8,2,0,6,10,10,10,8,1 totals=20,39,48,66,74,84,90,120,148,167
+    ann   > SIGN 7 jan6-dee-1 4
+    ann   < OK
+    bo    > AUTH captain TOKEN
+    bo    < OK
+    bo    > SIGN 7 jan6-dee-1 4
+    bo    < OK
+    lane  > CORRECT 7 jan6-dee-1 5 none
+    lane  < ERR locked
+
+## Messages
+A request is a line of up to 1,024 bytes that ends in LF or CR LF. Each gets one reply, in order, which begins with `OK` or `ERR`. A name or an id is 1 to 64 ASCII letters, digits, `-`, `_` or `.`, and case matters.
+
+| Request | From | What it does |
+|-|-|-|
+| `AUTH lane token`, `AUTH captain token` | anyone | Signs the connection in as the token's owner. |
+| `OPEN lane id bowler captain captain` | the lane's terminal | Begins one bowler's game. A lane can have many going at once. An id is taken for good, so put the date in it. |
+| `ROLL lane id number pins` | the lane's terminal | Adds a roll of 0 to 10 pins. |
+| `CORRECT lane id number rolls` | the lane's terminal | Replaces all of the game's rolls with a list such as `10,7,3`, or with `none`, and voids any signature. |
+| `SIGN lane id revision` | one of the game's captains | Signs the finished game, as it stands at that revision. |
+| `SHOW lane id` | anyone | Replies with `OK` and the game's `GAME` line. |
+| `FOLLOW lane` | anyone | Sends a `GAME` line for the 50 games that changed last, and then whenever a game changes. Repeat it for more lanes. |
+
+A terminal numbers each game's rolls and corrections together, from 1, and the latest number is the game's `revision`. `totals` has the running total of each frame that's settled, and `status` is `playing`, `finished` or `locked`. A `GAME` line replaces all that was said of that game before.
+
+`OK` means that a change is on disk. **If no reply comes, reconnect, sign in and send the same line again.** The reply is `OK repeat` if it had already counted. A terminal that has lost count can get the revision from `SHOW`.
+
+| `ERR` | Why |
+|-|-|
+| `bad_arguments` | An argument is missing, extra, malformed or out of range. |
+| `forbidden` | The connection isn't signed in as the lane's terminal, or as one of the game's captains. |
+| `no_such_lane`, `no_such_captain`, `no_such_game` | The server doesn't know that name or id. |
+| `same_captain` | A game needs two different captains. |
+| `id_in_use` | The id belongs to a game with another bowler or other captains. |
+| `out_of_order` | An earlier number hasn't arrived. |
+| `conflict` | The number was used for a different roll or correction. |
+| `impossible` | The rolls couldn't have been bowled. |
+| `game_over` | The game has all of its rolls. |
+| `too_many_corrections` | The game has reached revision 1,000. |
+| `unfinished` | The game still needs a roll, so it can't be signed. |
+| `stale` | That isn't the game's latest revision. Look again before you sign. |
+| `locked` | Both captains have signed. |
+| `unknown_command`, `too_long`, `bad_token` | The line isn't a request, or the token is wrong. The connection is closed. |
+| `unavailable` | The server is overloaded or can't use its disk, and the connection is closed. Treat it as no reply. |
+
+## What's proved
+Of the scoring, in src/scoring.stet, against the rules as src/rulebook.stet words them:
+- A frame has a total exactly when every roll that it depends on is in. That total is right, and no later roll changes it.
+- Rolls are accepted as possible exactly when they could have been bowled.
+
+Of one game, in src/game.stet:
+- A roll or a correction that's sent again is confirmed again and changes nothing. One that's refused changes nothing either.
+- The next one is accepted exactly when it's possible, the game isn't locked and it isn't a correction over the limit. It then voids any signature.
+- The game's two captains, and nobody else, can sign its latest revision once it's finished, each for their own team.
+
+Of the saved games, in src/state.stet, assuming that the store works as documented:
+- A game that both captains have signed is never changed or removed.
+- Only a caller who is the lane's terminal can open, score or correct its games, and only a captain can sign.
+
+The rest is only tested. That includes reading and writing the messages, checking tokens, that a request reaches the right game under the right name, that scoreboards are sent the changes, and that what's confirmed survives crashes, power cuts and disk faults.
