@@ -75,7 +75,7 @@ pub fn Game.record(edit self, number: EntryNumber, entry: Entry) -> Outcome {
   spec has_room = entry is :roll(_) or old @entries.size < max_entries
   claim (succeeds and result is :applied)
     == (number == old @entries.size + 1
-      and not old @is_locked()
+      and not (old @has_home_signed and old @has_away_signed)
       and has_room
       and rulebook.can_be_bowled(rolls_after(old @rolls, entry)))
   claim if succeeds and result is :applied {
