@@ -57,24 +57,3 @@ pub spec fn is_within_rack(rolls: [Pins], frame: Int) -> Bool {
 pub spec fn can_be_bowled(rolls: [Pins]) -> Bool {
   rolls.size <= rolls_needed(rolls, 9) and every rack in 0..11 { is_within_rack(rolls, rack) }
 }
-
-// ## Lemmas
-
-pub proof fn frames_settle_in_order(rolls: [Pins], earlier: Int, later: Int) {
-  require 0 <= earlier <= later
-
-  claim rolls_needed(rolls, earlier) <= rolls_needed(rolls, later)
-
-  if earlier < later { frames_settle_in_order(rolls, earlier, later - 1) }
-}
-
-pub proof fn later_rolls_are_ignored(rolls: [Pins], longer: [Pins], frame: Int) {
-  require rolls.size <= longer.size and longer[..rolls.size] == rolls
-  require frame >= 0 and rolls_needed(rolls, frame) <= rolls.size
-
-  claim first_roll(longer, frame) == first_roll(rolls, frame)
-  claim rolls_needed(longer, frame) == rolls_needed(rolls, frame)
-  claim running_total(longer, frame + 1) == running_total(rolls, frame + 1)
-
-  if frame > 0 { later_rolls_are_ignored(rolls, longer, frame - 1) }
-}

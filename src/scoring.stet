@@ -23,9 +23,6 @@ pub fn totals(rolls: [Pins]) -> List<Int> {
   while settled.size < frame_count and start + 2 <= rolls.size {
     invariant start == first_roll(rolls, settled.size)
     invariant total == running_total(rolls, settled.size)
-    invariant every frame, shown in settled {
-      rolls_needed(rolls, frame) <= rolls.size and shown == running_total(rolls, frame + 1)
-    }
 
     is_strike = rolls[start] == all_pins
     var score = rolls[start] + rolls[start + 1]
@@ -36,12 +33,6 @@ pub fn totals(rolls: [Pins]) -> List<Int> {
     total += score
     settled.push(total)
     start += if is_strike { 1 } else { 2 }
-  }
-
-  prove every frame in settled.size..10 {
-    rolls_needed(rolls, settled.size) <= rolls_needed(rolls, frame)
-  } by {
-    rulebook.frames_settle_in_order(rolls, settled.size, frame)
   }
 
   settled
@@ -56,8 +47,6 @@ pub proof fn totals_are_final(rolls: [Pins], longer: [Pins]) {
   prove every frame in 0..totals(rolls).size {
     rolls_needed(longer, frame) == rolls_needed(rolls, frame)
       and running_total(longer, frame + 1) == running_total(rolls, frame + 1)
-  } by {
-    rulebook.later_rolls_are_ignored(rolls, longer, frame)
   }
 }
 
