@@ -38,6 +38,8 @@ pub type Game {
   claim @lineup.home != @lineup.away
   claim scoring.is_possible(@rolls)
   claim if @has_home_signed or @has_away_signed { scoring.is_finished(@rolls) }
+  // A game keeps its bowler and its captains.
+  claim every method { @lineup == old @lineup }
   // Once both captains have signed, nothing changes.
   claim every method {
     if old @has_home_signed and old @has_away_signed { identical(self, old self) }
@@ -50,8 +52,19 @@ pub type Game {
 pub Game is store.Row
 
 pub fn Game.new(lineup: Lineup) -> Game {
+  claim succeeds == (lineup.home != lineup.away)
+  claim if succeeds { result.is_new(lineup) }
+
   if lineup.home == lineup.away { fail Refusal.same_captain }
   Game { lineup }
+}
+
+pub spec fn Game.is_new(self, lineup: Lineup) -> Bool {
+  @lineup == lineup
+    and @rolls.size == 0
+    and @entries.size == 0
+    and not @has_home_signed
+    and not @has_away_signed
 }
 
 // The number of the latest entry.
@@ -60,6 +73,9 @@ pub fn Game.revision(self) -> Size { @entries.size }
 pub fn Game.is_locked(self) -> Bool { @has_home_signed and @has_away_signed }
 
 pub fn Game.status(self) -> Status {
+  claim (result is :locked) == (@has_home_signed and @has_away_signed)
+  claim (result is :playing) == (@rolls.size < rulebook.rolls_needed(@rolls, 9))
+
   if @is_locked() { :locked } else if scoring.is_finished(@rolls) { :finished } else { :playing }
 }
 
@@ -133,6 +149,9 @@ pub fn Game.sign(edit self, captain: Name, revision: Int) -> Outcome {
   claim @has_home_signed == (old @has_home_signed or (succeeds and captain == @lineup.home))
   claim @has_away_signed == (old @has_away_signed or (succeeds and captain == @lineup.away))
 
+  // It's a repeat exactly when it changes nothing. A refusal changes nothing either.
+  claim (fails or result is :repeated) == (self == old self)
+
   if captain != @lineup.home and captain != @lineup.away { fail Refusal.forbidden }
   if revision != @revision() { fail Refusal.stale }
   if not scoring.is_finished(@rolls) { fail Refusal.unfinished }
@@ -144,6 +163,12 @@ pub fn Game.sign(edit self, captain: Name, revision: Int) -> Outcome {
 }
 
 pub fn Game.signers(self) -> List<Name> {
+  claim every name: Name {
+    result.has(name)
+      == ((@has_home_signed and name == @lineup.home)
+        or (@has_away_signed and name == @lineup.away))
+  }
+
   var signers = List<Name>()
   if @has_home_signed { signers.push(@lineup.home) }
   if @has_away_signed { signers.push(@lineup.away) }

@@ -63,6 +63,12 @@ test "a game can't be signed until its last bonus roll is in" {
   expect game.sign("ann", 11) fails :unfinished
 }
 
+test "a game is still being played until its last roll, however many that takes" {
+  rolls = each(List.filled(12, Pins(10)), List.filled(20, Pins(4)), List.filled(21, Pins(5)))
+  for count in 0..rolls.size { expect game_with(rolls[..count]).status() == :playing }
+  expect game_with(rolls).status() == :finished
+}
+
 test "one captain can't lock a game by signing twice" {
   var game = game_with([10; 12])
   expect game.sign("ann", 12) == :applied
