@@ -34,7 +34,29 @@ pub State is saved_state.Stored {
     only_unlocked = after.games.all_old_rows(before.games, sheet => not sheet.game.is_locked())
     is_kept = tx.keeps_rule("a locked game is never changed or removed", only_unlocked)
     proved require is_kept
+
+    only_added_to = after.games.all_changes(before.games, (_, was, now) => is_continued(was, now))
+    is_nothing_lost = tx.keeps_rule("a saved game is only ever continued", only_added_to)
+    proved require is_nothing_lost
   }
+}
+
+// Whether a saved game stays saved, with its lineup and its entries. Its rolls change only with a
+// new entry, which voids the signatures, and nothing else takes one away.
+fn is_continued(saved: Sheet?, replacement: Sheet?) -> Bool {
+  was = saved?.game else return true
+  now = replacement?.game else return false
+  if now.lineup != was.lineup or now.entries.first_items(was.entries.size) != was.entries {
+    return false
+  }
+
+  if now.entries.size > was.entries.size {
+    return not now.has_home_signed and not now.has_away_signed
+  }
+
+  now.rolls == was.rolls
+    and (now.has_home_signed or not was.has_home_signed)
+    and (now.has_away_signed or not was.has_away_signed)
 }
 
 // ## Reading
