@@ -86,14 +86,7 @@ pub fn Game.record(edit self, number: EntryNumber, entry: Entry) -> Outcome {
   claim (succeeds and result is :repeated) == ((old @entries).get(number - 1) == entry)
   claim if fails or result is :repeated { identical(self, old self) }
 
-  // Until the game is locked, the next entry is accepted exactly when it could have been bowled,
-  // and there's room for it.
-  spec has_room = entry is :roll(_) or old @entries.size < max_entries
-  claim (succeeds and result is :applied)
-    == (number == old @entries.size + 1
-      and not (old @has_home_signed and old @has_away_signed)
-      and has_room
-      and rulebook.can_be_bowled(rolls_after(old @rolls, entry)))
+  claim (succeeds and result is :applied) == (old self).accepts_entry(number, entry)
   claim if succeeds and result is :applied {
     @entries == old @entries + [entry] and @rolls == rolls_after(old @rolls, entry)
   }
@@ -127,7 +120,17 @@ pub fn Game.record(edit self, number: EntryNumber, entry: Entry) -> Outcome {
   :applied
 }
 
-spec fn rolls_after(rolls: [Pins], entry: Entry) -> [Pins] {
+// Until the game is locked, the next entry is accepted exactly when it could have been bowled, and
+// there's room for it.
+pub spec fn Game.accepts_entry(self, number: Int, entry: Entry) -> Bool {
+  has_room = entry is :roll(_) or @entries.size < max_entries
+  number == @entries.size + 1
+    and not (@has_home_signed and @has_away_signed)
+    and has_room
+    and rulebook.can_be_bowled(rolls_after(@rolls, entry))
+}
+
+pub spec fn rolls_after(rolls: [Pins], entry: Entry) -> [Pins] {
   match entry {
     :roll(pins) => rolls + [pins]
     :correction(corrected) => corrected
@@ -139,11 +142,7 @@ spec fn rolls_after(rolls: [Pins], entry: Entry) -> [Pins] {
 // `revision` is the one that the captain looked at. Without it, a correction that arrived just
 // before the signature would be signed unseen.
 pub fn Game.sign(edit self, captain: Name, revision: Int) -> Outcome {
-  // The game's captains, and nobody else, can sign its latest revision once the last roll is in.
-  claim succeeds
-    == ((captain == old @lineup.home or captain == old @lineup.away)
-      and revision == old @entries.size
-      and old @rolls.size >= rulebook.rolls_needed(old @rolls, 9))
+  claim succeeds == (old self).accepts_signature(captain, revision)
 
   // A captain signs only for their own team.
   claim @has_home_signed == (old @has_home_signed or (succeeds and captain == @lineup.home))
@@ -160,6 +159,13 @@ pub fn Game.sign(edit self, captain: Name, revision: Int) -> Outcome {
   if has_signed { return :repeated }
   has_signed = true
   :applied
+}
+
+// The game's captains, and nobody else, can sign its latest revision once the last roll is in.
+pub spec fn Game.accepts_signature(self, captain: Name, revision: Int) -> Bool {
+  (captain == @lineup.home or captain == @lineup.away)
+    and revision == @entries.size
+    and @rolls.size >= rulebook.rolls_needed(@rolls, 9)
 }
 
 pub fn Game.signers(self) -> List<Name> {

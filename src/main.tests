@@ -61,7 +61,18 @@ test "a game is opened once, and outlasts a power cut" {
     start([])
     connect_terminal("again")
     expect send("again", "OPEN 7 g1 dee ann bo") == "OK repeat"
-    expect send("again", "OPEN 7 g1 eli ann bo") == "ERR id_in_use"
+    for lineup in ["eli ann bo", "dee cy bo", "dee ann cy", "dee bo ann"] {
+      expect send("again", "OPEN 7 g1 {lineup}") == "ERR id_in_use"
+    }
+  })
+}
+
+test "an OPEN that's sent again leaves the game's rolls and its signature as they were" {
+  with_server(() => {
+    finish_game()
+    expect send("ann", "SIGN 7 g1 1") == "OK"
+    expect send("lane", "OPEN 7 g1 dee ann bo") == "OK repeat"
+    expect shown("rolls") == strikes_then(10) and shown("signed") == "ann"
   })
 }
 

@@ -1,4 +1,6 @@
 // The saved games, and the commands that change them.
+part commands
+
 import server/saved_state
 import server/store
 import ./access { Caller }
@@ -62,6 +64,9 @@ fn is_continued(saved: Sheet?, replacement: Sheet?) -> Bool {
 // ## Reading
 
 pub fn State.game(self, key: GameKey) -> Game {
+  claim succeeds == (@games.row(key) is not none)
+  claim if succeeds { @games.row(key)?.game == result }
+
   @games.get(key)?.game else fail Refusal.no_such_game
 }
 
@@ -83,10 +88,25 @@ pub fn State.update_before_latest(self, lane: Name, count: Size) -> Int {
 // ## Changing
 
 pub fn State.run(edit self, caller: Caller, key: GameKey, command: Command) -> Outcome {
-  // Only a captain signs, and only a lane's own terminal scores its games.
-  claim if succeeds {
-    if command is :sign(_) { caller is :captain(_) } else { caller == :terminal(key.lane) }
+  spec was = (old @games).row(key)?.game
+  spec is_applied = succeeds and result is :applied
+
+  // A command is confirmed exactly when its caller may give it, and it's a repeat or acceptable.
+  claim succeeds
+    == (is_permitted(caller, key, command)
+      and (has_counted(was, caller, command) or is_acceptable(was, caller, command)))
+  claim if succeeds { (result is :repeated) == has_counted(was, caller, command) }
+
+  // It does what it says to its own game, and nothing to any other.
+  claim if is_applied {
+    @games.row(key) is some(sheet) and is_carried_out(was, sheet.game, caller, command)
   }
+
+  claim every other: GameKey {
+    if other != key { @games.row(other) == (old @games).row(other) }
+  }
+
+  claim if not is_applied { identical(self, old self) }
 
   match (caller, command) {
     (:terminal(lane), :open(lineup)) if lane == key.lane => @open(key, lineup)

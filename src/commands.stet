@@ -1,0 +1,49 @@
+// What each command has to do to its game, for claims only. `was` is the game as it's saved, or
+// none if there's no such game.
+part of state
+
+// The lane's terminal opens and scores its games, and captains sign them.
+spec fn is_permitted(caller: Caller, key: GameKey, command: Command) -> Bool {
+  if command is :sign(_) { caller is :captain(_) } else { caller == :terminal(key.lane) }
+}
+
+// Whether the game already holds just what the command asks for.
+spec fn has_counted(was: Game?, caller: Caller, command: Command) -> Bool {
+  saved = was else return false
+  match command {
+    :open(lineup) => saved.lineup == lineup
+    :record(number, entry) => saved.entries.get(number - 1) == entry
+    :sign(revision) => revision == saved.entries.size
+      and ((caller == :captain(saved.lineup.home) and saved.has_home_signed)
+        or (caller == :captain(saved.lineup.away) and saved.has_away_signed))
+  }
+}
+
+// Whether a command that hasn't counted yet has to be carried out.
+spec fn is_acceptable(was: Game?, caller: Caller, command: Command) -> Bool {
+  match command {
+    :open(lineup) => was is none and lineup.home != lineup.away
+    :record(number, entry) => was is some(saved) and saved.accepts_entry(number, entry)
+    :sign(revision) =>
+      was is some(saved) and caller is :captain(name) and saved.accepts_signature(name, revision)
+  }
+}
+
+// Whether `now` is the game once the command has been carried out.
+spec fn is_carried_out(was: Game?, now: Game, caller: Caller, command: Command) -> Bool {
+  match command {
+    :open(lineup) => now.is_new(lineup)
+    :record(_, entry) => was is some(saved)
+      and now.lineup == saved.lineup
+      and now.entries == saved.entries + [entry]
+      and now.rolls == game.rolls_after(saved.rolls, entry)
+      and not now.has_home_signed
+      and not now.has_away_signed
+    :sign(_) => was is some(saved)
+      and now.lineup == saved.lineup
+      and now.entries == saved.entries
+      and now.rolls == saved.rolls
+      and now.has_home_signed == (saved.has_home_signed or caller == :captain(saved.lineup.home))
+      and now.has_away_signed == (saved.has_away_signed or caller == :captain(saved.lineup.away))
+  }
+}
