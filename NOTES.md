@@ -21,6 +21,6 @@
 - A resend of an earlier roll or correction gets `OK repeat` even once the game is locked, and voids nothing.
 - A correction can make a finished game unfinished, and withdraws any total that it unsettles.
 - Nobody can unlock or remove a game, or change its bowler or captains. For a wrong name, open another game.
-- A scoreboard that falls behind skips to each game's latest state.
+- A scoreboard that falls behind skips to each game's latest state, and misses no game that changed, even if it follows the lane again. It's disconnected if the server can't send it anything for a minute.
 - A connection that hasn't signed in or followed a lane is closed after a minute of silence.
 - The server won't start if two lanes or captains share a token.

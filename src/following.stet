@@ -15,8 +15,11 @@ pub type Follower { last_sent: Map<Name, Int> = Map() }
 pub fn Follower.new() -> Follower { Follower {} }
 
 pub fn Follower.follow(edit self, lane: Name) {
-  @last_sent[lane] =
+  recent =
     store.read_state(database.state(), state => state.update_before_latest(lane, recent_games))
+
+  // A client that follows the lane already may be further behind, and is still owed those games.
+  @last_sent[lane] = min(recent, @last_sent.get(lane) else recent)
 }
 
 // Returns the client's next line, and sends it the games that change meanwhile.

@@ -228,6 +228,56 @@ test "a late scoreboard gets the latest fifty games, and an older one when it's 
   })
 }
 
+// Changes lane 7's game g1 until the scoreboard "board", which isn't reading, is far behind. That
+// leaves the game at revision 900.
+fn leave_board_behind() {
+  expect send("board", "FOLLOW 7") == "OK"
+  expect send("lane", "OPEN 7 g1 {"d".repeat(64)} ann bo") == "OK"
+  for batch in 0..30 {
+    lines = List.filled_by(30, i => "CORRECT 7 g1 {batch * 30 + i + 1} {strikes_then(10)}")
+    expect send("lane", lines.join("\n")).lines() == ["OK"; 30]
+  }
+}
+
+test "a scoreboard that falls behind holds nobody up, and skips to each game's latest state" {
+  with_server(() => {
+    leave_board_behind()
+    expect send("lane", "OPEN 7 g2 eli ann bo\nROLL 7 g2 1 4\nROLL 7 g2 2 5") == "OK\nOK\nOK"
+    expect send("lane", "CORRECT 7 g1 901 {strikes_then(9)}") == "OK"
+    latest = ["g2", "g1"].map(id => copy send("viewer", "SHOW 7 {id}").trim_prefix("OK "))
+
+    // It gets what was already on its way, in order, and then one line for each game.
+    lines = receive("board")
+    expect lines.last_items(2) == latest
+    revisions = lines[..lines.size - 2].map(line => field(line, "revision").to_int() else -1)
+    expect revisions.size < 900 and revisions == List.filled_by(revisions.size, i => i)
+  })
+}
+
+test "a scoreboard that follows a lane again while it's behind misses no game" {
+  with_server(() => {
+    leave_board_behind()
+    for number in 2..=100 {
+      expect send("lane", "OPEN 7 g{number} b{number} ann bo") == "OK"
+    }
+
+    reply = send("board", "FOLLOW 7")
+    bowlers = reply.lines().filter(line => line != "OK").map(line => field(line, "bowler"))
+    expect Set.of(bowlers).size == 100
+
+    // Once it has caught up, following again gets it just the latest fifty.
+    expect send("board", "FOLLOW 7").lines().size == 1 + 50
+  })
+}
+
+test "a scoreboard that leaves its lines unread for a minute is disconnected" {
+  with_server(() => {
+    leave_board_behind()
+    wait(61s)
+    expect write_bytes("board", "", 1s).is_closed()
+  })
+}
+
 test "a scoreboard that joins as a roll arrives doesn't miss it" {
   with_server(() => {
     expect send("lane", "OPEN 7 g1 dee ann bo") == "OK"

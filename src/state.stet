@@ -108,6 +108,14 @@ pub fn State.run(edit self, caller: Caller, key: GameKey, command: Command) -> O
 
   claim if not is_applied { identical(self, old self) }
 
+  // The change is its lane's next update, which is where followers will look for it.
+  spec update = ((old @latest_updates).row(key.lane) else 0) + 1
+  claim if is_applied {
+    @games.row(key)?.update == update and @latest_updates.row(key.lane) == update
+  }
+
+  claim @latest_updates.differs_only_at(old @latest_updates, key.lane)
+
   match (caller, command) {
     (:terminal(lane), :open(lineup)) if lane == key.lane => @open(key, lineup)
     (:terminal(lane), :record(number, entry)) if lane == key.lane => {
