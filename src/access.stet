@@ -36,6 +36,21 @@ fn check_names(setting: Literal, tokens: config.Tokens) {
 }
 
 pub fn Roster.identify(self, socket: net.Conn, role: Role, token: Str) -> Caller {
+  // A caller is a terminal or a captain only by the library's word that its token is theirs.
+  claim before auth_throttle.verify_token_text(_, given, tokens) {
+    given == token and identical(tokens, if role is :lane { @lanes } else { @captains })
+  }
+
+  claim if succeeds {
+    any auth_throttle.verify_token_text(_, _, _) returned answer {
+      answer is :valid(owner) and match result {
+        :terminal(lane) => role is :lane and lane == owner
+        :captain(name) => role is :captain and name == owner
+        :visitor => false
+      }
+    }
+  }
+
   match role {
     :lane => :terminal(owner_of(socket, token, @lanes))
     :captain => :captain(owner_of(socket, token, @captains))
@@ -49,6 +64,8 @@ fn owner_of(socket: net.Conn, token: Str, tokens: config.Tokens) -> Name {
     :try_later => fail Refusal.unavailable
   }
 }
+
+pub spec fn Roster.has_captain(self, name: Name) -> Bool { @captains.has(name) }
 
 pub fn Roster.check_captain(self, name: Name) {
   if not @captains.has(name) { fail Refusal.no_such_captain }

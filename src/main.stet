@@ -13,6 +13,11 @@ import ./access { Roster }
 import ./state { database }
 import ./talk
 
+// No code goes round the functions whose claims say who may change a game, and how.
+claim never uses talk.change except [talk.handle_connection]
+claim never uses saved_state.Database.change except [talk.change]
+claim never uses state.State.save except [state.State.run]
+
 data Options is cli.Cli {
   listen: net.Address,  // where terminals, captains and scoreboards connect
 }

@@ -54,7 +54,10 @@ fn strikes_then(last_roll: Int) -> Text { "{"10,".repeat(11)}{last_roll}" }
 test "a game is opened once, and outlasts a power cut" {
   with_server(() => {
     expect send("lane", "OPEN 7 g1 dee ann ann") == "ERR same_captain"
-    expect send("lane", "OPEN 7 g1 dee ann bob") == "ERR no_such_captain"
+    for captains in ["ann bob", "anne bo", "7 bo"] {
+      expect send("lane", "OPEN 7 g1 dee {captains}") == "ERR no_such_captain"
+    }
+
     expect send("lane", "OPEN 7 g1 dee ann bo") == "OK"
 
     power_loss()
@@ -179,6 +182,15 @@ test "only the game's own captains can sign it" {
     }
 
     expect shown("signed") == ""
+  })
+}
+
+test "a connection that signs in again acts only as the new token's owner" {
+  with_server(() => {
+    finish_game()
+    expect send("lane", "AUTH captain {token_of("bo")}\nSIGN 7 g1 1") == "OK\nOK"
+    expect send("lane", "CORRECT 7 g1 2 none") == "ERR forbidden"
+    expect shown("signed") == "bo"
   })
 }
 

@@ -3,13 +3,14 @@ import error
 import net
 import server/listener
 import server/rules
+import server/saved_state
 import server/store
 import ./access { Caller, Roster }
 import ./following { Follower }
 import ./names { GameKey }
 import ./protocol { Request }
 import ./refusal { Refusal }
-import ./state { Command, database }
+import ./state { Command, State, database }
 
 const max_line_size = 1_024
 
@@ -22,8 +23,13 @@ pub const options: listener.Options = listener.Options {
 type Session { caller: Caller = :visitor, follower: Follower = Follower() }
 
 pub fn handle_connection(edit connection: listener.Connection, roster: Roster) {
+  // A change is made in the name of a token that this connection gave, or else as a visitor.
+  claim before change(_, caller, _, _) { is_signed_in_as(caller) }
+
   var session = Session {}
   loop {
+    invariant is_signed_in_as(session.caller)
+
     session.take_turn(edit connection, roster) catch e {
       refusal = match e {
         listener.EndReason(reason) => fail reason
@@ -40,6 +46,10 @@ pub fn handle_connection(edit connection: listener.Connection, roster: Roster) {
   }
 }
 
+spec fn is_signed_in_as(caller: Caller) -> Bool {
+  caller is :visitor or any Roster.identify(_, _, _, _) returned owner { owner == caller }
+}
+
 fn Session.take_turn(edit self, edit connection: listener.Connection, roster: Roster) {
   connection.mark_idle()  // A shutdown doesn't wait for a connection that is between requests.
   line = @follower.next_line(edit connection, max_line_size)
@@ -53,6 +63,10 @@ fn Session.respond(
   roster: Roster,
   request: Request,
 ) -> Text {
+  // The token that's checked and the change that's made are the ones in the request.
+  claim before Roster.identify(_, _, role, token) { request == :authenticate(role, token) }
+  claim before change(_, _, key, command) { request == :change(key, command) }
+
   match request {
     :authenticate(role, token) => {
       @caller = roster.identify(connection.socket, role, token)
@@ -74,7 +88,22 @@ fn Session.respond(
 }
 
 fn change(roster: Roster, caller: Caller, key: GameKey, command: Command) -> Text {
+  // The saved games are given this command and no other, and it's confirmed only if they took it.
+  claim before State.run(_, by, at, given) { by == caller and at == key and given == command }
+  claim if succeeds { saved_state.Database.change returned _ }
+  claim if succeeds {
+    any State.run(_, _, _, _) returned outcome {
+      result == if outcome is :applied { "OK" } else { "OK repeat" }
+    }
+  }
+
   // A game with a misspelled captain could never be signed.
+  claim before State.run(_, _, _, _) {
+    if command is :open(lineup) {
+      roster.has_captain(lineup.home) and roster.has_captain(lineup.away)
+    }
+  }
+
   if command is :open(lineup) {
     roster.check_captain(lineup.home)
     roster.check_captain(lineup.away)
