@@ -335,6 +335,35 @@ test "a quiet terminal and a quiet scoreboard stay connected" {
   })
 }
 
+test "a connection that hasn't signed in or followed a lane is closed after a minute of silence" {
+  with_server(() => {
+    expect send("stranger", each("SHOW 7 g1", "FOLLOW 9", "SIGN 7 g1 1")).starts_with("ERR")
+    connect_captain("ann")
+    expect not write_bytes("stranger", "", 59s).is_closed()
+
+    ending = write_bytes("stranger", "", 2s)
+    expect ending.is_closed() and ending.bytes() == ""
+
+    wait(5s)
+    expect send("ann", "SHOW 7 g1") == "ERR no_such_game"
+  })
+}
+
+test "a connection that never sends anything is closed after a minute" {
+  with_server(() => {
+    expect not write_bytes("silent", "", 59s).is_closed()
+    expect write_bytes("silent", "", 2s).is_closed()
+  })
+}
+
+test "a line that's left unfinished for 30 seconds closes the connection, and isn't run" {
+  with_server(() => {
+    expect not write_bytes("lane", "OPEN 7 g1 dee ann bo", 29s).is_closed()
+    expect write_bytes("lane", "", 2s).is_closed()
+    expect send("viewer", "SHOW 7 g1") == "ERR no_such_game"
+  })
+}
+
 test "a line that isn't a command closes the connection, and the lines after it aren't run" {
   with_server(() => {
     reply = write_bytes("stranger", "OPEN\r\nHELLO\nOPEN\n", 1s)
@@ -415,11 +444,18 @@ test "a roll that can't be saved isn't confirmed or shown" {
   })
 }
 
-test "the server won't start if a terminal could sign, or a captain couldn't be named" {
+test "the server won't start if a token is shared, or a lane or a captain couldn't be named" {
   with_server(() => {
     send_sigterm()
     since = checkpoint()
-    start([each("CAPTAINS=ann:{token_of("7")}", "CAPTAINS=ann/lee:{token_of("ann")}")])
+    setting = each(
+      "CAPTAINS=ann:{token_of("7")}",
+      "CAPTAINS=ann:{token_of("ann")},bo:{token_of("ann")}",
+      "LANES=7:{token_of("7")},8:{token_of("7")}",
+      "CAPTAINS=ann/lee:{token_of("ann")}",
+      "LANES=7/8:{token_of("7")}",
+    )
+    start([setting])
     expect since.exit_codes() == [2]
   })
 }
