@@ -1,7 +1,8 @@
 // These tests run the real main on a simulated network, disk and clock.
 import tasks
 import server/scenarios {
-  checkpoint, close, power_loss, send_sigterm, set_disk_fault, start, wait, write_bytes,
+  checkpoint, close, count_writes_containing, power_loss, send_sigterm, set_disk_fault, start, wait,
+  write_bytes,
 }
 
 with scenarios
@@ -323,6 +324,64 @@ test "a wrong token, or one for another role, closes the connection" {
       reply = write_bytes(token, "AUTH captain {token}\nSHOW 7 g1\n", 1s)
       expect reply.bytes() == "ERR bad_token\n" and reply.is_closed()
     }
+  })
+}
+
+// All that a client without a token can get the server to say, with each kind of request.
+fn outsiders_view() -> List<Text> {
+  requests = [
+    "AUTH lane guess",
+    "AUTH captain guess",
+    "AUTH captain the-secret-token-of-an",
+    "AUTH captain the-secret-token-of-anne",
+    "AUTH manager guess",
+    "OPEN 7 g2 dee ann bo",
+    "OPEN 7 g2 dee ann guess",
+    "ROLL 7 g1 2 4",
+    "CORRECT 7 g1 2 none",
+    "SIGN 7 g1 1",
+    "SHOW 7 g1",
+    "SHOW 7 g2",
+    "FOLLOW 7",
+    "FOLLOW 9",
+    "HELLO",
+  ]
+  requests.map(request => {
+    reply = send("outsider", request)
+    close("outsider")
+    reply
+  })
+}
+
+test "nothing that an outsider is sent depends on what the tokens are" {
+  with_server(() => {
+    finish_game()
+    expect send("ann", "SIGN 7 g1 1") == "OK"
+    seen = outsiders_view()
+
+    other = "x".repeat(20)
+    start(["LANES=7:{other}1,8:{other}22", "CAPTAINS=ann:{other}333,bo:{other}4,cy:{other}5"])
+    expect outsiders_view() == seen
+  })
+}
+
+test "a token is never sent back, logged, printed or saved, even from a line that's refused" {
+  since = checkpoint()
+  with_server(() => {
+    finish_game()
+    token = token_of("ann")
+    expect send("ann", "SIGN 7 g1 1") == "OK"
+    expect send("role", "AUTH lane {token}") == "ERR bad_token"
+    expect send("extra", "AUTH captain ann {token}") == "ERR bad_arguments"
+    expect send("typo", "auth captain {token}") == "ERR unknown_command"
+
+    // Nor does the server name a token that it refuses to start with.
+    start(["CAPTAINS=ann:{token},bo:{each(token, token_of("7"))}"])
+    expect since.exit_codes() == [0, 2]
+
+    secret = token_of("")  // Every token begins with this.
+    expect since.places_reached(secret) == [] and not since.output().contains(secret)
+    expect count_writes_containing(secret) == 0
   })
 }
 

@@ -26,6 +26,9 @@ pub fn handle_connection(edit connection: listener.Connection, roster: Roster) {
   // A change is made in the name of a token that this connection gave, or else as a visitor.
   claim before change(_, caller, _, _) { is_signed_in_as(caller) }
 
+  // It can't read the tokens, which are in the environment. The roster has only their hashes.
+  claim never uses Env
+
   var session = Session {}
   loop {
     invariant is_signed_in_as(session.caller)
