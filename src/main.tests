@@ -4,6 +4,8 @@ import server/scenarios {
   checkpoint, close, count_writes_containing, power_loss, send_sigterm, set_disk_fault, start, wait,
   write_bytes,
 }
+import ./model
+import ./scoring { Pins }
 
 with scenarios
 
@@ -516,5 +518,113 @@ test "the server won't start if a token is shared, or a lane or a captain couldn
     )
     start([setting])
     expect since.exit_codes() == [2]
+  })
+}
+
+// ## Against the model
+
+// Two games share a lane, and two share an id.
+table TestGame | lane: Str | id: Str {
+  first        | "7"       | "g1"
+  second       | "7"       | "g2"
+  next_door    | "8"       | "g1"
+}
+
+table TestRolls | list: Str {
+  empty         | "none"
+  one_short     | "4,4,4,4,4,4,4,4,4,4,4,4,4,4,4,4,4,4,6,4"
+  perfect       | "10,10,10,10,10,10,10,10,10,10,10,10"
+  mixed         | "10,7,3,9,0,10,0,8,8,2,0,6,10,10,10,8,1"
+  impossible    | "10,6,5"
+}
+
+type Captain = ann | bo | cy
+type Drift = Int where -1 <= it <= 1
+
+type Step =
+  | open(TestGame, home: Captain, away: Captain)
+  | roll(TestGame, Pins, Drift)
+  | correct(TestGame, TestRolls)
+  | sign(TestGame, Captain)
+  | sign_all(TestGame)
+  // An earlier request is sent again, by its own client or by any.
+  | resend(which: u8)
+  | replay(which: u8, by: u8)
+  | cut_power
+
+const clients: List<Text> = ["7", "8", "ann", "bo", "cy", "stranger"]
+
+// The real server and the model, which are sent the same requests. `sent` has each one's client.
+type Pair { model: model.Server, sent: List<(Text, Text)> = [] }
+
+fn TestGame.text(self) -> Text { "{@lane} {@id}" }
+
+fn connect_everyone() {
+  for lane in ["7", "8"] { connect_terminal(lane, lane) }
+  for captain in Captain.all { connect_captain(captain.name) }
+  _ = send("board", "FOLLOW 7\nFOLLOW 8")
+  for name in ["stranger", "viewer"] { expect send(name, "SHOW 7 g0") == "ERR no_such_game" }
+}
+
+fn Pair.ask(edit self, client: Str, request: Str) {
+  @sent.push((copy client, copy request))
+  expected = @model.reply(client, request)
+  expect send(client, request) == expected
+
+  // The scoreboard is sent the game if it changed, and nothing else.
+  name = request.words().list()[1..3].join(" ")
+  pushed: List<Text> = if expected == "OK" and @model.line(name) is some(line) {
+    [line]
+  } else {
+    []
+  }
+
+  expect receive("board") == pushed
+}
+
+fn Pair.take_step(edit self, step: Step) {
+  match step {
+    :open(game, home, away) => @ask(game.lane, "OPEN {game.text()} dee {home.name} {away.name}")
+    :roll(game, pins, drift) => {
+      number = max(@model.revision(game.text()) + 1 + drift, 1)
+      @ask(game.lane, "ROLL {game.text()} {number} {pins}")
+    }
+    :correct(game, rolls) => {
+      @ask(game.lane, "CORRECT {game.text()} {@model.revision(game.text()) + 1} {rolls.list}")
+    }
+    :sign(game, captain) => @ask(captain.name, "SIGN {game.text()} {@model.revision(game.text())}")
+    :sign_all(game) => for captain in Captain.all { @take_step(:sign(game, captain)) }
+    :resend(which) => {
+      (client, request) = @sent[Int(which) % @sent.size]
+      @ask(client, request)
+    }
+    :replay(which, by) => @ask(clients[Int(by) % clients.size], @sent[Int(which) % @sent.size].1)
+    :cut_power => {
+      power_loss()
+      start([])
+      for name in clients + ["board", "viewer"] { close(name) }
+      connect_everyone()
+    }
+  }
+}
+
+test "every reply, every push and every saved game agrees with the model" (steps: [Step; 24]) {
+  // These give the generated steps a finished game and an unfinished one to work on.
+  opening: List<Step> = [
+    :open(:first, :ann, :bo),
+    :correct(:first, :mixed),
+    :open(:next_door, :cy, :ann),
+    :correct(:next_door, :one_short),
+  ]
+  with_server(() => {
+    connect_everyone()
+    var pair = Pair { model: model.Server { captains: ["ann", "bo", "cy"] } }
+    for step in opening + steps + [:cut_power] {
+      pair.take_step(step)
+      for game in TestGame.all {
+        expected = pair.model.line(game.text()).map(line => "OK {line}") else "ERR no_such_game"
+        expect send("viewer", "SHOW {game.text()}") == expected
+      }
+    }
   })
 }

@@ -1,3 +1,5 @@
+import ./model { Card }
+
 fn repeated(count: Size, pins: Pins) -> List<Pins> { List.filled(count, pins) }
 
 // Nine frames of gutter balls, and then these rolls.
@@ -32,43 +34,18 @@ test "a roll can't knock down more pins than are standing" {
   expect is_possible(tenth([10, 6, 4])) and not is_possible(tenth([10, 6, 5]))
 }
 
-// A second way to score, which follows the pins one ball at a time and never looks ahead.
-data ModelFrame { score: Int = 0, rolls_owed: Int = 2 }
-data Model { frames: List<ModelFrame> = [ModelFrame {}], standing: Int = 10, is_fresh: Bool = true }
-
-fn Model.bowl(edit self, pins: Pins) {
-  for edit frame in @frames {
-    if frame.rolls_owed == 0 { continue }
-    earns_bonus = frame.score < 10 and frame.score + pins == 10
-    frame.score += pins
-    if not earns_bonus { frame.rolls_owed -= 1 }
-  }
-
-  @standing -= pins
-  @is_fresh = @standing == 0 or not @is_fresh
-  if @is_fresh {
-    @standing = 10
-    if @frames.size < 10 { @frames.push(ModelFrame {}) }
-  }
-}
-
-fn Model.totals(self) -> List<Int> {
-  scores = @frames.filter(frame => frame.rolls_owed == 0).map(frame => frame.score)
-  List.filled_by(scores.size, i => scores[..i + 1].sum())
-}
-
 test "every ball of a game is scored as the model scores it" (aims: [Pins; 21]) {
-  var model = Model {}, rolls = List<Pins>()
+  var card = Card {}, rolls = List<Pins>()
   loop {
-    is_over = model.frames.all(frame => frame.rolls_owed == 0)
-    expect totals(rolls) == model.totals() and is_finished(rolls) == is_over
+    is_over = card.is_over()
+    expect totals(rolls) == card.totals() and is_finished(rolls) == is_over
     for pins in 0..=10 {
-      expect is_possible(rolls + [Pins(pins)]) == (not is_over and pins <= model.standing)
+      expect is_possible(rolls + [Pins(pins)]) == (not is_over and pins <= card.standing)
     }
 
     if is_over { return }
-    hit: Pins = min(aims[rolls.size], model.standing)
-    model.bowl(hit)
+    hit: Pins = min(aims[rolls.size], card.standing)
+    card.bowl(hit)
     rolls.push(hit)
   }
 }
