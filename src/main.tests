@@ -477,6 +477,48 @@ test "whatever fails, a correction and the voiding of a signature are saved toge
   })
 }
 
+test "whatever fails, an OPEN that was confirmed is kept, and a resent one counts once" {
+  with_server(() => {
+    reply = simulate(() => send("lane", "OPEN 7 g1 dee ann bo"))
+
+    power_loss()
+    start([])
+    connect_terminal("again")
+    second_reply = send("again", "OPEN 7 g1 dee ann bo")
+    expect second_reply == "OK repeat" or (second_reply == "OK" and reply != "OK")
+    expect send("board", "FOLLOW 7").lines()[1..].map(line => field(line, "bowler")) == ["dee"]
+  })
+}
+
+test "whatever fails, a game whose second signature was confirmed or shown stays locked" {
+  with_server(() => {
+    finish_game()
+    expect send("ann", "SIGN 7 g1 1") == "OK"
+    _ = send("board", "FOLLOW 7")
+    (reply, pushed) =
+      simulate(() => tasks.all(() => send("bo", "SIGN 7 g1 1"), () => receive("board")))
+    was_known = reply == "OK" or pushed.any(line => line.contains("status=locked"))
+
+    power_loss()
+    start([])
+    connect_terminal("again")
+    ending = (shown("signed"), send("again", "CORRECT 7 g1 2 none"))
+    expect ending == ("ann,bo", "ERR locked") or (ending == ("ann", "OK") and not was_known)
+  })
+}
+
+test "SHOW doesn't tell of a roll until it's on disk" {
+  with_server(() => {
+    expect send("lane", "OPEN 7 g1 dee ann bo") == "OK"
+    set_disk_fault(:slow(3s))
+    expect write_bytes("lane", "ROLL 7 g1 1 4\n", 200ms).bytes() == ""
+    expect shown("rolls") == ""
+
+    wait(20s)
+    expect receive("lane") == ["OK"] and shown("rolls") == "4"
+  })
+}
+
 test "neither a resend nor a scoreboard hears of a roll until it's on disk" {
   with_server(() => {
     expect send("lane", "OPEN 7 g1 dee ann bo") == "OK"
