@@ -50,7 +50,27 @@ pub proof fn totals_are_final(rolls: [Pins], longer: [Pins]) {
   }
 }
 
-pub fn is_finished(rolls: [Pins]) -> Bool { totals(rolls).size == frame_count }
+// No frame takes points away, or is worth more than three strikes.
+pub proof fn totals_are_in_range(rolls: [Pins]) {
+  claim every frame, total in totals(rolls) {
+    0 <= total - (if frame == 0 { 0 } else { totals(rolls)[frame - 1] }) <= 30
+  }
+}
+
+pub fn is_finished(rolls: [Pins]) -> Bool {
+  claim result == (rolls.size >= rolls_needed(rolls, 9))
+
+  totals(rolls).size == frame_count
+}
+
+// No game is stuck short of its end, or goes on for ever: it takes a gutter ball until it's
+// finished, and that's within 21 rolls.
+pub proof fn game_can_be_finished(rolls: [Pins]) {
+  require rulebook.can_be_bowled(rolls)
+
+  claim rulebook.can_be_bowled(rolls + [0]) == not is_finished(rolls)
+  claim rolls.size <= 21
+}
 
 // Returns false if a roll knocks down more pins than were standing, or comes after the game's end.
 pub fn is_possible(rolls: [Pins]) -> Bool {
