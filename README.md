@@ -85,14 +85,37 @@ A terminal numbers each game's rolls and corrections together, from 1, and the l
 Of the scoring, in src/scoring.stet, against the rules as src/rulebook.stet words them:
 - A frame has a total exactly when every roll that it depends on is in. That total is right, and no later roll changes it.
 - Rolls are accepted as possible exactly when they could have been bowled.
+- A frame adds 0 to 30 to the total, and a possible game can always be bowled to its end, within 21 rolls.
 
 Of one game, in src/game.stet:
 - A roll or a correction that's sent again is confirmed again and changes nothing. One that's refused changes nothing either.
 - The next one is accepted exactly when it's possible, the game isn't locked and it isn't a correction over the limit. It then voids any signature.
 - The game's two captains, and nobody else, can sign its latest revision once it's finished, each for their own team.
+- Its status is `playing` exactly while it needs a roll, and `locked` exactly when both captains have signed. Its signers are just those who have signed.
 
-Of the saved games, in src/state.stet, assuming that the store works as documented:
-- A game that both captains have signed is never changed or removed.
-- Only a caller who is the lane's terminal can open, score or correct its games, and only a captain can sign.
+Of each `OPEN`, `ROLL`, `CORRECT` and `SIGN` that reaches the saved games, in src/state.stet and src/commands.stet:
+- Only the lane's terminal can open, score or correct its games, and only one of a game's captains can sign it.
+- From them, it's accepted exactly when it's a repeat or the rules above allow it. An `OPEN` is a repeat only with the same bowler and captains, and otherwise needs an unused id and two different captains.
+- It does just what it says to its own game, and changes no other. A signature goes under the caller's own name. A repeat or a refusal changes nothing.
+- Each change is numbered as its lane's next update, which is how scoreboards find it.
 
-The rest is only tested. That includes reading and writing the messages, checking tokens, that a request reaches the right game under the right name, that scoreboards are sent the changes, and that what's confirmed survives crashes, power cuts and disk faults.
+Of every change to the saved games, whatever code makes it. These are also checked as each change is saved:
+- A game that both captains have signed is never changed.
+- No game is removed, changes its bowler or captains, or loses a numbered roll or correction.
+- A game's rolls change only with a new roll or correction, which leaves no signature. Nothing else takes a signature away.
+
+Of a connection, in src/talk.stet and src/access.stet:
+- A change is made as the parsed request asks, in the name of a lane or a captain whose token that connection gave for that role.
+- It gets `OK` or `OK repeat` only once the store has taken it.
+- An `OPEN` reaches the saved games only if the server knows both of its captains.
+- The code that serves it can't read the environment, which holds the tokens.
+
+### Where the proofs stop
+They assume that Stet's store and its check of a token work as documented. They start at a parsed request, and end before a reply is sent. They say when a command is refused, but not with which `ERR`. They don't show that a connection passes every valid request on to the saved games.
+
+### What's only tested
+- Reading requests, writing `GAME` lines, and which `ERR` is given. Generated requests are compared with a plain model of the server, in src/model.tests.
+- That scoreboards are sent the changes, even when they fall behind.
+- That what's confirmed or shown survives crashes, power cuts and disk faults, and that requests which race each other end well.
+- Loading the tokens, refusing to start if one is shared, and closing silent connections.
+- That an outsider is sent the same lines whatever the tokens are, and that no token reaches the log or the disk. How long a reply takes isn't checked.
