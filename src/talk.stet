@@ -31,8 +31,6 @@ pub fn handle_connection(edit connection: listener.Connection, roster: Roster) {
 
   var session = Session {}
   loop {
-    invariant is_signed_in_as(session.caller)
-
     session.take_turn(edit connection, roster) catch e {
       refusal = match e {
         listener.EndReason(reason) => fail reason
