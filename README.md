@@ -106,7 +106,7 @@ Of every change to the saved games, whatever code makes it. These are also check
 
 Of a connection, in src/talk.stet and src/access.stet:
 - A change is made as the parsed request asks, in the name of a lane or a captain whose token that connection gave for that role.
-- It gets `OK` or `OK repeat` only once the store has taken it.
+- The reply to a change is `OK` or `OK repeat` only once the store has taken it.
 - An `OPEN` reaches the saved games only if the server knows both of its captains.
 - The code that serves it can't read the environment, which holds the tokens.
 

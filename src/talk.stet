@@ -68,6 +68,9 @@ fn Session.respond(
   claim before Roster.identify(_, _, role, token) { request == :authenticate(role, token) }
   claim before change(_, _, key, command) { request == :change(key, command) }
 
+  // Nothing confirms a change without making it.
+  claim if succeeds and request is :change(_, _) { change returned result }
+
   match request {
     :authenticate(role, token) => {
       @caller = roster.identify(connection.socket, role, token)
