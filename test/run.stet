@@ -1,5 +1,6 @@
 // A league night on the built server, for what a simulation can't show: real sockets, many clients,
-// the largest game, and a kill. It runs in an empty folder, with PROGRAM and PORT set.
+// a full server, the largest game, and a kill. It runs in an empty folder, with PROGRAM and PORT
+// set.
 import exec
 import net
 import settings
@@ -8,6 +9,7 @@ import server/listener { Connection }
 
 const lane_count = 40
 const games_per_lane = 15
+const max_files = 1_024  // This decides how many connections the server has room for.
 const rolls = [10, 7, 3, 9, 0, 10, 0, 8, 8, 2, 0, 6, 10, 10, 10, 8, 1]
 const totals = [20, 39, 48, 66, 74, 84, 90, 120, 148, 167]
 const rolls_needed = [3, 4, 5, 8, 8, 11, 12, 15, 16, 17]
@@ -20,7 +22,15 @@ fn server_port() -> net.Port { settings.port("PORT") else panic("PORT isn't set"
 
 fn start_server() -> exec.Child {
   program = Env.get("PROGRAM") else panic("PROGRAM isn't set")
-  command = exec.any_program(program, ["--listen", "127.0.0.1:{server_port()}"])
+  script = `ulimit -n "$1" && exec "$2" --listen "$3"`
+  command = exec.any_program("sh", [
+    "-c",
+    script,
+    "sh",
+    "{max_files}",
+    copy Str(program),
+    "127.0.0.1:{server_port()}",
+  ])
   lanes = exec.Variable {
     name: "LANES",
     value: token_list(List.filled_by(lane_count, lane => "{lane}")),
@@ -102,6 +112,26 @@ fn fill_largest_game() {
   })
 }
 
+// Strangers follow a lane until the server turns one away, and they all stay connected.
+fn sign_in_past_a_crowd() {
+  var crowd = List<net.Conn>()
+  loop {
+    socket = net.connect("127.0.0.1", server_port())
+    var stranger = listener.wrap_outgoing(socket.id(), 60s)
+    stranger.send("FOLLOW 0\n")
+    if next_line(edit stranger) == "ERR unavailable" { break }
+    crowd.push(socket)
+  }
+
+  if crowd.size < 2 * lane_count { panic("only {crowd.size} scoreboards got in") }
+  with_client("AUTH lane {token_of("1")}", terminal => {
+    confirm(edit terminal, "OPEN 1 crowded dee ann bo")
+    with_client("AUTH captain {token_of("ann")}", captain => {
+      confirm(edit captain, "SIGN 1 crowded 0", "ERR unfinished")
+    })
+  })
+}
+
 fn main() {
   server = start_server()
   _ = tasks.map_index(lane_count, lane => tasks.all(() => follow(lane), () => bowl_and_sign(lane)))
@@ -115,5 +145,6 @@ fn main() {
     confirm(edit terminal, "CORRECT 7 0 18 none", "ERR locked")
   })
 
+  sign_in_past_a_crowd()
   if exec.stop(restarted, :term, 10s) is not :exited(0) { panic("the server didn't stop cleanly") }
 }
