@@ -22,11 +22,11 @@ data Options is cli.Cli {
   listen: net.Address,  // where terminals, captains and scoreboards connect
 }
 
-fn serve(address: net.Address, roster: Roster) {
+fn serve(address: net.Address, limits: listener.Options, roster: Roster) {
   has_listened = listener.serve(
     address.host,
     address.port,
-    talk.options,
+    limits,
     port => Console.line("listening on {address.line_with_port(port)}"),
     connection => talk.handle_connection(edit connection, roster),
     talk.send_goodbye,
@@ -34,11 +34,13 @@ fn serve(address: net.Address, roster: Roster) {
   if not has_listened { tasks.quit(1) }
 }
 
-fn main() {
+fn run(limits: listener.Options) {
   system.private_file_modes()  // so that this machine's other users can't read what it saves
   options = cli.read<Options>("lanescore")
   roster = access.load_roster()
   with saved_state.Store = saved_state_disk.open(database) {
-    database.upkeep().run(() => serve(options.listen, roster))
+    database.upkeep().run(() => serve(options.listen, limits, roster))
   }
 }
+
+fn main() { run(talk.options) }

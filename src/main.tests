@@ -11,11 +11,15 @@ with scenarios
 
 fn token_of(name: Str) -> Text { "the-secret-token-of-{name}" }
 
-// Starts the server, with lane 7's terminal signed in on the connection named "lane".
-fn with_server(scenario: fn()) {
+fn server_settings() -> List<Text> {
   lanes = "LANES=7:{token_of("7")},8:{token_of("8")}"
   captains = "CAPTAINS=ann:{token_of("ann")},bo:{token_of("bo")},cy:{token_of("cy")}"
-  scenarios.run(main, settings: ["--listen", "127.0.0.1:8090", lanes, captains], () => {
+  ["--listen", "127.0.0.1:8090", lanes, captains]
+}
+
+// Starts the server, with lane 7's terminal signed in on the connection named "lane".
+fn with_server(scenario: fn()) {
+  scenarios.run(main, settings: server_settings().map(setting => setting[..]), () => {
     connect_terminal("lane")
     scenario()
   })
@@ -560,6 +564,46 @@ test "the server won't start if a token is shared, or a lane or a captain couldn
     )
     start([setting])
     expect since.exit_codes() == [2]
+  })
+}
+
+// ## A full server
+
+const small_size = 40
+
+fn small_main() -> u8 {
+  run(listener.Options { ..talk.options, max_connections: small_size }) catch _ { return 1 }
+  0
+}
+
+fn with_small_server(scenario: fn()) {
+  scenarios.run(small_main, settings: server_settings().map(setting => setting[..]), scenario)
+}
+
+// What a client without a token can do.
+table Intrusion | sent: Str {
+  silence       | ""
+  half_a_line   | "AUTH lane "
+  follow        | "FOLLOW 7\n"
+  follow_wrong  | "FOLLOW 9\n"
+  show          | "SHOW 7 g1\n"
+  change        | "ROLL 7 g1 1 4\n"
+  malformed     | "ROLL\n"
+  no_token      | "AUTH lane\n"
+  wrong_token   | "AUTH lane guess\n"
+}
+
+test "however many strangers connect, and whatever they send, a game can be scored and signed" (
+  intrusions: [Intrusion; 3],
+) {
+  with_small_server(() => {
+    for number in 0..small_size * 3 {
+      _ = write_bytes("stranger{number}", intrusions[number % 3].sent, 100ms)
+    }
+
+    connect_terminal("lane")
+    finish_game()
+    for name in ["ann", "bo"] { expect send(name, "SIGN 7 g1 1") == "OK" }
   })
 }
 
