@@ -22,6 +22,7 @@
 - A correction can make a finished game unfinished, and withdraws any total that it unsettles.
 - Nobody can unlock or remove a game, or change its bowler or captains. For a wrong name, open another game.
 - A scoreboard that falls behind skips to each game's latest state, and misses no game that changed, even if it follows the lane again. It's disconnected if the server can't send it anything for a minute.
+- Clients that haven't signed in get at most three quarters of the connections, so that terminals and captains can still get in. One more gets `ERR unavailable`, unless it begins with `AUTH`. A burst of new connections can still turn anyone away for a few seconds.
 - A connection that hasn't signed in or followed a lane is closed after a minute of silence.
 - Any connection is closed if it takes over 30 seconds to finish a line, and that line isn't run.
 - The server won't start if two lanes or captains share a token.

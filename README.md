@@ -117,5 +117,5 @@ They assume that Stet's store and its check of a token work as documented. They 
 - Reading requests, writing `GAME` lines, and which `ERR` is given. Generated requests are compared with a plain model of the server, in src/model.tests.
 - That scoreboards are sent the changes, even when they fall behind.
 - That what's confirmed or shown survives crashes, power cuts and disk faults, and that requests which race each other end well.
-- Loading the tokens, refusing to start if one is shared, and closing silent connections.
+- Loading the tokens, refusing to start if one is shared, closing silent connections, and keeping room for terminals and captains.
 - That an outsider is sent the same lines whatever the tokens are, and that no token reaches the log or the disk. How long a reply takes isn't checked.

@@ -10,6 +10,7 @@ import server/listener
 import server/saved_state
 import server/saved_state_disk
 import ./access { Roster }
+import ./seats { Seats, Stand }
 import ./state { database }
 import ./talk
 
@@ -38,7 +39,8 @@ fn run(limits: listener.Options) {
   system.private_file_modes()  // so that this machine's other users can't read what it saves
   options = cli.read<Options>("lanescore")
   roster = access.load_roster()
-  with saved_state.Store = saved_state_disk.open(database) {
+  with saved_state.Store = saved_state_disk.open(database),
+      Seats = Stand(limits.effective_max_connections()) {
     database.upkeep().run(() => serve(options.listen, limits, roster))
   }
 }

@@ -607,6 +607,45 @@ test "however many strangers connect, and whatever they send, a game can be scor
   })
 }
 
+test "scoreboards that arrive at once get three quarters of the connections, and no more" {
+  with_small_server(() => {
+    replies = simulate(only: [], () => tasks.map_index(32, i => send("board{i}", "FOLLOW 7")))
+    expect replies.count(reply => reply == "OK") == 30
+    expect replies.count(reply => reply == "ERR unavailable") == 2
+  })
+}
+
+test "a visitor makes room for one other when it signs in or its connection ends" {
+  with_small_server(() => {
+    for number in 0..30 { expect send("board{number}", "FOLLOW 7") == "OK" }
+    refused = write_bytes("early", "FOLLOW 7\n", 1s)
+    expect refused.bytes() == "ERR unavailable\n" and refused.is_closed()
+
+    // A visitor that's already there needs no more room.
+    expect send("board0", "SHOW 7 g1") == "ERR no_such_game"
+
+    match each("leave", "sign in", "misspeak", "stall") {
+      "leave" => close("board0")
+      "sign in" => connect_terminal("board0")
+      "misspeak" => expect send("board0", "HELLO") == "ERR unknown_command"
+      else => expect write_bytes("board0", "SHOW", 31s).is_closed()
+    }
+
+    wait(1s)
+    expect send("next", "FOLLOW 7") == "OK"
+    expect send("late", "FOLLOW 7") == "ERR unavailable"
+  })
+}
+
+test "clients that have signed in can use every connection, even to follow a lane" {
+  with_small_server(() => {
+    for number in 0..small_size {
+      connect_terminal("lane{number}")
+      expect send("lane{number}", "FOLLOW 7") == "OK"
+    }
+  })
+}
+
 // ## Against the model
 
 // Two games share a lane, and two share an id.

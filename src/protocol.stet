@@ -39,6 +39,11 @@ pub fn parse(line: [u8]) -> Request {
   }
 }
 
+pub fn is_sign_in(line: [u8]) -> Bool {
+  request = parse(line) catch _ { return false }
+  request is :authenticate(_, _)
+}
+
 fn parse_name(word: Str) -> Name { Name.of(word) else fail Refusal.bad_arguments }
 
 fn parse_key(lane: Str, id: Str) -> GameKey {

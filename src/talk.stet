@@ -10,6 +10,7 @@ import ./following { Follower }
 import ./names { GameKey }
 import ./protocol { Request }
 import ./refusal { Refusal }
+import ./seats { Seat }
 import ./state { Command, State, database }
 
 const max_line_size = 1_024
@@ -20,7 +21,7 @@ pub const options: listener.Options = listener.Options {
   shutdown_timeout: 4s,
 }
 
-type Session { caller: Caller = :visitor, follower: Follower = Follower() }
+type Session { caller: Caller = :visitor, seat: Seat? = none, follower: Follower = Follower() }
 
 pub fn handle_connection(edit connection: listener.Connection, roster: Roster) {
   // A change is made in the name of a token that this connection gave, or else as a visitor.
@@ -54,6 +55,12 @@ spec fn is_signed_in_as(caller: Caller) -> Bool {
 fn Session.take_turn(edit self, edit connection: listener.Connection, roster: Roster) {
   connection.mark_idle()  // A shutdown doesn't wait for a connection that is between requests.
   line = @follower.next_line(edit connection, max_line_size)
+
+  // A visitor needs a seat for any line but an AUTH, which signs it in or ends the connection.
+  if @caller is :visitor and @seat is none and not protocol.is_sign_in(line) {
+    @seat = seats.find_seat()
+  }
+
   reply = @respond(edit connection, roster, protocol.parse(line))
   connection.send("{reply}\n")
 }
@@ -74,6 +81,7 @@ fn Session.respond(
   match request {
     :authenticate(role, token) => {
       @caller = roster.identify(connection.socket, role, token)
+      @seat = none
       connection.idle_timeout = forever  // A lane can be quiet for hours.
       "OK"
     }
