@@ -112,6 +112,23 @@ fn fill_largest_game() {
   })
 }
 
+// A script can fetch a lane's games by sending FOLLOW and closing its half of the connection.
+fn fetch_latest_games() {
+  with_client("AUTH lane {token_of("2")}", terminal => {
+    for game in 0..50 { confirm(edit terminal, "OPEN 2 late{game} dee ann bo") }
+  })
+
+  socket = net.connect("127.0.0.1", server_port())
+  var script = listener.wrap_outgoing(socket.id(), 60s)
+  script.send("FOLLOW 2\n")
+  Net.shutdown(socket)
+  if next_line(edit script) != "OK" { panic("FOLLOW was refused") }
+  for game in 0..50 {
+    line = next_line(edit script) catch _ { panic("only {game} games were sent") }
+    if not line.starts_with("GAME 2 late{game} ") { panic("game {game} was {line}") }
+  }
+}
+
 // Strangers follow a lane until the server turns one away, and they all stay connected.
 fn sign_in_past_a_crowd() {
   var crowd = List<net.Conn>()
@@ -145,6 +162,7 @@ fn main() {
     confirm(edit terminal, "CORRECT 7 0 18 none", "ERR locked")
   })
 
+  fetch_latest_games()
   sign_in_past_a_crowd()
   if exec.stop(restarted, :term, 10s) is not :exited(0) { panic("the server didn't stop cleanly") }
 }
