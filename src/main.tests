@@ -247,6 +247,27 @@ test "a late scoreboard gets the latest fifty games, and an older one when it's 
   })
 }
 
+type GameCount = Int where 0 <= it <= 70
+
+test "a scoreboard gets all of a lane's latest games before its next line is acted on" (
+  counts: [GameCount; 2],
+) {
+  // The last one ends the connection.
+  (next_line, reply) = each(("SHOW 7 g0", "ERR no_such_game"), ("QUIT", "ERR unknown_command"))
+  with_server(() => {
+    var expected = List<Text>()
+    for at, lane in ["7", "8"] {
+      connect_terminal("lane", lane)
+      ids = List.filled_by(counts[at], i => "g{i + 1}")
+      for id in ids { expect send("lane", "OPEN {lane} {id} dee ann bo") == "OK" }
+      expected += ["OK"] + ids.last_items(50).map(id => "GAME {lane} {id}")
+    }
+
+    lines = send("board", "FOLLOW 7\nFOLLOW 8\n{next_line}").lines()
+    expect lines.map(line => copy line.cut_text(" bowler=").0) == expected + [reply]
+  })
+}
+
 // Changes lane 7's game g1 until the scoreboard "board", which isn't reading, is far behind. That
 // leaves the game at revision 900.
 fn leave_board_behind() {
