@@ -57,7 +57,7 @@ A request is a line of up to 1,024 bytes that ends in LF or CR LF. Each gets one
 | `CORRECT lane id number rolls` | the lane's terminal | Replaces all of the game's rolls with a list such as `10,7,3`, or with `none`, and voids any signature. |
 | `SIGN lane id revision` | one of the game's captains | Signs the finished game, as it stands at that revision. |
 | `SHOW lane id` | anyone | Replies with `OK` and the game's `GAME` line. |
-| `FOLLOW lane` | anyone | Sends a `GAME` line for the 50 games that changed last, and then whenever a game changes. Repeat it for more lanes. |
+| `FOLLOW lane` | anyone | Sends a `GAME` line for the 50 games that changed last, before the next request is read, and then whenever a game changes. Repeat it for more lanes. |
 
 A terminal numbers each game's rolls and corrections together, from 1, and the latest number is the game's `revision`. `totals` has the running total of each frame that's settled, and `status` is `playing`, `finished` or `locked`. A `GAME` line replaces all that was said of that game before.
 

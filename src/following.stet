@@ -30,7 +30,13 @@ pub fn Follower.next_line(
 ) -> List<u8> {
   if @last_sent.is_empty() { return connection.read_line(max_size) }
   loop {
-    for lane in @last_sent.keys() { @send_batch(edit connection, lane) }
+    // A read may end the connection, so it comes only once the client has all that it's owed.
+    var may_have_more = false
+    for lane in @last_sent.keys() {
+      if @send_batch(edit connection, lane) == batch_size { may_have_more = true }
+    }
+
+    if may_have_more { continue }
 
     last_sent = @last_sent
     news = database.watch(state => last_sent.any((lane, sent) => state.latest_update(lane) > sent))
@@ -39,11 +45,14 @@ pub fn Follower.next_line(
   }
 }
 
-fn Follower.send_batch(edit self, edit connection: listener.Connection, lane: Name) {
+// Returns how many games it sent.
+fn Follower.send_batch(edit self, edit connection: listener.Connection, lane: Name) -> Size {
   sent = @last_sent[lane]
   sheets = store.read_state(database.state(), state => state.updated_after(lane, sent, batch_size))
   for (key, sheet) in sheets {
     connection.send("{protocol.game_line(key, sheet.game)}\n")
     @last_sent[lane] = sheet.update
   }
+
+  sheets.size
 }

@@ -310,6 +310,26 @@ test "a scoreboard that follows a lane again while it's behind misses no game" {
   })
 }
 
+test "a FOLLOW that was waiting to be read while a scoreboard fell behind makes it miss no game" {
+  with_server(() => {
+    // The slow OPEN keeps the replies from being read yet, so the server stops partway through
+    // them.
+    connect_terminal("board")
+    set_disk_fault(:slow(1s))
+    requests = "OPEN 7 g1 {"d".repeat(64)} ann bo\n" + "FOLLOW 7\n".repeat(2_000)
+    expect write_bytes("board", requests, 200ms).bytes() == ""
+    set_disk_fault(:ok)
+    wait(5s)
+
+    for number in 2..=100 {
+      expect send("lane", "OPEN 7 g{number} b{number} ann bo") == "OK"
+    }
+
+    bowlers = receive("board").filter(line => line != "OK").map(line => field(line, "bowler"))
+    expect Set.of(bowlers).size == 100
+  })
+}
+
 test "a scoreboard that leaves its lines unread for a minute is disconnected" {
   with_server(() => {
     leave_board_behind()
