@@ -77,6 +77,17 @@ test "a game is opened once, and outlasts a power cut" {
   })
 }
 
+test "an OPEN that has counted is still a repeat once one of its captains has left the league" {
+  with_server(() => {
+    expect send("lane", "OPEN 7 g1 dee ann cy") == "OK"
+
+    start(["CAPTAINS=ann:{token_of("ann")},bo:{token_of("bo")}"])
+    connect_terminal("again")
+    expect send("again", "OPEN 7 g1 dee ann cy") == "OK repeat"
+    expect send("again", "OPEN 7 g2 dee ann cy") == "ERR no_such_captain"
+  })
+}
+
 test "an OPEN that's sent again leaves the game's rolls and its signature as they were" {
   with_server(() => {
     finish_game()
@@ -360,6 +371,18 @@ test "only a lane's own terminal can score its games" {
     for client in ["stranger", "neighbor", "ann"] {
       for line in ["OPEN 7 g2 dee ann bo", "ROLL 7 g1 1 0", "CORRECT 7 g1 1 0"] {
         expect send(client, line) == "ERR forbidden"
+      }
+    }
+  })
+}
+
+test "only a lane's own terminal can learn from OPEN whether a captain exists" {
+  with_server(() => {
+    connect_terminal("neighbor", "8")
+    connect_captain("ann")
+    for client in ["stranger", "neighbor", "ann"] {
+      for captain in ["cy", "nobody"] {
+        expect send(client, "OPEN 7 g1 dee ann {captain}") == "ERR forbidden"
       }
     }
   })
