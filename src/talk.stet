@@ -75,6 +75,9 @@ fn Session.respond(
   claim before Roster.identify(_, _, role, token) { request == :authenticate(role, token) }
   claim before change(_, _, key, command) { request == :change(key, command) }
 
+  // Nothing refuses a change without asking the saved games, which alone know if it has counted.
+  claim if request is :change(_, _) { saved_state.Database.change called }
+
   // Nothing confirms a change without making it.
   claim if succeeds and request is :change(_, _) { change returned result }
 
@@ -102,6 +105,7 @@ fn Session.respond(
 fn change(roster: Roster, caller: Caller, key: GameKey, command: Command) -> Text {
   // The saved games are given this command and no other, and it's confirmed only if they took it.
   claim before State.run(_, by, at, given) { by == caller and at == key and given == command }
+  claim saved_state.Database.change called
   claim if succeeds { saved_state.Database.change returned _ }
   claim if succeeds {
     any State.run(_, _, _, _) returned outcome {
