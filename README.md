@@ -95,7 +95,7 @@ Of one game, in src/game.stet:
 
 Of each `OPEN`, `ROLL`, `CORRECT` and `SIGN` that reaches the saved games, in src/state.stet and src/commands.stet:
 - Only the lane's terminal can open, score or correct its games, and only one of a game's captains can sign it.
-- From them, it's accepted exactly when it's a repeat or the rules above allow it. An `OPEN` is a repeat only with the same bowler and captains, and otherwise needs an unused id and two different captains.
+- From them, it's accepted exactly when it's a repeat or the rules above allow it. An `OPEN` is a repeat only with the same bowler and captains, and otherwise needs an unused id and two different captains that the server knows.
 - It does just what it says to its own game, and changes no other. A signature goes under the caller's own name. A repeat or a refusal changes nothing.
 - Each change is numbered as its lane's next update, which is how scoreboards find it.
 
@@ -107,11 +107,11 @@ Of every change to the saved games, whatever code makes it. These are also check
 Of a connection, in src/talk.stet and src/access.stet:
 - A change is made as the parsed request asks, in the name of a lane or a captain whose token that connection gave for that role.
 - The reply to a change is `OK` or `OK repeat` only once the store has taken it.
-- An `OPEN` reaches the saved games only if the server knows both of its captains.
+- Once a change has been parsed, it's always handed to the store, so nothing else can refuse a repeat.
 - The code that serves it can't read the environment, which holds the tokens.
 
 ### Where the proofs stop
-They assume that Stet's store and its check of a token work as documented. They start at a parsed request, and end before a reply is sent. They say when a command is refused, but not with which `ERR`. They don't show that a connection passes every valid request on to the saved games.
+They assume that Stet's store and its check of a token work as documented. They start at a parsed request, and end before a reply is sent. They say when a command is refused, but not with which `ERR`.
 
 ### What's only tested
 - Reading requests, writing `GAME` lines, and which `ERR` is given. Generated requests are compared with a plain model of the server, in src/model.tests.

@@ -20,9 +20,12 @@ spec fn has_counted(was: Game?, caller: Caller, command: Command) -> Bool {
 }
 
 // Whether a command that hasn't counted yet has to be carried out.
-spec fn is_acceptable(was: Game?, caller: Caller, command: Command) -> Bool {
+spec fn is_acceptable(was: Game?, roster: Roster, caller: Caller, command: Command) -> Bool {
   match command {
-    :open(lineup) => was is none and lineup.home != lineup.away
+    :open(lineup) => was is none
+      and lineup.home != lineup.away
+      and roster.has_captain(lineup.home)
+      and roster.has_captain(lineup.away)
     :record(number, entry) => was is some(saved) and saved.accepts_entry(number, entry)
     :sign(revision) =>
       was is some(saved) and caller is :captain(name) and saved.accepts_signature(name, revision)

@@ -111,10 +111,6 @@ pub fn Server.line(self, name: Str) -> Text? {
 pub fn Server.reply(edit self, client: Str, request: Str) -> Text {
   words = request.words().map(word => copy word)
   (verb, lane, name) = (words[0], words[1], "{words[1]} {words[2]}")
-  if verb == "OPEN" and not words[4..].all(captain => @captains.has(captain)) {
-    return "ERR no_such_captain"
-  }
-
   is_allowed = if verb == "SIGN" { @captains.has(client) } else { client == lane }
   if not is_allowed { return "ERR forbidden" }
   if verb == "OPEN" { return @open(name, words[3], words[4..]) }
@@ -133,6 +129,7 @@ fn Server.open(edit self, name: Str, bowler: Str, captains: [Text]) -> Text {
     }
   }
 
+  if not captains.all(captain => @captains.has(captain)) { return "ERR no_such_captain" }
   if captains[0] == captains[1] { return "ERR same_captain" }
   @games[name] = Game { bowler, captains }
   "OK"

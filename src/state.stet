@@ -3,7 +3,7 @@ part commands
 
 import server/saved_state
 import server/store
-import ./access { Caller }
+import ./access { Caller, Roster }
 import ./game { Entry, EntryNumber, Game, Lineup, Outcome }
 import ./names { GameKey, Name }
 import ./refusal { Refusal }
@@ -87,14 +87,20 @@ pub fn State.update_before_latest(self, lane: Name, count: Size) -> Int {
 
 // ## Changing
 
-pub fn State.run(edit self, caller: Caller, key: GameKey, command: Command) -> Outcome {
+pub fn State.run(
+  edit self,
+  roster: Roster,
+  caller: Caller,
+  key: GameKey,
+  command: Command,
+) -> Outcome {
   spec was = (old @games).row(key)?.game
   spec is_applied = succeeds and result is :applied
 
   // A command is confirmed exactly when its caller may give it, and it's a repeat or acceptable.
   claim succeeds
     == (is_permitted(caller, key, command)
-      and (has_counted(was, caller, command) or is_acceptable(was, caller, command)))
+      and (has_counted(was, caller, command) or is_acceptable(was, roster, caller, command)))
   claim if succeeds { (result is :repeated) == has_counted(was, caller, command) }
 
   // It does what it says to its own game, and nothing to any other.
@@ -117,7 +123,7 @@ pub fn State.run(edit self, caller: Caller, key: GameKey, command: Command) -> O
   claim @latest_updates.differs_only_at(old @latest_updates, key.lane)
 
   match (caller, command) {
-    (:terminal(lane), :open(lineup)) if lane == key.lane => @open(key, lineup)
+    (:terminal(lane), :open(lineup)) if lane == key.lane => @open(roster, key, lineup)
     (:terminal(lane), :record(number, entry)) if lane == key.lane => {
       @edit_game(key, game => game.record(number, entry))
     }
@@ -126,12 +132,15 @@ pub fn State.run(edit self, caller: Caller, key: GameKey, command: Command) -> O
   }
 }
 
-fn State.open(edit self, key: GameKey, lineup: Lineup) -> Outcome {
+fn State.open(edit self, roster: Roster, key: GameKey, lineup: Lineup) -> Outcome {
   if @games.get(key) is some(existing) {
     if existing.game.lineup != lineup { fail Refusal.id_in_use }
     return :repeated
   }
 
+  // A game with a misspelled captain could never be signed.
+  roster.check_captain(lineup.home)
+  roster.check_captain(lineup.away)
   @save(key, Game(lineup))
   :applied
 }

@@ -104,28 +104,20 @@ fn Session.respond(
 
 fn change(roster: Roster, caller: Caller, key: GameKey, command: Command) -> Text {
   // The saved games are given this command and no other, and it's confirmed only if they took it.
-  claim before State.run(_, by, at, given) { by == caller and at == key and given == command }
+  claim before State.run(_, known, by, at, given) {
+    identical(known, roster) and by == caller and at == key and given == command
+  }
+
   claim saved_state.Database.change called
   claim if succeeds { saved_state.Database.change returned _ }
   claim if succeeds {
-    any State.run(_, _, _, _) returned outcome {
+    any State.run(_, _, _, _, _) returned outcome {
       result == if outcome is :applied { "OK" } else { "OK repeat" }
     }
   }
 
-  // A game with a misspelled captain could never be signed.
-  claim before State.run(_, _, _, _) {
-    if command is :open(lineup) {
-      roster.has_captain(lineup.home) and roster.has_captain(lineup.away)
-    }
-  }
-
-  if command is :open(lineup) {
-    roster.check_captain(lineup.home)
-    roster.check_captain(lineup.away)
-  }
-
-  outcome = database.change(rules.no_caller(), (state, _) => state.run(caller, key, command))
+  outcome =
+    database.change(rules.no_caller(), (state, _) => state.run(roster, caller, key, command))
   protocol.outcome_line(outcome)
 }
 
