@@ -63,21 +63,23 @@ A terminal numbers each game's rolls and corrections together, from 1, and the l
 
 `OK` means that a change is on disk. **If no reply comes, reconnect, sign in and send the same line again.** The reply is `OK repeat` if it had already counted. A terminal that has lost count can get the revision from `SHOW`.
 
+A request that's wrong in several ways gets the first of these that applies, down to `unfinished`.
+
 | `ERR` | Why |
 |-|-|
 | `bad_arguments` | An argument is missing, extra, malformed or out of range. |
 | `forbidden` | The connection isn't signed in as the lane's terminal, or as one of the game's captains. |
+| `id_in_use` | The id belongs to a game with another bowler or other captains. |
 | `no_such_lane`, `no_such_captain`, `no_such_game` | The server doesn't know that name or id. |
 | `same_captain` | A game needs two different captains. |
-| `id_in_use` | The id belongs to a game with another bowler or other captains. |
-| `out_of_order` | An earlier number hasn't arrived. |
 | `conflict` | The number was used for a different roll or correction. |
-| `impossible` | The rolls couldn't have been bowled. |
+| `locked` | Both captains have signed. |
+| `out_of_order` | An earlier number hasn't arrived. |
 | `game_over` | The game has all of its rolls. |
 | `too_many_corrections` | The game has reached revision 1,000. |
-| `unfinished` | The game still needs a roll, so it can't be signed. |
+| `impossible` | The rolls couldn't have been bowled. |
 | `stale` | That isn't the game's latest revision. Look again before you sign. |
-| `locked` | Both captains have signed. |
+| `unfinished` | The game still needs a roll, so it can't be signed. |
 | `unknown_command`, `too_long`, `bad_token` | The line isn't a request, or the token is wrong. The connection is closed. |
 | `unavailable` | The server is overloaded or can't use its disk, and the connection is closed. Treat it as no reply. |
 

@@ -55,6 +55,7 @@ test "a game that's out of corrections can still be bowled" {
   var game = game_with([])
   for number in 1..=1_000 { _ = game.record(number, :correction([1])) }
   expect game.record(1_001, :correction([2])) fails :too_many_corrections
+  expect game.record(1_001, :correction([9, 9])) fails :too_many_corrections
   expect game.record(1_001, :roll(2)) == :applied
 }
 

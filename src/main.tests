@@ -212,6 +212,33 @@ test "a connection that signs in again acts only as the new token's owner" {
   })
 }
 
+test "a request that's wrong in several ways gets the first ERR in README.md's table" {
+  with_server(() => {
+    finish_game()
+    connect_captain("cy")
+    requests = [
+      ("stranger", "ROLL 7 g1 2 11", "ERR bad_arguments"),
+      ("stranger", "ROLL 7 g2 1 4", "ERR forbidden"),
+      ("cy", "SIGN 7 g1 9", "ERR forbidden"),
+      ("lane", "OPEN 7 g1 dee nobody nobody", "ERR id_in_use"),
+      ("lane", "OPEN 7 g2 dee nobody nobody", "ERR no_such_captain"),
+      ("lane", "CORRECT 7 g1 1 9,9", "ERR conflict"),
+      ("lane", "ROLL 7 g1 9 4", "ERR out_of_order"),
+      ("lane", "CORRECT 7 g1 9 9,9", "ERR out_of_order"),
+      ("lane", "ROLL 7 g1 2 4", "ERR game_over"),
+      ("ann", "SIGN 7 g1 1", "OK"),
+      ("bo", "SIGN 7 g1 1", "OK"),
+      ("lane", "ROLL 7 g1 1 4", "ERR conflict"),
+      ("lane", "ROLL 7 g1 9 4", "ERR locked"),
+      ("lane", "ROLL 7 g1 2 4", "ERR locked"),
+      ("lane", "CORRECT 7 g1 2 9,9", "ERR locked"),
+      ("lane", "OPEN 7 g2 dee ann bo", "OK"),
+      ("ann", "SIGN 7 g2 9", "ERR stale"),
+    ]
+    for (client, request, reply) in requests { expect send(client, request) == reply }
+  })
+}
+
 test "a scoreboard is sent each change, with only the totals that are settled" {
   with_server(() => {
     expect send("board", "FOLLOW 9\nFOLLOW 7") == "ERR no_such_lane\nOK"

@@ -1,6 +1,5 @@
 // A slow, plain version of the server, written from SPEC.md and README.md. It calls none of the
-// server's code, so that one slip can't change both. Where several refusals fit a request, they
-// don't say which it gets, so this picks the same one as the server.
+// server's code, so that one slip can't change both.
 
 // ## Scoring
 
