@@ -3,9 +3,12 @@
 ## Open questions
 - **Is a game one bowler's, or a whole team's?** SPEC.md says that it has ten frames, so here it's one bowler's, and the captains sign each bowler's game.
 - **Is a frame's total its own score, or the running one?** Here it's the running total, as on a score sheet.
-- **Who says which captains sign a game?** Here the terminal names them when it opens the game, from the captains that the server knows.
-- **Can a game move between lanes?** Here it stays with the lane that opened it.
-- **Is the center's network trusted?** Tokens cross it as plain text, so whoever can read the traffic can sign as a captain.
+- **Who says which captains sign a game?** Here the terminal names them when it opens the game, from the captains that the server knows. It can name any two, even if neither is the bowler's captain or the opponent's.
+- **Can a game move between lanes?** Here it stays with the lane that opened it. If your teams swap lanes after each frame, as leagues often do, one terminal has to report for the pair, since the other gets `ERR forbidden`.
+- **Is the center's network trusted?** Tokens cross it as plain text, so whoever can read the traffic can sign as a captain. Wrong guesses from that network aren't slowed either, and a short token gets only a warning at startup, so a four-digit PIN is found in under a second. The server could refuse short tokens.
+- **Do captains share a device?** An `AUTH` that gets `ERR bad_arguments` leaves the connection signed in as it was, and there's no signing out. So if ann has signed in and bo mistypes his `AUTH`, his `SIGN` goes under her name. Any `AUTH` could sign the connection out first.
+- **Who signs for a captain who has left?** Here nobody can, so their unsigned games are never locked, unless their name is given a new token.
+- **Should a game ever run out of corrections?** SPEC.md refuses them only once it's locked. Here they also stop at revision 1,000, so a faulty terminal can leave a game that can't be put right, and that has to be opened again under a new id.
 
 ## Rules that must always hold
 1. A frame's total is never shown until every roll that it depends on is in, and is shown as soon as they are.
@@ -21,7 +24,7 @@
 - A resend of an earlier roll or correction gets `OK repeat` even once the game is locked, and voids nothing.
 - A correction can make a finished game unfinished, and withdraws any total that it unsettles.
 - Nobody can unlock or remove a game, or change its bowler or captains. For a wrong name, open another game.
-- A scoreboard that falls behind skips to each game's latest state, and misses no game that changed, even if it follows the lane again. It's disconnected if the server can't send it anything for a minute.
+- A scoreboard that falls behind skips to each game's latest state, and misses no game that changed, even if it follows the lane again. Its requests wait while it catches up. It's disconnected if the server can't send it anything for a minute.
 - Clients that haven't signed in get at most three quarters of the connections, so that terminals and captains can still get in. One more gets `ERR unavailable`, unless it begins with `AUTH`. A burst of new connections can still turn anyone away for a few seconds.
 - A connection that hasn't signed in or followed a lane is closed after a minute of silence.
 - Any connection is closed if it takes over 30 seconds to finish a line, and that line isn't run.

@@ -10,7 +10,7 @@ Give each lane and each captain a random token, and start the server:
     echo "$LANES $CAPTAINS"
     tmp/main --listen 127.0.0.1:9000
 
-Games are saved in the folder that `DATA` names, or in ./data. Tokens are read at startup, so keep them for the next one. They aren't encrypted on the wire, so run the server on a network that you trust.
+Games are saved in the folder that `DATA` names, or in ./data. A token can't contain a space, and has to fit in a request. Tokens are read at startup, so keep them for the next one. They aren't encrypted on the wire, so run the server on a network that you trust.
 
 ## A game
 Each name on the left is a connection. `>` is what it sends, and `<` what it receives.
@@ -61,7 +61,7 @@ A request is a line of up to 1,024 bytes that ends in LF or CR LF. Each gets one
 
 A terminal numbers each game's rolls and corrections together, from 1, and the latest number is the game's `revision`. `totals` has the running total of each frame that's settled, and `status` is `playing`, `finished` or `locked`. A `GAME` line replaces all that was said of that game before.
 
-`OK` means that a change is on disk. **If no reply comes, reconnect, sign in and send the same line again.** The reply is `OK repeat` if it had already counted. A terminal that has lost count can get the revision from `SHOW`.
+`OK` means that a change is on disk. **If no reply comes, reconnect, sign in and send the same line again.** The reply is `OK repeat` if it had already counted, though a signature that a correction has since voided gets `ERR stale`. A terminal that has lost count can get the revision from `SHOW`.
 
 A request that's wrong in several ways gets the first of these that applies, down to `unfinished`.
 
@@ -113,10 +113,12 @@ Of a connection, in src/talk.stet and src/access.stet:
 - The code that serves it can't read the environment, which holds the tokens.
 
 ### Where the proofs stop
-They assume that Stet's store and its check of a token work as documented. They start at a parsed request, and end before a reply is sent. They say when a command is refused, but not with which `ERR`.
+They assume that Stet's store and its check of a token work as documented. They start at a parsed request, and end before a reply is sent. They say when a command is refused, but not with which `ERR`. They take the limit on corrections from the code, whatever it is.
 
 ### What's only tested
-- Reading requests, writing `GAME` lines, and which `ERR` is given. Generated requests are compared with a plain model of the server, in src/model.tests.
+- Reading requests, which `ERR` is given, and that a `GAME` line shows the right game with its proved totals. Generated requests are compared with a plain model of the server, in src/model.tests.
+- That the limit on corrections is 1,000, and that the check made at each save catches what's listed above.
+- That a connection which signs in twice acts as the second token's owner, and no longer as the first.
 - That scoreboards are sent the changes, even when they fall behind.
 - That what's confirmed or shown survives crashes, power cuts and disk faults, and that requests which race each other end well.
 - Loading the tokens, refusing to start if one is shared, closing silent connections, and keeping room for terminals and captains.
