@@ -109,7 +109,7 @@ Of every change to the saved games, whatever code makes it. These are also check
 Of a connection, in src/talk.stet and src/access.stet:
 - A change is made as the parsed request asks, in the name of a lane or a captain whose token that connection gave for that role.
 - The reply to a change is `OK` or `OK repeat` only once the store has taken it.
-- Once a change has been parsed, it's always handed to the store, so nothing else can refuse a repeat.
+- The code that answers a parsed change always hands it to the store, even if it ends in a refusal.
 - The code that serves it can't read the environment, which holds the tokens.
 
 ### Where the proofs stop
