@@ -212,6 +212,44 @@ test "a connection that signs in again acts only as the new token's owner" {
   })
 }
 
+// Sends the lines in one write. The first has to be refused, and the connection then closed.
+fn expect_hang_up(connection: Str, lines: Str, refusal: Str = "bad_arguments") {
+  reply = write_bytes(connection, "{lines}\n", 1s)
+  expect reply.bytes().utf8_lossy() == "ERR {refusal}\n"
+  expect reply.is_closed()
+}
+
+test "a mistyped sign-in closes a captain's connection, so nothing is signed under their name" {
+  token = token_of("bo")
+  line = each("AUTH captian {token}", "AUTH", "AUTH {token}", "AUTH captain bo {token}")
+  with_server(() => {
+    finish_game()
+    expect_hang_up("ann", "{line}\nSIGN 7 g1 1")
+    expect shown("signed") == ""
+  })
+}
+
+test "a mistyped sign-in closes a terminal's connection, and one that hadn't signed in" {
+  with_server(() => {
+    finish_game()
+    expect_hang_up("lane", "AUTH lane\nCORRECT 7 g1 2 none")
+    expect shown("revision") == "1" and shown("totals").ends_with(",300")
+    expect_hang_up("new", "AUTH captain")
+  })
+}
+
+test "any other malformed request leaves the connection signed in, and captains can share it" {
+  with_server(() => {
+    finish_game()
+    expect send("ann", "SIGN 7 g1") == "ERR bad_arguments"
+    for line in ["SIGN 7 g1 1", "AUTH captain {token_of("bo")}", "SIGN 7 g1 1"] {
+      expect send("ann", line) == "OK"
+    }
+
+    expect shown("status") == "locked" and shown("signed") == "ann,bo"
+  })
+}
+
 test "a request that's wrong in several ways gets the first ERR in README.md's table" {
   with_server(() => {
     finish_game()
@@ -725,6 +763,13 @@ test "a visitor makes room for one other when it signs in or its connection ends
     wait(1s)
     expect send("next", "FOLLOW 7") == "OK"
     expect send("late", "FOLLOW 7") == "ERR unavailable"
+  })
+}
+
+test "a mistyped sign-in is told so even when there's no room for another visitor" {
+  with_small_server(() => {
+    for number in 0..30 { expect send("board{number}", "FOLLOW 7") == "OK" }
+    expect_hang_up("new", "AUTH captain")
   })
 }
 
