@@ -238,6 +238,47 @@ test "a mistyped sign-in closes a terminal's connection, and one that hadn't sig
   })
 }
 
+table AuthWord | sent: [u8] {
+  captain      | "captain"
+  lane         | "lane"
+  typo         | "captian"
+  owner        | "bo"
+  token        | "the-secret-token-of-bo"
+  guess        | "guess"
+  not_text     | [0xff, 0]
+  overlong     | [0x78; 1_024]
+}
+
+type AuthWords = List<AuthWord> where it.size <= 3
+
+test "whatever follows AUTH, the connection is then its token's owner's, or else it's closed" (
+  words: AuthWords,
+  is_padded: Bool,
+) {
+  gap = if is_padded { " \t" } else { " " }
+  var line = concat([if is_padded { gap } else { "" }, "AUTH"])
+  for word in words { line += concat([gap, word.sent]) }
+  client = each("ann", "lane", "new")
+  with_server(() => {
+    finish_game()
+    reply = write_bytes(client, concat([line, "\nSIGN 7 g1 1\nCORRECT 7 g1 2 none\n"]), 1s)
+    replies = reply.bytes().utf8_lossy()
+    if words == [:captain, :token] {
+      expect replies == "OK\nOK\nERR forbidden\n" and shown("signed") == "bo"
+    } else {
+      refusal = match words {
+        _ if words.has(:overlong) => "too_long"
+        [:captain | :lane, _] => "bad_token"
+        else => "bad_arguments"
+      }
+
+      expect replies == "ERR {refusal}\n" and reply.is_closed() and shown("signed") == ""
+    }
+
+    expect shown("revision") == "1"
+  })
+}
+
 test "any other malformed request leaves the connection signed in, and captains can share it" {
   with_server(() => {
     finish_game()

@@ -27,11 +27,21 @@ pub fn handle_connection(edit connection: listener.Connection, roster: Roster) {
   // A change is made in the name of a token that this connection gave, or else as a visitor.
   claim before change(_, caller, _, _) { is_signed_in_as(caller) }
 
+  // No sign-in outlasts a later AUTH line, whatever is wrong with that line.
+  claim before change(_, caller, _, _) { has_signed_in_since_each_auth(caller) }
+
+  // The token that's checked is the one on the line that was just read.
+  claim before Roster.identify(_, _, _, token) {
+    last Follower.next_line returned line and words_of(line).get(2) == token
+  }
+
   // It can't read the tokens, which are in the environment. The roster has only their hashes.
   claim never uses Env
 
   var session = Session {}
   loop {
+    invariant has_signed_in_since_each_auth(session.caller)
+
     session.take_turn(edit connection, roster) catch e {
       refusal = match e {
         listener.EndReason(reason) => fail reason
@@ -50,6 +60,17 @@ pub fn handle_connection(edit connection: listener.Connection, roster: Roster) {
 
 spec fn is_signed_in_as(caller: Caller) -> Bool {
   caller is :visitor or any Roster.identify(_, _, _, _) returned owner { owner == caller }
+}
+
+spec fn has_signed_in_since_each_auth(caller: Caller) -> Bool {
+  after Follower.next_line(_, _, _) returned line {
+    if words_of(line).first() == "AUTH" { last Roster.identify returned owner and owner == caller }
+  }
+}
+
+spec fn words_of(line: [u8]) -> List<Str> {
+  text = line.utf8_lossy()
+  if text.size <= Size.max_items() { text.words().list() } else { [] }  // No real text is longer.
 }
 
 fn Session.take_turn(edit self, edit connection: listener.Connection, roster: Roster) {
