@@ -51,7 +51,7 @@ A request is a line of up to 1,024 bytes that ends in LF or CR LF. Each gets one
 
 | Request | From | What it does |
 |-|-|-|
-| `AUTH lane token`, `AUTH captain token` | anyone | Signs the connection in as the token's owner. |
+| `AUTH lane token`, `AUTH captain token` | anyone | Signs the connection in as the token's owner. Any `ERR` closes the connection, and its later lines aren't run. To sign out, close it. |
 | `OPEN lane id bowler captain captain` | the lane's terminal | Begins one bowler's game. A lane can have many going at once. An id is taken for good, so put the date in it. |
 | `ROLL lane id number pins` | the lane's terminal | Adds a roll of 0 to 10 pins. |
 | `CORRECT lane id number rolls` | the lane's terminal | Replaces all of the game's rolls with a list such as `10,7,3`, or with `none`, and voids any signature. |
@@ -67,7 +67,7 @@ A request that's wrong in several ways gets the first of these that applies, dow
 
 | `ERR` | Why |
 |-|-|
-| `bad_arguments` | An argument is missing, extra, malformed or out of range. |
+| `bad_arguments` | An argument is missing, extra, malformed or out of range. The connection is closed only if the line's first word is `AUTH`. |
 | `forbidden` | The connection isn't signed in as the lane's terminal, or as one of the game's captains. |
 | `id_in_use` | The id belongs to a game with another bowler or other captains. |
 | `no_such_lane`, `no_such_captain`, `no_such_game` | The server doesn't know that name or id. |
@@ -108,17 +108,18 @@ Of every change to the saved games, whatever code makes it. These are also check
 
 Of a connection, in src/talk.stet and src/access.stet:
 - A change is made as the parsed request asks, in the name of a lane or a captain whose token that connection gave for that role.
+- Once it has sent a line whose first word is `AUTH`, it makes a change only if the token on the latest such line was accepted, and only as that token's owner.
 - The reply to a change is `OK` or `OK repeat` only once the store has taken it.
 - The code that answers a parsed change always hands it to the store, even if it ends in a refusal.
 - The code that serves it can't read the environment, which holds the tokens.
 
 ### Where the proofs stop
-They assume that Stet's store and its check of a token work as documented. They start at a parsed request, and end before a reply is sent. They say when a command is refused, but not with which `ERR`. They take the limit on corrections from the code, whatever it is.
+They assume that Stet's store and its check of a token work as documented. They start at a parsed request, or for a sign-in at the words of its line, and end before a reply is sent. They say when a command is refused, but not with which `ERR`. They take the limit on corrections from the code, whatever it is.
 
 ### What's only tested
 - Reading requests, which `ERR` is given, and that a `GAME` line shows the right game with its proved totals. Generated requests are compared with a plain model of the server, in src/model.tests.
 - That the limit on corrections is 1,000, and that the check made at each save catches what's listed above.
-- That a connection which signs in twice acts as the second token's owner, and no longer as the first.
+- That a right token is accepted, and that a refused `AUTH` gets its `ERR` and closes the connection.
 - That scoreboards are sent the changes, even when they fall behind.
 - That what's confirmed or shown survives crashes, power cuts and disk faults, and that requests which race each other end well.
 - Loading the tokens, refusing to start if one is shared, closing silent connections, and keeping room for terminals and captains.

@@ -39,10 +39,8 @@ pub fn parse(line: [u8]) -> Request {
   }
 }
 
-pub fn is_sign_in(line: [u8]) -> Bool {
-  request = parse(line) catch _ { return false }
-  request is :authenticate(_, _)
-}
+// Whether a line's first word is AUTH, even if the rest is malformed.
+pub fn is_sign_in(line: [u8]) -> Bool { line.utf8_lossy().words().first() == "AUTH" }
 
 fn parse_name(word: Str) -> Name { Name.of(word) else fail Refusal.bad_arguments }
 

@@ -1,7 +1,7 @@
 // Why a request was refused. The client gets "ERR" and the case's name, which README.md explains.
 //
 // After a line that isn't a command, the client may be speaking another protocol, so its later
-// lines mustn't be run.
+// lines mustn't be run. Any refusal of an AUTH line ends the connection too, whatever this says.
 pub table Refusal      | ends_connection: Bool {
   unknown_command      | true
   too_long             | true

@@ -30,9 +30,9 @@ pub fn handle_connection(edit connection: listener.Connection, roster: Roster) {
   // No sign-in outlasts a later AUTH line, whatever is wrong with that line.
   claim before change(_, caller, _, _) { has_signed_in_since_each_auth(caller) }
 
-  // The token that's checked is the one on the line that was just read.
+  // The token that's checked is the one on the AUTH line that was just read.
   claim before Roster.identify(_, _, _, token) {
-    last Follower.next_line returned line and words_of(line).get(2) == token
+    last Follower.next_line returned line and words_of(line) is ["AUTH", _, word] and word == token
   }
 
   // It can't read the tokens, which are in the environment. The roster has only their hashes.
@@ -53,7 +53,7 @@ pub fn handle_connection(edit connection: listener.Connection, roster: Roster) {
       }
 
       connection.send("{protocol.refusal_line(refusal)}\n")
-      if refusal.ends_connection { return }
+      return
     }
   }
 }
@@ -73,6 +73,7 @@ spec fn words_of(line: [u8]) -> List<Str> {
   if text.size <= Size.max_items() { text.words().list() } else { [] }  // No real text is longer.
 }
 
+// Reads a line and answers it. A failure ends the connection.
 fn Session.take_turn(edit self, edit connection: listener.Connection, roster: Roster) {
   connection.mark_idle()  // A shutdown doesn't wait for a connection that is between requests.
   line = @follower.next_line(edit connection, max_line_size)
@@ -82,7 +83,12 @@ fn Session.take_turn(edit self, edit connection: listener.Connection, roster: Ro
     @seat = seats.find_seat()
   }
 
-  reply = @respond(edit connection, roster, protocol.parse(line))
+  reply = @respond(edit connection, roster, protocol.parse(line)) catch Refusal(reason) {
+    // Otherwise a mistyped AUTH would leave its sender acting as whoever signed in before.
+    if reason.ends_connection or protocol.is_sign_in(line) { fail reason }
+    protocol.refusal_line(reason)
+  }
+
   connection.send("{reply}\n")
 }
 
