@@ -737,6 +737,32 @@ test "the server won't start if a token is shared, or a lane or a captain couldn
   })
 }
 
+// ## Tokens at startup
+
+// Starts the server with this value for a setting, which it has to refuse before it listens. Its
+// one message names the setting and the rule, and has none of `hidden`.
+fn expect_refusal(setting: Str, value: Str, hidden: [Text]) {
+  send_sigterm()
+  since = checkpoint()
+  start(["{setting}={value}"])
+  expect since.exit_codes() == [2] and since.output() == ""
+
+  [message] = since.log_lines() else panic("there should be one message")
+  expect message.contains("{setting}: ") and message.contains("a token has to be")
+  expect not hidden.any(text => message.contains(text))
+}
+
+test "the server won't start with a token that can be guessed" {
+  with_server(() => {
+    match each("pin", "json", "swapped", "lane") {
+      "pin" => expect_refusal("CAPTAINS", "ann:4821,bo:{token_of("bo")}", ["4821", "ann"])
+      "json" => expect_refusal("CAPTAINS", `{"4821":"ann"}`, ["4821", "ann"])
+      "swapped" => expect_refusal("CAPTAINS", "{token_of("ann")}:ann", ["secret", "ann"])
+      else => expect_refusal("LANES", "7:{"x".repeat(15)}", ["xx", "7"])
+    }
+  })
+}
+
 // ## A full server
 
 const small_size = 40
