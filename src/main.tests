@@ -1,4 +1,5 @@
 // These tests run the real main on a simulated network, disk and clock.
+import json
 import tasks
 import server/scenarios {
   checkpoint, close, count_writes_containing, power_loss, send_sigterm, set_disk_fault, start, wait,
@@ -761,6 +762,55 @@ test "the server won't start with a token that can be guessed" {
       else => expect_refusal("LANES", "7:{"x".repeat(15)}", ["xx", "7"])
     }
   })
+}
+
+table TestSetting | variable: Str | role: Str | owner: Str {
+  lanes           | "LANES"       | "lane"    | "7"
+  captains        | "CAPTAINS"    | "captain" | "ann"
+}
+
+type Spelling = pairs | plain_json | escaped_json
+type Position = Int where 0 <= it <= 2
+
+// Where a token stands among two good ones, and how they're all written.
+data Listing { setting: TestSetting, spelling: Spelling, position: Position }
+
+fn Listing.value(self, token: Str) -> Text {
+  var entries = ["other", @setting.owner].map(name => (name, token_of("spare-{name}")))
+  entries.insert(@position, (@setting.owner, copy token))
+  items = entries.map(((name, text)) => match @spelling {
+    :pairs => "{name}:{text}"
+    :plain_json => "{json.quote(text)}:\"{name}\""
+    :escaped_json => "\n \"{text.char_list().map(c => "\\u{Int(c).hex(4)}").join("")}\": \"{name}\""
+  })
+
+  if @spelling is :pairs { items.join(",") } else { " \{{items.join(",")}}" }
+}
+
+// The server has to start with a usable token, which then signs its owner in, and refuse any other.
+fn try_token(listing: Listing, token: Str, is_usable: Bool) {
+  setting = listing.setting
+  with_server(() => {
+    if not is_usable {
+      return expect_refusal(setting.variable, listing.value(token), ["zz", "secret", setting.owner])
+    }
+
+    finish_game()
+    start(["{setting.variable}={listing.value(token)}"])
+    request = if setting is :lanes { "ROLL 7 g1 2 0" } else { "SIGN 7 g1 1" }
+    expect send("owner", "AUTH {setting.role} {token}\n{request}")
+      == if setting is :lanes { "OK\nERR game_over" } else { "OK\nOK" }
+  })
+}
+
+type ShortCount = Int where 0 <= it <= 18
+
+test "however its tokens are written, the server starts only if each has 16 bytes" (
+  listing: Listing,
+  count: ShortCount,
+) {
+  token = each("z", "é", "z:").repeat(count)
+  try_token(listing, token, token.size >= 16)
 }
 
 // ## A full server
