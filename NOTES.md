@@ -5,7 +5,7 @@
 - **Is a frame's total its own score, or the running one?** Here it's the running total, as on a score sheet.
 - **Who says which captains sign a game?** Here the terminal names them when it opens the game, from the captains that the server knows. It can name any two, even if neither is the bowler's captain or the opponent's.
 - **Can a game move between lanes?** Here it stays with the lane that opened it. If your teams swap lanes after each frame, as leagues often do, one terminal has to report for the pair, since the other gets `ERR forbidden`.
-- **Is the center's network trusted?** Tokens cross it as plain text, so whoever can read the traffic can sign as a captain. Wrong guesses from that network aren't slowed either, and a short token gets only a warning at startup, so a four-digit PIN is found in under a second. The server could refuse short tokens.
+- **Is the center's network trusted?** Tokens cross it as plain text, so whoever can read the traffic can sign as a captain.
 - **Who signs for a captain who has left?** Here nobody can, so their unsigned games are never locked, unless their name is given a new token.
 - **Should a game ever run out of corrections?** SPEC.md refuses them only once it's locked. Here they also stop at revision 1,000, so a faulty terminal can leave a game that can't be put right, and that has to be opened again under a new id.
 
@@ -18,6 +18,8 @@
 6. Nobody signs for a captain, and only a lane's own terminal scores its games.
 7. What the server has confirmed is never lost, even in a power cut.
 8. After an `AUTH` line, a connection never acts as anyone but the owner of the token on that line.
+9. If the server starts, each of its tokens has at least 16 bytes.
+10. No token is ever printed, logged, saved or sent back.
 
 ## Other rules
 - A correction voids a signature even if it leaves the rolls as they were.

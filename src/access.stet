@@ -1,10 +1,13 @@
 // Who a client is. Each lane's terminal and each captain proves that with a token of its own.
+import json
 import net
 import settings
 import server/auth_throttle
 import server/config
 import ./names { Name }
 import ./refusal { Refusal }
+
+const min_token_size = 16
 
 pub type Role = lane | captain
 
@@ -15,16 +18,46 @@ pub type Caller = visitor | terminal(Name) | captain(Name)
 pub type Roster { lanes: config.Tokens, captains: config.Tokens }
 
 pub fn load_roster() -> Roster {
-  lanes = config.tokens_from_env("LANES")
-  captains = config.tokens_from_env("CAPTAINS")
-  check_names("LANES", lanes)
-  check_names("CAPTAINS", captains)
+  lanes = load_tokens("LANES")
+  captains = load_tokens("CAPTAINS")
   if lanes.overlaps(captains) {
     fail settings.invalid("CAPTAINS", "a token is also in LANES")
   }
 
   Roster { lanes, captains }
 }
+
+fn load_tokens(setting: Literal) -> config.Tokens {
+  check_tokens(setting)
+  tokens = config.tokens_from_env(setting)
+  check_names(setting, tokens)
+  tokens
+}
+
+// The library accepts more tokens than this server may, and keeps only their hashes, so this reads
+// the setting for itself. The message shows no name, since that may be a token in the wrong place.
+fn check_tokens(setting: Literal) {
+  value = settings.secret(setting) else return  // The library refuses one that isn't set.
+  if tokens_in(value.expose().exact_bytes()) is some(tokens) and tokens.all(is_usable) { return }
+  fail settings.invalid(
+    setting,
+    "list name:token pairs separated by commas, or map tokens to names in JSON; a token has to be at least {min_token_size} bytes",
+  )
+}
+
+// Reads either of the forms that config.tokens_from_env does. Returns none if it's in neither.
+fn tokens_in(value: [u8]) -> List<Text>? {
+  text = try value.utf8()
+  if text.trim_start().starts_with("\{") {
+    return json.parse(text).root().entries().map(member => copy member.name) catch _ { none }
+  }
+
+  var tokens = List<Text>()
+  for pair in text.split(',') { tokens.push(try pair.cut(':').1) }
+  tokens
+}
+
+fn is_usable(token: Str) -> Bool { token.size >= min_token_size }
 
 fn check_names(setting: Literal, tokens: config.Tokens) {
   if tokens.names().any(name => Name.of(name) is none) {
