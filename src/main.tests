@@ -764,6 +764,26 @@ test "the server won't start with a token that can be guessed" {
   })
 }
 
+test "the server won't start with a token that can never sign in" {
+  token = each("two words that are long enough", "x".repeat(1_001), "x".repeat(1_012))
+  hidden = token.words().map(word => copy word.first_bytes(8)) + ["ann"]
+  with_server(() => expect_refusal("CAPTAINS", "ann:{token}", hidden))
+}
+
+test "once its tokens are put right, the server starts with its games as they were" {
+  token = each("4821", "two words that are long enough", "x".repeat(1_001))
+  with_server(() => {
+    finish_game()
+    for name in ["ann", "bo"] { expect send(name, "SIGN 7 g1 1") == "OK" }
+    expect_refusal("CAPTAINS", "ann:{token}", [token])
+
+    (shortest, longest) = ("x".repeat(16), "x".repeat(1_000))
+    start(["LANES=7:{shortest}", "CAPTAINS=ann:{longest}"])
+    expect send("again", "AUTH lane {shortest}\nAUTH captain {longest}") == "OK\nOK"
+    expect shown("status") == "locked" and shown("signed") == "ann,bo"
+  })
+}
+
 table TestSetting | variable: Str | role: Str | owner: Str {
   lanes           | "LANES"       | "lane"    | "7"
   captains        | "CAPTAINS"    | "captain" | "ann"
