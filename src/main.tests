@@ -833,6 +833,41 @@ test "however its tokens are written, the server starts only if each has 16 byte
   try_token(listing, token, token.size >= 16)
 }
 
+type LongSize = Int where 997 <= it <= 1_030
+
+test "however its tokens are written, the server starts only if each has at most 1,000 bytes" (
+  listing: Listing,
+  size: LongSize,
+) {
+  ending = each("z", "é".repeat(400))
+  try_token(listing, "z".repeat(size - ending.size) + ending, size <= 1_000)
+}
+
+// Whether a token can have this character. The library refuses every ASCII control character.
+table Oddity | text: Str  | is_usable: Bool {
+  space      | " "        | false
+  tab        | "\t"       | false
+  line_feed  | "\n"       | false
+  carriage   | "\r"       | false
+  form_feed  | "\u{c}"    | false
+  escape     | "\u{1b}"   | false
+  delete     | "\u{7f}"   | false
+  colon      | ":"        | true
+  accent     | "é"        | true
+  no_break   | "\u{a0}"   | true
+  next_line  | "\u{85}"   | true
+  separator  | "\u{2028}" | true
+}
+
+test "however its tokens are written, the server starts only if each can sign its owner in" (
+  listing: Listing,
+  oddity: Oddity,
+  position: Position,
+) {
+  token = "z".repeat(8 * position) + oddity.text + "z".repeat(16 - 8 * position)
+  try_token(listing, token, oddity.is_usable)
+}
+
 // ## A full server
 
 const small_size = 40
