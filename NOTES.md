@@ -18,7 +18,7 @@
 6. Nobody signs for a captain, and only a lane's own terminal scores its games.
 7. What the server has confirmed is never lost, even in a power cut.
 8. After an `AUTH` line, a connection never acts as anyone but the owner of the token on that line.
-9. If the server starts, each of its tokens has at least 16 bytes.
+9. If the server starts, each of its tokens has at least 16 bytes and can sign its owner in.
 10. No token is ever printed, logged, saved or sent back.
 
 ## Other rules

@@ -10,7 +10,7 @@ Give each lane and each captain a random token, and start the server:
     echo "$LANES $CAPTAINS"
     tmp/main --listen 127.0.0.1:9000
 
-Games are saved in the folder that `DATA` names, or in ./data. A token has to be at least 16 bytes, or the server exits with code 2. It can't contain a space, and has to fit in a request. Tokens are read at startup, so keep them for the next one. They aren't encrypted on the wire, so run the server on a network that you trust.
+Games are saved in the folder that `DATA` names, or in ./data. A token has to be 16 to 1,000 bytes of UTF-8, with no spaces or ASCII control characters, or the server exits with code 2. Tokens are read at startup, so keep them for the next one. They aren't encrypted on the wire, so run the server on a network that you trust.
 
 ## A game
 Each name on the left is a connection. `>` is what it sends, and `<` what it receives.
@@ -122,5 +122,5 @@ They assume that Stet's store and its check of a token work as documented. They 
 - That a right token is accepted, and that a refused `AUTH` gets its `ERR` and closes the connection.
 - That scoreboards are sent the changes, even when they fall behind.
 - That what's confirmed or shown survives crashes, power cuts and disk faults, and that requests which race each other end well.
-- Loading the tokens, refusing to start if one is shared or short, closing silent connections, and keeping room for terminals and captains.
+- Loading the tokens, refusing to start if one is shared, is short or couldn't sign in, closing silent connections, and keeping room for terminals and captains.
 - That an outsider is sent the same lines whatever the tokens are, and that no token reaches the log or the disk. How long a reply takes isn't checked.

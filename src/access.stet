@@ -8,6 +8,7 @@ import ./names { Name }
 import ./refusal { Refusal }
 
 const min_token_size = 16
+const max_token_size = 1_000  // An AUTH line with one this long still fits in a request.
 
 pub type Role = lane | captain
 
@@ -41,7 +42,7 @@ fn check_tokens(setting: Literal) {
   if tokens_in(value.expose().exact_bytes()) is some(tokens) and tokens.all(is_usable) { return }
   fail settings.invalid(
     setting,
-    "list name:token pairs separated by commas, or map tokens to names in JSON; a token has to be at least {min_token_size} bytes",
+    "list name:token pairs separated by commas, or map tokens to names in JSON; a token has to be {min_token_size} to {max_token_size} bytes of UTF-8, with no spaces or control characters",
   )
 }
 
@@ -57,7 +58,10 @@ fn tokens_in(value: [u8]) -> List<Text>? {
   tokens
 }
 
-fn is_usable(token: Str) -> Bool { token.size >= min_token_size }
+// Whether a token is long enough, and can be sent as one word of an AUTH line.
+fn is_usable(token: Str) -> Bool {
+  min_token_size <= token.size <= max_token_size and token.bytes.all(b => b > ' ' and b != 0x7f)
+}
 
 fn check_names(setting: Literal, tokens: config.Tokens) {
   if tokens.names().any(name => Name.of(name) is none) {
