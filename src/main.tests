@@ -280,6 +280,18 @@ test "whatever follows AUTH, the connection is then its token's owner's, or else
   })
 }
 
+test "bytes that aren't UTF-8 don't pass for a token's replacement characters" {
+  token = "\u{fffd}".repeat(6)
+  with_server(() => {
+    finish_game()
+    start(["CAPTAINS=ann:{token}"])
+    reply = write_bytes("stranger", concat(["AUTH captain ", [0xff; 6], "\nSIGN 7 g1 1\n"]), 1s)
+    expect reply.bytes().utf8_lossy() == "ERR bad_token\n" and reply.is_closed()
+    expect shown("signed") == ""
+    expect send("owner", "AUTH captain {token}\nSIGN 7 g1 1") == "OK\nOK"
+  })
+}
+
 test "any other malformed request leaves the connection signed in, and captains can share it" {
   with_server(() => {
     finish_game()
