@@ -17,8 +17,13 @@ pub type Request =
 pub fn parse(line: [u8]) -> Request {
   text = line.utf8_lossy()
   match text.words().list() {
-    ["AUTH", role, token] =>
-      :authenticate(Role.from_name(role) else fail Refusal.bad_arguments, token)
+    ["AUTH", role_name, token] => {
+      role = Role.from_name(role_name) else fail Refusal.bad_arguments
+
+      // Every token is UTF-8, and one that had to be repaired isn't what the client sent.
+      if line.utf8() is none { fail Refusal.bad_token }
+      :authenticate(role, token)
+    }
     ["OPEN", lane, id, bowler, home, away] => {
       lineup = Lineup { bowler: parse_name(bowler), home: parse_name(home), away: parse_name(away) }
       :change(parse_key(lane, id), :open(lineup))
