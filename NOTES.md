@@ -1,14 +1,5 @@
 # Notes
 
-## Open questions
-- **Is a game one bowler's, or a whole team's?** SPEC.md says that it has ten frames, so here it's one bowler's, and the captains sign each bowler's game.
-- **Is a frame's total its own score, or the running one?** Here it's the running total, as on a score sheet.
-- **Who says which captains sign a game?** Here the terminal names them when it opens the game, from the captains that the server knows. It can name any two, even if neither is the bowler's captain or the opponent's.
-- **Can a game move between lanes?** Here it stays with the lane that opened it. If your teams swap lanes after each frame, as leagues often do, one terminal has to report for the pair, since the other gets `ERR forbidden`.
-- **Is the center's network trusted?** Tokens cross it as plain text, so whoever can read the traffic can sign as a captain.
-- **Who signs for a captain who has left?** Here nobody can, so their unsigned games are never locked, unless their name is given a new token.
-- **Should a game ever run out of corrections?** SPEC.md refuses them only once it's locked. Here they also stop at revision 1,000, so a faulty terminal can leave a game that can't be put right, and that has to be opened again under a new id.
-
 ## Rules that must always hold
 1. A frame's total is never shown until every roll that it depends on is in, and is shown as soon as they are.
 2. Every total that's shown is right for the rolls as they now stand, corrections included.
@@ -22,6 +13,11 @@
 10. No token is ever printed, logged, saved or sent back.
 
 ## Other rules
+- A game is one bowler's, and its totals are running totals.
+- The terminal names a game's two captains, which can be any two that the server knows. The game stays with the lane that opened it.
+- The center's network is trusted, and anyone on it may read scores.
+- When a captain leaves, the center gives that name a new token, for whoever takes over.
+- Corrections stop at revision 1,000.
 - A correction voids a signature even if it leaves the rolls as they were.
 - A resend of an earlier roll or correction gets `OK repeat` even once the game is locked, and voids nothing.
 - A correction can make a finished game unfinished, and withdraws any total that it unsettles.

@@ -213,6 +213,16 @@ test "a connection that signs in again acts only as the new token's owner" {
   })
 }
 
+test "once a captain's name has a new token, only that token signs their games" {
+  with_server(() => {
+    finish_game()
+    start(["CAPTAINS=ann:{token_of("successor")},bo:{token_of("bo")}"])
+    expect send("leaver", "AUTH captain {token_of("ann")}\nSIGN 7 g1 1") == "ERR bad_token"
+    expect send("successor", "AUTH captain {token_of("successor")}\nSIGN 7 g1 1") == "OK\nOK"
+    expect shown("signed") == "ann"
+  })
+}
+
 // Sends the lines in one write. The first has to be refused, and the connection then closed.
 fn expect_hang_up(connection: Str, lines: Str, refusal: Str = "bad_arguments") {
   reply = write_bytes(connection, "{lines}\n", 1s)
