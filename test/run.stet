@@ -14,7 +14,8 @@ const rolls = [10, 7, 3, 9, 0, 10, 0, 8, 8, 2, 0, 6, 10, 10, 10, 8, 1]
 const totals = [20, 39, 48, 66, 74, 84, 90, 120, 148, 167]
 const rolls_needed = [3, 4, 5, 8, 8, 11, 12, 15, 16, 17]
 
-fn token_of(name: Str) -> Text { "the-secret-token-of-{name}" }
+// Every token is as long as one can be.
+fn token_of(name: Str) -> Text { "the-secret-token-of-{name}-".pad_end(1_000, 'x') }
 
 fn token_list(names: [Text]) -> Text { names.map(name => "{name}:{token_of(name)}").join(",") }
 
@@ -129,6 +130,20 @@ fn fetch_latest_games() {
   }
 }
 
+// The refusal has to arrive, although the server closes the connection with lines still unread.
+fn mistype_a_sign_in() {
+  with_client("AUTH lane {token_of("3")}", terminal => {
+    terminal.send("AUTH lane\n{"OPEN 3 mistyped dee ann bo\n".repeat(1_000)}")
+    if next_line(edit terminal) != "ERR bad_arguments" { panic("a mistyped AUTH wasn't refused") }
+    line = next_line(edit terminal) catch _ { return }
+    panic("a mistyped AUTH was followed by {line}")
+  })
+
+  with_client("AUTH lane {token_of("3")}", terminal => {
+    confirm(edit terminal, "SHOW 3 mistyped", "ERR no_such_game")
+  })
+}
+
 // Strangers follow a lane until the server turns one away, and they all stay connected.
 fn sign_in_past_a_crowd() {
   var crowd = List<net.Conn>()
@@ -163,6 +178,7 @@ fn main() {
   })
 
   fetch_latest_games()
+  mistype_a_sign_in()
   sign_in_past_a_crowd()
   if exec.stop(restarted, :term, 10s) is not :exited(0) { panic("the server didn't stop cleanly") }
 }
