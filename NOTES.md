@@ -1,16 +1,24 @@
 # Notes
 
+## Open questions
+- Should a match's limit of 1,000 count its placings, or its revision? A game's corrections stop at revision 1,000, but rolls alone can take a large match past that. So for now it counts placings.
+
 ## Rules that must always hold
 1. A frame's total is never shown until every roll that it depends on is in, and is shown as soon as they are.
 2. Every total that's shown is right for the rolls as they now stand, corrections included.
-3. A roll or a correction that's sent again counts only once.
+3. A roll, a correction or a placing that's sent again counts only once.
 4. Once both captains have signed, the game never changes.
 5. A captain's signature stands only on the finished game that they signed. A correction voids it.
-6. Nobody signs for a captain, and only a lane's own terminal scores its games.
+6. Nobody signs for a captain, and only a lane's own terminal scores its games and fills its matches' places.
 7. What the server has confirmed is never lost, even in a power cut.
 8. After an `AUTH` line, a connection never acts as anyone but the owner of the token on that line.
 9. If the server starts, each of its tokens has at least 16 bytes and can sign its owner in.
 10. No token is ever printed, logged, saved or sent back.
+11. A match's scores and points are right for its places and games as they now stand, and an unfinished round gives no points.
+12. A signature on a match stands only on what that captain signed. A placing voids it, and so does a roll or a correction in a game that the match holds.
+13. Once both captains have signed a match, nothing in it changes, and nor do its games.
+14. Signing a match signs all of its games or none, even in a power cut.
+15. A game holds at most one place, in one match, and that match has the game's two captains.
 
 ## Other rules
 - A game is one bowler's, and its totals are running totals.
@@ -22,7 +30,14 @@
 - A resend of an earlier roll or correction gets `OK repeat` even once the game is locked, and voids nothing.
 - A correction can make a finished game unfinished, and withdraws any total that it unsettles.
 - Nobody can unlock or remove a game, or change its bowler or captains. For a wrong name, open another game.
-- A scoreboard that falls behind skips to each game's latest state, and misses no game that changed, even if it follows the lane again. Its requests wait while it catches up. It's disconnected if the server can't send it anything for a minute.
+- Placings stop at number 1,000, whatever the match's revision.
+- A placing raises the match's revision and voids its signatures even if it leaves the place as it was.
+- A resend of an earlier placing gets `OK repeat` even once that place has been set again or the match is locked, and changes nothing.
+- In a `PLACE`, a round or a position of 0 gets `bad_arguments`. One that's too high gets `no_such_place`, and so does a captain that the server doesn't know. A game on a lane that it doesn't know gets `no_such_game`.
+- A game that's taken out of a match keeps the signatures that it got there.
+- Nobody can unlock or remove a match, or change its captains, rounds or size. To use its games in another match, first set their places to `none`.
+- A placing sends scoreboards no `GAME` line, and signing a game singly sends no `MATCH` line. Signing a match sends just the games that gained a signature.
+- A scoreboard that falls behind skips to each game's or match's latest state, and misses none that changed, even if it follows the lane again. Its requests wait while it catches up. It's disconnected if the server can't send it anything for a minute.
 - Clients that haven't signed in get at most three quarters of the connections, so that terminals and captains can still get in. One more gets `ERR unavailable`, unless it begins with `AUTH`. A burst of new connections can still turn anyone away for a few seconds.
 - A connection that hasn't signed in or followed a lane is closed after a minute of silence.
 - Any connection is closed if it takes over 30 seconds to finish a line, and that line isn't run.
