@@ -14,10 +14,11 @@ import ./seats { Seats, Stand }
 import ./state { database }
 import ./talk
 
-// No code goes round the functions whose claims say who may change a game, and how.
+// No code goes round the functions whose claims say who may change a game or a match, and how.
 claim never uses talk.change except [talk.handle_connection]
 claim never uses saved_state.Database.change except [talk.change]
 claim never uses state.State.save except [state.State.run]
+claim never uses state.State.save_match except [state.State.run_match]
 
 data Options is cli.Cli {
   listen: net.Address,  // where terminals, captains and scoreboards connect

@@ -42,7 +42,7 @@ fn receive(connection: Str) -> List<Text> {
   write_bytes(connection, "", 1s).bytes().utf8_lossy().lines().map(line => copy line)
 }
 
-// Returns a field of a GAME line.
+// Returns a field of a GAME or MATCH line.
 fn field(line: Str, name: Str) -> Text {
   word = line.words().first_where(word => word.starts_with("{name}=")) else panic("no such field")
   word.trim_prefix("{name}=")
@@ -757,6 +757,38 @@ test "the server won't start if a token is shared, or a lane or a captain couldn
     )
     start([setting])
     expect since.exit_codes() == [2]
+  })
+}
+
+// ## Matches
+
+// Sends each request from its client, and checks the reply.
+fn expect_replies(requests: [(Str, Str, Str)]) {
+  for (client, request, reply) in requests { expect send(client, request) == reply }
+}
+
+test "a match is opened once, under an id of its own, and outlasts a power cut" {
+  with_server(() => {
+    expect_replies([
+      ("lane", "OPENMATCH 7 g1 ann ann 3 5", "ERR same_captain"),
+      ("lane", "OPENMATCH 7 g1 ann bob 3 5", "ERR no_such_captain"),
+      ("lane", "OPENMATCH 7 g1 anne bo 3 5", "ERR no_such_captain"),
+      ("lane", "OPENMATCH 8 g1 ann bo 3 5", "ERR forbidden"),
+      ("lane", "OPEN 7 g1 dee ann bo", "OK"),
+      ("viewer", "SHOWMATCH 7 g1", "ERR no_such_match"),
+      ("lane", "OPENMATCH 7 g1 ann cy 3 5", "OK"),
+    ])
+
+    // It's a repeat even though cy has left the league.
+    power_loss()
+    start(["CAPTAINS=ann:{token_of("ann")},bo:{token_of("bo")}"])
+    connect_terminal("again")
+    expect send("again", "OPENMATCH 7 g1 ann cy 3 5") == "OK repeat"
+    for terms in ["ann bo 3 5", "cy ann 3 5", "ann cy 2 5", "ann cy 3 4", "nobody nobody 3 5"] {
+      expect send("again", "OPENMATCH 7 g1 {terms}") == "ERR id_in_use"
+    }
+
+    expect field(send("again", "SHOWMATCH 7 g1"), "captains") == "ann,cy"
   })
 }
 

@@ -1,15 +1,17 @@
 // The text of the messages, which README.md describes.
 import ./access { Role }
 import ./game { Entry, EntryNumber, Game, Lineup, Outcome }
-import ./names { GameKey, Name }
+import ./matches { Count, Match, Terms }
+import ./names { GameKey, MatchKey, Name }
 import ./refusal { Refusal }
 import ./scoring { Pins }
-import ./state { Command }
+import ./state { Change }
 
 pub type Request =
   | authenticate(Role, token: Text)
-  | change(GameKey, Command)
+  | change(Change)
   | show(GameKey)
+  | show_match(MatchKey)
   | follow(lane: Name)
 
 // ## Requests
@@ -26,20 +28,34 @@ pub fn parse(line: [u8]) -> Request {
     }
     ["OPEN", lane, id, bowler, home, away] => {
       lineup = Lineup { bowler: parse_name(bowler), home: parse_name(home), away: parse_name(away) }
-      :change(parse_key(lane, id), :open(lineup))
+      :change(:to_game(parse_key(lane, id), :open(lineup)))
     }
     ["ROLL", lane, id, number, pins] => {
-      :change(parse_key(lane, id), :record(parse_entry_number(number), :roll(parse_pins(pins))))
+      roll = Entry.roll(parse_pins(pins))
+      :change(:to_game(parse_key(lane, id), :record(parse_entry_number(number), roll)))
     }
     ["CORRECT", lane, id, number, rolls] => {
       correction = Entry.correction(parse_rolls(rolls))
-      :change(parse_key(lane, id), :record(parse_entry_number(number), correction))
+      :change(:to_game(parse_key(lane, id), :record(parse_entry_number(number), correction)))
     }
-    ["SIGN", lane, id, revision] => :change(parse_key(lane, id), :sign(parse_number(revision)))
+    ["SIGN", lane, id, revision] => {
+      :change(:to_game(parse_key(lane, id), :sign(parse_number(revision))))
+    }
     ["SHOW", lane, id] => :show(parse_key(lane, id))
     ["FOLLOW", lane] => :follow(parse_name(lane))
-    ["AUTH" | "OPEN" | "ROLL" | "CORRECT" | "SIGN" | "SHOW" | "FOLLOW", ..] =>
-      fail Refusal.bad_arguments
+    ["OPENMATCH", lane, id, home, away, rounds, size] => {
+      terms = Terms {
+        home: parse_name(home),
+        away: parse_name(away),
+        rounds: parse_count(rounds),
+        size: parse_count(size),
+      }
+
+      :change(:to_match(parse_match_key(lane, id), :open(terms)))
+    }
+    ["SHOWMATCH", lane, id] => :show_match(parse_match_key(lane, id))
+    ["AUTH" | "OPEN" | "ROLL" | "CORRECT" | "SIGN" | "SHOW" | "FOLLOW", ..]
+      | ["OPENMATCH" | "SHOWMATCH", ..] => fail Refusal.bad_arguments
     else => fail Refusal.unknown_command
   }
 }
@@ -51,6 +67,10 @@ fn parse_name(word: Str) -> Name { Name.of(word) else fail Refusal.bad_arguments
 
 fn parse_key(lane: Str, id: Str) -> GameKey {
   GameKey { lane: parse_name(lane), id: parse_name(id) }
+}
+
+fn parse_match_key(lane: Str, id: Str) -> MatchKey {
+  MatchKey { lane: parse_name(lane), id: parse_name(id) }
 }
 
 fn parse_number(word: Str) -> Int { word.parse_digits(10) else fail Refusal.bad_arguments }
@@ -67,6 +87,8 @@ fn parse_rolls(word: Str) -> List<Pins> {
   for pins in word.split(',') { rolls.push(parse_pins(pins)) }
   rolls
 }
+
+fn parse_count(word: Str) -> Count { Count.of(parse_number(word)) else fail Refusal.bad_arguments }
 
 // ## Replies
 
@@ -90,6 +112,12 @@ pub fn game_line(key: GameKey, game: Game) -> Text {
     "rolls={comma_list(game.rolls)}",
     "totals={comma_list(scoring.totals(game.rolls))}",
   ]
+  fields.join(" ")
+}
+
+pub fn match_line(key: MatchKey, league_match: Match) -> Text {
+  terms = league_match.terms
+  fields = ["MATCH {key.lane} {key.id}", "captains={terms.home},{terms.away}"]
   fields.join(" ")
 }
 

@@ -13,6 +13,12 @@ test "a malformed argument is refused" {
     "CORRECT 7 g1 1 4,11",
     "OPEN 7 g1 totals=300 ann bo",
     "OPEN 7 g1 dee ann,cy bo",
+    "OPENMATCH 7 m1 ann bo 2",
+    "OPENMATCH 7 m1 ann bo 0 2",
+    "OPENMATCH 7 m1 ann bo 7 2",
+    "OPENMATCH 7 m1 ann bo 2 0",
+    "OPENMATCH 7 m1 ann bo 2 7",
+    "SHOWMATCH 7",
   )
   expect parse(line) fails :bad_arguments
 }

@@ -13,6 +13,7 @@ pub table Refusal      | ends_connection: Bool {
   no_such_captain      | false
   same_captain         | false
   id_in_use            | false
+  no_such_match        | false
   no_such_game         | false
   out_of_order         | false
   conflict             | false

@@ -1,14 +1,17 @@
-// The saved games, and the commands that change them.
-part commands
+// The saved games, and the commands that change them. league.stet has the same for matches.
+part commands, league
 
 import server/saved_state
 import server/store
 import ./access { Caller, Roster }
 import ./game { Entry, EntryNumber, Game, Lineup, Outcome }
-import ./names { GameKey, Name }
+import ./matches { Match, Terms }
+import ./names { GameKey, MatchKey, Name }
 import ./refusal { Refusal }
 
 pub type Command = open(Lineup) | record(EntryNumber, Entry) | sign(revision: Int)
+
+pub type Change = to_game(GameKey, Command) | to_match(MatchKey, MatchCommand)
 
 // Each change to one of a lane's games is an update, and they're numbered from 1. A game is saved
 // with the number of its latest, which is how a follower finds what it hasn't been sent.
@@ -24,6 +27,7 @@ pub type State {
   // Games are never removed, so they're kept on disk and not in memory.
   games: store.Table<GameKey, Sheet, store.OnDisk, SheetIndexes> = store.Table(),
   latest_updates: store.Table<Name, Int> = store.Table(),
+  matches: store.Table<MatchKey, MatchSheet, store.OnDisk> = store.Table(),
 }
 
 pub State is store.Tables

@@ -7,11 +7,11 @@ import server/saved_state
 import server/store
 import ./access { Caller, Roster }
 import ./following { Follower }
-import ./names { GameKey }
+import ./game { Outcome }
 import ./protocol { Request }
 import ./refusal { Refusal }
 import ./seats { Seat }
-import ./state { Command, State, database }
+import ./state { Change, State, database }
 
 const max_line_size = 1_024
 
@@ -25,10 +25,10 @@ type Session { caller: Caller = :visitor, seat: Seat? = none, follower: Follower
 
 pub fn handle_connection(edit connection: listener.Connection, roster: Roster) {
   // A change is made in the name of a token that this connection gave, or else as a visitor.
-  claim before change(_, caller, _, _) { is_signed_in_as(caller) }
+  claim before change(_, caller, _) { is_signed_in_as(caller) }
 
   // No sign-in outlasts a later AUTH line, whatever is wrong with that line.
-  claim before change(_, caller, _, _) { has_signed_in_since_each_auth(caller) }
+  claim before change(_, caller, _) { has_signed_in_since_each_auth(caller) }
 
   // The token that's checked is the one on the AUTH line that was just read.
   claim before Roster.identify(_, _, _, token) {
@@ -100,13 +100,13 @@ fn Session.respond(
 ) -> Text {
   // The token that's checked and the change that's made are the ones in the request.
   claim before Roster.identify(_, _, role, token) { request == :authenticate(role, token) }
-  claim before change(_, _, key, command) { request == :change(key, command) }
+  claim before change(_, _, asked) { request == :change(asked) }
 
   // Nothing refuses a change without asking the saved games, which alone know if it has counted.
-  claim if request is :change(_, _) { saved_state.Database.change called }
+  claim if request is :change(_) { saved_state.Database.change called }
 
   // Nothing confirms a change without making it.
-  claim if succeeds and request is :change(_, _) { change returned result }
+  claim if succeeds and request is :change(_) { change returned result }
 
   match request {
     :authenticate(role, token) => {
@@ -115,10 +115,14 @@ fn Session.respond(
       connection.idle_timeout = forever  // A lane can be quiet for hours.
       "OK"
     }
-    :change(key, command) => change(roster, @caller, key, command)
+    :change(asked) => change(roster, @caller, asked)
     :show(key) => {
       game = store.read_state(database.state(), state => state.game(key))
       "OK {protocol.game_line(key, game)}"
+    }
+    :show_match(key) => {
+      league_match = store.read_state(database.state(), state => state.league_match(key))
+      "OK {protocol.match_line(key, league_match)}"
     }
     :follow(lane) => {
       roster.check_lane(lane)
@@ -129,23 +133,37 @@ fn Session.respond(
   }
 }
 
-fn change(roster: Roster, caller: Caller, key: GameKey, command: Command) -> Text {
+fn change(roster: Roster, caller: Caller, asked: Change) -> Text {
   // The saved games are given this command and no other, and it's confirmed only if they took it.
   claim before State.run(_, known, by, at, given) {
-    identical(known, roster) and by == caller and at == key and given == command
+    identical(known, roster) and by == caller and asked == :to_game(at, given)
+  }
+
+  claim before State.run_match(_, known, by, at, given) {
+    identical(known, roster) and by == caller and asked == :to_match(at, given)
   }
 
   claim saved_state.Database.change called
   claim if succeeds { saved_state.Database.change returned _ }
   claim if succeeds {
-    any State.run(_, _, _, _, _) returned outcome {
-      result == if outcome is :applied { "OK" } else { "OK repeat" }
+    match asked {
+      :to_game(_, _) => any State.run(_, _, _, _, _) returned outcome { confirms(result, outcome) }
+      :to_match(_, _) => any State.run_match(_, _, _, _, _) returned outcome {
+        confirms(result, outcome)
+      }
     }
   }
 
-  outcome =
-    database.change(rules.no_caller(), (state, _) => state.run(roster, caller, key, command))
+  outcome = database.change(rules.no_caller(), (state, _) => match asked {
+    :to_game(key, command) => state.run(roster, caller, key, command)
+    :to_match(key, command) => state.run_match(roster, caller, key, command)
+  })
+
   protocol.outcome_line(outcome)
+}
+
+spec fn confirms(reply: Str, outcome: Outcome) -> Bool {
+  reply == if outcome is :applied { "OK" } else { "OK repeat" }
 }
 
 pub fn send_goodbye(socket: net.Conn, reason: listener.EndReason) {
