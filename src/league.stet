@@ -1,9 +1,12 @@
 // The saved matches, and the commands that change them.
 part of state
 
-pub type MatchCommand = open(Terms)
+pub type MatchCommand = open(Terms) | place(Ordinal, Placing)
 
 pub data MatchSheet { league_match: Match }
+
+// The one place that a game holds.
+data Holder { match_key: MatchKey, place: Place }
 
 // ## Reading
 
@@ -22,6 +25,7 @@ pub fn State.run_match(
 ) -> Outcome {
   match (caller, command) {
     (:terminal(lane), :open(terms)) if lane == key.lane => @open_match(roster, key, terms)
+    (:terminal(lane), :place(number, placing)) if lane == key.lane => @place(key, number, placing)
     else => fail Refusal.forbidden
   }
 }
@@ -35,6 +39,30 @@ fn State.open_match(edit self, roster: Roster, key: MatchKey, terms: Terms) -> O
   roster.check_captain(terms.home)
   roster.check_captain(terms.away)
   @save_match(key, Match(terms))
+  :applied
+}
+
+fn State.place(edit self, key: MatchKey, number: Ordinal, placing: Placing) -> Outcome {
+  var league_match = @league_match(key)
+
+  // An unknown game is refused ahead of the match's own refusals, and an unsuitable one after them.
+  lineup: Lineup? = if placing.entrant.game() is some(placed) { @game(placed).lineup } else { none }
+  replaced = league_match.entrant(placing.place)
+  if league_match.place(number, placing) is :repeated { return :repeated }
+  if lineup is some(playing) and not league_match.terms.has_captains_of(playing) {
+    fail Refusal.wrong_captains
+  }
+
+  holder = Holder { match_key: key, place: placing.place }
+  if placing.entrant.game() is some(placed)
+      and @holders.get(placed) is some(held)
+      and held != holder {
+    fail Refusal.already_placed
+  }
+
+  if replaced.game() is some(freed) { @holders.remove(freed) }
+  if placing.entrant.game() is some(placed) { @holders.put(placed, holder) }
+  @save_match(key, league_match)
   :applied
 }
 

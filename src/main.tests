@@ -792,6 +792,77 @@ test "a match is opened once, under an id of its own, and outlasts a power cut" 
   })
 }
 
+// Returns a field of lane 7's match m1, as anyone can see it.
+fn match_shown(name: Str) -> Text { field(send("viewer", "SHOWMATCH 7 m1"), name) }
+
+test "a game holds one place at a time, in any match, and can be placed again once it's replaced" {
+  with_server(() => {
+    connect_terminal("neighbor", "8")
+    expect_replies([
+      ("lane", "OPEN 7 g1 dee bo ann", "OK"),
+      ("lane", "OPENMATCH 7 m1 ann bo 2 2", "OK"),
+      ("neighbor", "OPENMATCH 8 m1 ann bo 1 1", "OK"),
+      ("lane", "PLACE 7 m1 1 1 ann 1 7/g1+0", "OK"),
+      ("lane", "PLACE 7 m1 2 1 ann 1 7/g1+5", "OK"),
+      ("lane", "PLACE 7 m1 3 2 ann 1 7/g1+5", "ERR already_placed"),
+      ("lane", "PLACE 7 m1 3 1 bo 1 7/g1+5", "ERR already_placed"),
+      ("lane", "PLACE 7 m1 3 1 ann 2 7/g1+5", "ERR already_placed"),
+      ("neighbor", "PLACE 8 m1 1 1 ann 1 7/g1+5", "ERR already_placed"),
+      ("lane", "PLACE 7 m1 3 1 ann 1 {each("none", "absent+0")}", "OK"),
+      ("neighbor", "PLACE 8 m1 1 1 ann 1 7/g1+5", "OK"),
+      // A resend neither takes the game back nor frees it.
+      ("lane", "PLACE 7 m1 2 1 ann 1 7/g1+5", "OK repeat"),
+      ("lane", "PLACE 7 m1 4 2 bo 1 7/g1+9", "ERR already_placed"),
+      ("neighbor", "PLACE 8 m1 2 1 ann 1 none", "OK"),
+      ("lane", "PLACE 7 m1 4 2 bo 1 7/g1+9", "OK"),
+      ("lane", "PLACE 7 m1 5 1 ann 1 absent+150", "OK"),
+    ])
+    expect match_shown("places") == "absent+150,none:none,none;none,none:7/g1+9,none"
+  })
+}
+
+test "when two lanes place a game at once, exactly one of them gets it" {
+  with_server(() => {
+    expect send("lane", "OPEN 7 g1 dee ann bo") == "OK"
+    for lane in ["7", "8"] {
+      connect_terminal(lane, lane)
+      expect send(lane, "OPENMATCH {lane} m1 ann bo 1 1") == "OK"
+    }
+
+    replies = simulate(
+      only: [],
+      () => tasks.map(["7", "8"], lane => send(lane, "PLACE {lane} m1 1 1 ann 1 7/g1+0")),
+    )
+    expect replies.sorted() == ["ERR already_placed", "OK"]
+  })
+}
+
+test "a PLACE that's wrong in several ways gets the first ERR in README.md's table" {
+  with_server(() => {
+    connect_captain("ann")
+    expect_replies([
+      ("lane", "OPEN 7 g1 dee ann bo", "OK"),
+      ("lane", "OPEN 7 g2 eli ann cy", "OK"),
+      ("lane", "OPENMATCH 7 m1 ann bo 1 1", "OK"),
+      ("lane", "OPENMATCH 7 m2 ann cy 1 1", "OK"),
+      ("lane", "PLACE 7 m1 1 1 ann 1 7/g1+0", "OK"),
+      ("lane", "PLACE 7 m2 1 1 ann 1 7/g2+0", "OK"),
+      ("stranger", "PLACE 7 m9 1 1 ann 1 7/g9+301", "ERR bad_arguments"),
+      ("stranger", "PLACE 7 m9 1 1 ann 1 7/g9+0", "ERR forbidden"),
+      ("ann", "PLACE 7 m1 1 1 ann 1 7/g1+0", "ERR forbidden"),
+      ("lane", "PLACE 7 m9 1 1 ann 1 7/g9+0", "ERR no_such_match"),
+      ("lane", "PLACE 7 m1 1 1 ann 1 7/g9+0", "ERR no_such_game"),
+      ("lane", "PLACE 7 m1 9 9 ann 1 9/g1+0", "ERR no_such_game"),
+      ("lane", "PLACE 7 m1 1 9 ann 1 7/g2+0", "ERR conflict"),
+      ("lane", "PLACE 7 m1 9 9 ann 1 7/g2+0", "ERR out_of_order"),
+      ("lane", "PLACE 7 m1 2 9 ann 1 7/g2+0", "ERR no_such_place"),
+      ("lane", "PLACE 7 m1 2 1 nobody 1 7/g2+0", "ERR no_such_place"),
+      ("lane", "PLACE 7 m1 2 1 bo 1 7/g2+0", "ERR wrong_captains"),
+    ])
+    expect match_shown("placed") == "1" and match_shown("revision") == "1"
+  })
+}
+
 // ## Tokens at startup
 
 // Starts the server with this value for a setting, which it has to refuse before it listens. Its

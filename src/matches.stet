@@ -1,7 +1,12 @@
 // One league match. Other modules can change it only through its methods.
 import server/store
-import ./names { Name }
+import ./game { Lineup, Outcome }
+import ./names { GameKey, Name }
 import ./refusal { Refusal }
+
+// A match with this many placings takes no more, so that a faulty terminal can't make it grow
+// without end. Its revision doesn't count, since rolls alone can take that past any such limit.
+const max_placings = 1_000
 
 // How many rounds a match has, or how many bowlers a team has.
 pub type Count = Int where 1 <= it <= 6
@@ -9,7 +14,27 @@ pub type Count = Int where 1 <= it <= 6
 // The two teams' captains, and how many places each team has to fill.
 pub data Terms { home: Name, away: Name, rounds: Count, size: Count }
 
-pub type Match { pub readonly terms: Terms }
+// Rounds, positions and placings count from 1.
+pub type Ordinal = Int where it >= 1
+
+pub data Place { round: Ordinal, captain: Name, position: Ordinal }
+
+// Pins that count without being bowled.
+pub type Allowance = Int where 0 <= it <= 300
+
+// What fills a place. README.md calls it an entry.
+pub type Entrant = bowled(GameKey, handicap: Allowance) | absent(Allowance) | empty
+
+pub data Placing { place: Place, entrant: Entrant }
+
+pub type Match {
+  pub readonly terms: Terms,
+  // A place that has never been set isn't here.
+  pub readonly places: Map<Place, Entrant> = Map(),
+  // Every placing is kept, so that a resend can be told from a number that's used twice.
+  pub readonly placings: List<Placing> = [],
+  pub readonly revision: Size = 0,
+}
   claim @terms.home != @terms.away
 
 pub Match is store.Row
@@ -17,4 +42,39 @@ pub Match is store.Row
 pub fn Match.new(terms: Terms) -> Match {
   if terms.home == terms.away { fail Refusal.same_captain }
   Match { terms }
+}
+
+pub fn Terms.has_place(self, place: Place) -> Bool {
+  place.round <= @rounds
+    and (place.captain == @home or place.captain == @away)
+    and place.position <= @size
+}
+
+pub fn Terms.has_captains_of(self, lineup: Lineup) -> Bool {
+  (lineup.home == @home and lineup.away == @away) or (lineup.home == @away and lineup.away == @home)
+}
+
+pub fn Entrant.game(self) -> GameKey? {
+  if self is :bowled(key, _) { key } else { none }
+}
+
+pub fn Match.entrant(self, place: Place) -> Entrant { @places.get(place) else :empty }
+
+// ## Placings
+
+// Whether the entrant's game may be placed is for the caller to check, since it has the games.
+pub fn Match.place(edit self, number: Ordinal, placing: Placing) -> Outcome {
+  if @placings.get(number - 1) is some(recorded) {
+    if recorded != placing { fail Refusal.conflict }
+    return :repeated
+  }
+
+  if number != @placings.size + 1 { fail Refusal.out_of_order }
+  if @placings.size >= max_placings { fail Refusal.too_many_corrections }
+  if not @terms.has_place(placing.place) { fail Refusal.no_such_place }
+
+  @places[placing.place] = placing.entrant
+  @placings.push(placing)
+  @revision += 1
+  :applied
 }

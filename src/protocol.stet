@@ -1,7 +1,7 @@
 // The text of the messages, which README.md describes.
 import ./access { Role }
 import ./game { Entry, EntryNumber, Game, Lineup, Outcome }
-import ./matches { Count, Match, Terms }
+import ./matches { Allowance, Count, Entrant, Match, Ordinal, Place, Placing, Terms }
 import ./names { GameKey, MatchKey, Name }
 import ./refusal { Refusal }
 import ./scoring { Pins }
@@ -53,9 +53,19 @@ pub fn parse(line: [u8]) -> Request {
 
       :change(:to_match(parse_match_key(lane, id), :open(terms)))
     }
+    ["PLACE", lane, id, number, round, captain, position, entry] => {
+      place = Place {
+        round: parse_ordinal(round),
+        captain: parse_name(captain),
+        position: parse_ordinal(position),
+      }
+
+      placing = Placing { place, entrant: parse_entrant(entry) }
+      :change(:to_match(parse_match_key(lane, id), :place(parse_ordinal(number), placing)))
+    }
     ["SHOWMATCH", lane, id] => :show_match(parse_match_key(lane, id))
     ["AUTH" | "OPEN" | "ROLL" | "CORRECT" | "SIGN" | "SHOW" | "FOLLOW", ..]
-      | ["OPENMATCH" | "SHOWMATCH", ..] => fail Refusal.bad_arguments
+      | ["OPENMATCH" | "PLACE" | "SHOWMATCH", ..] => fail Refusal.bad_arguments
     else => fail Refusal.unknown_command
   }
 }
@@ -90,6 +100,22 @@ fn parse_rolls(word: Str) -> List<Pins> {
 
 fn parse_count(word: Str) -> Count { Count.of(parse_number(word)) else fail Refusal.bad_arguments }
 
+fn parse_ordinal(word: Str) -> Ordinal {
+  Ordinal.of(parse_number(word)) else fail Refusal.bad_arguments
+}
+
+// Reads "8/g2+20", "absent+150" or "none".
+fn parse_entrant(word: Str) -> Entrant {
+  if word == "none" { return :empty }
+  (bowler, some(digits)) = word.cut('+') else fail Refusal.bad_arguments
+  pins = Allowance.of(parse_number(digits)) else fail Refusal.bad_arguments
+  match bowler.cut('/') {
+    (lane, some(id)) => :bowled(parse_key(lane, id), pins)
+    ("absent", none) => :absent(pins)
+    else => fail Refusal.bad_arguments
+  }
+}
+
 // ## Replies
 
 pub table outcome_line(outcome: Outcome) -> Str {
@@ -117,8 +143,34 @@ pub fn game_line(key: GameKey, game: Game) -> Text {
 
 pub fn match_line(key: MatchKey, league_match: Match) -> Text {
   terms = league_match.terms
-  fields = ["MATCH {key.lane} {key.id}", "captains={terms.home},{terms.away}"]
+  places = List.filled_by(terms.rounds, at => {
+    [terms.home, terms.away].map(captain => team_text(league_match, at + 1, captain)).join(":")
+  })
+
+  fields = [
+    "MATCH {key.lane} {key.id}",
+    "captains={terms.home},{terms.away}",
+    "placed={league_match.placings.size}",
+    "revision={league_match.revision}",
+    "places={places.join(";")}",
+  ]
   fields.join(" ")
+}
+
+fn team_text(league_match: Match, round: Ordinal, captain: Name) -> Text {
+  entries = List.filled_by(league_match.terms.size, at => {
+    entrant_text(league_match.entrant(Place { round, captain, position: at + 1 }))
+  })
+
+  entries.join(",")
+}
+
+fn entrant_text(entrant: Entrant) -> Text {
+  match entrant {
+    :bowled(key, handicap) => "{key.lane}/{key.id}+{handicap}"
+    :absent(pins) => "absent+{pins}"
+    :empty => "none"
+  }
 }
 
 fn comma_list<T: Shown>(items: [T]) -> Text { items.map(item => "{item}").join(",") }

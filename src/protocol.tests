@@ -18,9 +18,37 @@ test "a malformed argument is refused" {
     "OPENMATCH 7 m1 ann bo 7 2",
     "OPENMATCH 7 m1 ann bo 2 0",
     "OPENMATCH 7 m1 ann bo 2 7",
+    "PLACE 7 m1 1 1 ann 1",
+    "PLACE 7 m1 0 1 ann 1 none",
+    "PLACE 7 m1 1 0 ann 1 none",
+    "PLACE 7 m1 1 1 ann 0 none",
     "SHOWMATCH 7",
   )
   expect parse(line) fails :bad_arguments
+}
+
+test "a malformed entry is refused" {
+  entry = each(
+    "absent",
+    "absent+",
+    "absent+301",
+    "absent+-1",
+    "absent++1",
+    "none+0",
+    "g2+20",
+    "8/g2",
+    "8/+20",
+    "/g2+20",
+    "8/g2/g3+20",
+    "8/g2+301",
+    "8/g2+20+1",
+  )
+  expect parse("PLACE 7 m1 1 1 ann 1 {entry}") fails :bad_arguments
+}
+
+test "an entry is written as it was read, even if its lane is called absent" {
+  entry = each("none", "absent+0", "absent+300", "8/g2+0", "8/g2+300", "absent/none+5")
+  expect entrant_text(parse_entrant(entry)) == entry
 }
 
 test "a name has at most 64 characters" {
@@ -29,7 +57,6 @@ test "a name has at most 64 characters" {
 }
 
 test "no line makes the parser panic" (rest: List<u8>) {
-  _ = parse(concat([each("", "SHOW 7 ", "ROLL 7 g1 1 ", "CORRECT 7 g1 1 "), rest])) catch _ {
-    return
-  }
+  start = each("", "SHOW 7 ", "ROLL 7 g1 1 ", "CORRECT 7 g1 1 ", "PLACE 7 m1 1 1 ann 1 ")
+  _ = parse(concat([start, rest])) catch _ { return }
 }

@@ -23,4 +23,7 @@ pub table Refusal      | ends_connection: Bool {
   unfinished           | false
   stale                | false
   locked               | false
+  no_such_place        | false
+  wrong_captains       | false
+  already_placed       | false
 }

@@ -5,7 +5,7 @@ import server/saved_state
 import server/store
 import ./access { Caller, Roster }
 import ./game { Entry, EntryNumber, Game, Lineup, Outcome }
-import ./matches { Match, Terms }
+import ./matches { Match, Ordinal, Place, Placing, Terms }
 import ./names { GameKey, MatchKey, Name }
 import ./refusal { Refusal }
 
@@ -28,6 +28,8 @@ pub type State {
   games: store.Table<GameKey, Sheet, store.OnDisk, SheetIndexes> = store.Table(),
   latest_updates: store.Table<Name, Int> = store.Table(),
   matches: store.Table<MatchKey, MatchSheet, store.OnDisk> = store.Table(),
+  // Each game that's in a match. This isn't in the game's own row, as a locked game can be placed.
+  holders: store.Table<GameKey, Holder, store.OnDisk> = store.Table(),
 }
 
 pub State is store.Tables
