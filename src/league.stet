@@ -14,6 +14,47 @@ pub fn State.league_match(self, key: MatchKey) -> Match {
   @matches.get(key)?.league_match else fail Refusal.no_such_match
 }
 
+// Scores are never saved. They're worked out here each time, so none can outlast a correction.
+pub fn State.rounds(self, league_match: Match) -> List<Round> {
+  var rounds = List<Round>()
+  for at in 0..league_match.terms.rounds {
+    home = @team_score(league_match, at + 1, league_match.terms.home)
+    away = @team_score(league_match, at + 1, league_match.terms.away)
+    rounds.push(Round { home, away })
+  }
+
+  rounds
+}
+
+fn State.team_score(self, league_match: Match, round: Ordinal, captain: Name) -> Score {
+  var pins = 0, is_finished = true
+  for at in 0..league_match.terms.size {
+    score = @score(league_match.entrant(Place { round, captain, position: at + 1 }))
+    pins += score.pins
+    is_finished = is_finished and score.is_finished
+  }
+
+  Score { pins, is_finished }
+}
+
+fn State.score(self, entrant: Entrant) -> Score {
+  match entrant {
+    :bowled(key, handicap) => {
+      rolls = @placed_game(key).rolls
+      Score {
+        pins: handicap + scoring.latest_total(rolls),
+        is_finished: scoring.is_finished(rolls),
+      }
+    }
+    :absent(pins) => Score { pins, is_finished: true }
+    :empty => Score { pins: 0, is_finished: false }
+  }
+}
+
+fn State.placed_game(self, key: GameKey) -> Game {
+  @games.get(key)?.game else panic("only a saved game is placed, and none is ever removed")
+}
+
 // ## Changing
 
 pub fn State.run_match(

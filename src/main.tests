@@ -863,6 +863,29 @@ test "a PLACE that's wrong in several ways gets the first ERR in README.md's tab
   })
 }
 
+test "a match's scores and points follow its games and its places, and can be withdrawn" {
+  with_server(() => {
+    expect send("lane", "OPEN 7 g1 dee bo ann\nOPENMATCH 7 m1 ann bo 2 1") == "OK\nOK"
+    steps = [
+      ("PLACE 7 m1 1 1 ann 1 7/g1+20", "playing 20-0,0-0 0-0"),
+      ("PLACE 7 m1 2 1 bo 1 absent+300", "playing 20-300,0-0 0-0"),
+      ("ROLL 7 g1 1 10", "playing 20-300,0-0 0-0"),
+      ("CORRECT 7 g1 2 {"10,".repeat(10)}10", "playing 290-300,0-0 0-0"),
+      ("ROLL 7 g1 3 10", "playing 320-300,0-0 2-0"),
+      ("PLACE 7 m1 3 2 ann 1 absent+0", "playing 320-300,0-0 2-0"),
+      ("PLACE 7 m1 4 2 bo 1 absent+20", "finished 320-300,0-20 3-3"),
+      ("CORRECT 7 g1 4 {strikes_then(9)}", "finished 319-300,0-20 2-4"),
+      ("PLACE 7 m1 5 1 ann 1 7/g1+1", "finished 300-300,0-20 1-5"),
+      ("CORRECT 7 g1 5 4,5", "playing 10-300,0-20 0-2"),
+      ("PLACE 7 m1 6 2 ann 1 none", "playing 10-300,0-20 0-0"),
+    ]
+    for (request, expected) in steps {
+      expect send("lane", request) == "OK"
+      expect ["status", "scores", "points"].map(name => match_shown(name)).join(" ") == expected
+    }
+  })
+}
+
 // ## Tokens at startup
 
 // Starts the server with this value for a setting, which it has to refuse before it listens. Its

@@ -1,8 +1,9 @@
 // One league match. Other modules can change it only through its methods.
 import server/store
-import ./game { Lineup, Outcome }
+import ./game { Lineup, Outcome, Status }
 import ./names { GameKey, Name }
 import ./refusal { Refusal }
+import ./standings { Round }
 
 // A match with this many placings takes no more, so that a faulty terminal can't make it grow
 // without end. Its revision doesn't count, since rolls alone can take that past any such limit.
@@ -59,6 +60,11 @@ pub fn Entrant.game(self) -> GameKey? {
 }
 
 pub fn Match.entrant(self, place: Place) -> Entrant { @places.get(place) else :empty }
+
+// `rounds` is the match's own, as its games now stand.
+pub fn Match.status(self, rounds: [Round]) -> Status {
+  if standings.is_finished(rounds) { :finished } else { :playing }
+}
 
 // ## Placings
 

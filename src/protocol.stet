@@ -5,6 +5,7 @@ import ./matches { Allowance, Count, Entrant, Match, Ordinal, Place, Placing, Te
 import ./names { GameKey, MatchKey, Name }
 import ./refusal { Refusal }
 import ./scoring { Pins }
+import ./standings { Round }
 import ./state { Change }
 
 pub type Request =
@@ -141,8 +142,9 @@ pub fn game_line(key: GameKey, game: Game) -> Text {
   fields.join(" ")
 }
 
-pub fn match_line(key: MatchKey, league_match: Match) -> Text {
+pub fn match_line(key: MatchKey, league_match: Match, rounds: [Round]) -> Text {
   terms = league_match.terms
+  points = standings.points(rounds)
   places = List.filled_by(terms.rounds, at => {
     [terms.home, terms.away].map(captain => team_text(league_match, at + 1, captain)).join(":")
   })
@@ -152,6 +154,9 @@ pub fn match_line(key: MatchKey, league_match: Match) -> Text {
     "captains={terms.home},{terms.away}",
     "placed={league_match.placings.size}",
     "revision={league_match.revision}",
+    "status={league_match.status(rounds).name}",
+    "scores={comma_list(rounds.map(round => "{round.home.pins}-{round.away.pins}"))}",
+    "points={points.home}-{points.away}",
     "places={places.join(";")}",
   ]
   fields.join(" ")

@@ -38,6 +38,9 @@ pub fn totals(rolls: [Pins]) -> List<Int> {
   settled
 }
 
+// Returns the total of the last frame that's settled, or 0 if none is.
+pub fn latest_total(rolls: [Pins]) -> Int { totals(rolls).last() else 0 }
+
 // No later roll takes back or changes a total that has been shown.
 pub proof fn totals_are_final(rolls: [Pins], longer: [Pins]) {
   require rolls.size <= longer.size and longer[..rolls.size] == rolls

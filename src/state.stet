@@ -5,9 +5,11 @@ import server/saved_state
 import server/store
 import ./access { Caller, Roster }
 import ./game { Entry, EntryNumber, Game, Lineup, Outcome }
-import ./matches { Match, Ordinal, Place, Placing, Terms }
+import ./matches { Entrant, Match, Ordinal, Place, Placing, Terms }
 import ./names { GameKey, MatchKey, Name }
 import ./refusal { Refusal }
+import ./scoring
+import ./standings { Round, Score }
 
 pub type Command = open(Lineup) | record(EntryNumber, Entry) | sign(revision: Int)
 

@@ -1,5 +1,3 @@
-import ./scoring
-
 const key = GameKey { lane: "7", id: "g1" }
 const lineup = Lineup { bowler: "dee", home: "ann", away: "bo" }
 

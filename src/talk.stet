@@ -120,10 +120,10 @@ fn Session.respond(
       game = store.read_state(database.state(), state => state.game(key))
       "OK {protocol.game_line(key, game)}"
     }
-    :show_match(key) => {
-      league_match = store.read_state(database.state(), state => state.league_match(key))
-      "OK {protocol.match_line(key, league_match)}"
-    }
+    :show_match(key) => store.read_state(database.state(), state => {
+      league_match = state.league_match(key)
+      "OK {protocol.match_line(key, league_match, state.rounds(league_match))}"
+    })
     :follow(lane) => {
       roster.check_lane(lane)
       @follower.follow(lane)
