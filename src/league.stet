@@ -107,6 +107,13 @@ fn State.place(edit self, key: MatchKey, number: Ordinal, placing: Placing) -> O
   :applied
 }
 
+fn State.revise_match_holding(edit self, game_key: GameKey) {
+  key = @holders.get(game_key)?.match_key else return
+  var league_match = @matches.get(key)?.league_match else panic("no match is ever removed")
+  league_match.revise()
+  @save_match(key, league_match)
+}
+
 fn State.save_match(edit self, key: MatchKey, take league_match: Match) {
   @matches.put(key, MatchSheet { league_match })
 }

@@ -886,6 +886,29 @@ test "a match's scores and points follow its games and its places, and can be wi
   })
 }
 
+test "a match's revision counts its placings, and the new entries of the games that it then holds" {
+  with_server(() => {
+    connect_terminal("neighbor", "8")
+    expect send("lane", "OPENMATCH 7 m1 ann bo 1 1") == "OK"
+    steps = [
+      ("neighbor", "OPEN 8 g1 dee ann bo", "OK", 0),
+      ("neighbor", "ROLL 8 g1 1 4", "OK", 0),
+      ("lane", "PLACE 7 m1 1 1 ann 1 8/g1+0", "OK", 1),
+      ("neighbor", "ROLL 8 g1 2 4", "OK", 2),
+      ("neighbor", "ROLL 8 g1 2 4", "OK repeat", 2),
+      ("neighbor", "CORRECT 8 g1 3 9,9", "ERR impossible", 2),
+      ("neighbor", "CORRECT 8 g1 3 4,4", "OK", 3),
+      ("lane", "PLACE 7 m1 2 1 ann 1 8/g1+0", "OK", 4),
+      ("neighbor", "ROLL 8 g1 4 4", "OK", 5),
+      ("lane", "PLACE 7 m1 3 1 ann 1 none", "OK", 6),
+      ("neighbor", "ROLL 8 g1 5 4", "OK", 6),
+    ]
+    for (client, request, reply, revision) in steps {
+      expect send(client, request) == reply and match_shown("revision") == "{revision}"
+    }
+  })
+}
+
 // ## Tokens at startup
 
 // Starts the server with this value for a setting, which it has to refuse before it listens. Its

@@ -81,6 +81,9 @@ pub fn Match.place(edit self, number: Ordinal, placing: Placing) -> Outcome {
 
   @places[placing.place] = placing.entrant
   @placings.push(placing)
-  @revision += 1
+  @revise()
   :applied
 }
+
+// Counts a change to a place, or to the rolls of a game that the match holds.
+pub fn Match.revise(edit self) { @revision += 1 }

@@ -31,8 +31,9 @@ test "a match has just its own rounds, captains and positions" {
   expect league_match.place(1, absence(100, last)) == :applied
 }
 
-test "a match takes 1,000 placings" {
+test "a match takes 1,000 placings, however many rolls its games have had" {
   var league_match = new_match()
+  for _ in 0..1_500 { league_match.revise() }
   for number in 1..=1_000 { expect league_match.place(number, absence(100)) == :applied }
   nowhere = Place { ..first_place, round: 9 }
   expect league_match.place(

@@ -133,7 +133,9 @@ pub fn State.run(
   match (caller, command) {
     (:terminal(lane), :open(lineup)) if lane == key.lane => @open(roster, key, lineup)
     (:terminal(lane), :record(number, entry)) if lane == key.lane => {
-      @edit_game(key, game => game.record(number, entry))
+      outcome = @edit_game(key, game => game.record(number, entry))
+      if outcome is :applied { @revise_match_holding(key) }
+      outcome
     }
     (:captain(name), :sign(revision)) => @edit_game(key, game => game.sign(name, revision))
     else => fail Refusal.forbidden
