@@ -1,7 +1,7 @@
 // The saved matches, and the commands that change them.
 part of state
 
-pub type MatchCommand = open(Terms) | place(Ordinal, Placing)
+pub type MatchCommand = open(Terms) | place(Ordinal, Placing) | sign(revision: Int)
 
 pub data MatchSheet { league_match: Match }
 
@@ -67,6 +67,7 @@ pub fn State.run_match(
   match (caller, command) {
     (:terminal(lane), :open(terms)) if lane == key.lane => @open_match(roster, key, terms)
     (:terminal(lane), :place(number, placing)) if lane == key.lane => @place(key, number, placing)
+    (:captain(name), :sign(revision)) => @sign_match(key, name, revision)
     else => fail Refusal.forbidden
   }
 }
@@ -105,6 +106,25 @@ fn State.place(edit self, key: MatchKey, number: Ordinal, placing: Placing) -> O
   if placing.entrant.game() is some(placed) { @holders.put(placed, holder) }
   @save_match(key, league_match)
   :applied
+}
+
+// This is one change to the store, so the match and its games are saved together or not at all.
+fn State.sign_match(edit self, key: MatchKey, captain: Name, revision: Int) -> Outcome {
+  var league_match = @league_match(key)
+  if league_match.sign(captain, revision, @rounds(league_match)) is :repeated { return :repeated }
+  for _, entrant in league_match.places {
+    if entrant.game() is some(placed) { @sign_placed_game(placed, captain) }
+  }
+
+  @save_match(key, league_match)
+  :applied
+}
+
+// The match's revision vouches for the game's, since it rises whenever that does.
+fn State.sign_placed_game(edit self, key: GameKey, captain: Name) {
+  _ = @edit_game(key, game => game.sign(captain, game.revision())) catch _ {
+    panic("a finished match's games are finished, and have its captains")
+  }
 }
 
 fn State.revise_match_holding(edit self, game_key: GameKey) {

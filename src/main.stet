@@ -17,7 +17,7 @@ import ./talk
 // No code goes round the functions whose claims say who may change a game or a match, and how.
 claim never uses talk.change except [talk.handle_connection]
 claim never uses saved_state.Database.change except [talk.change]
-claim never uses state.State.save except [state.State.run]
+claim never uses state.State.save except [state.State.run, state.State.run_match]
 claim never uses state.State.save_match except [state.State.run, state.State.run_match]
 
 data Options is cli.Cli {

@@ -909,6 +909,100 @@ test "a match's revision counts its placings, and the new entries of the games t
   })
 }
 
+// Leaves lane 7's match m1 finished at revision 2, and both of its captains connected. It holds
+// lane 7's g1 and lane 8's g1, which has the captains the other way round. Lane 8 is "neighbor".
+fn finish_match() {
+  finish_game()
+  connect_terminal("neighbor", "8")
+  expect send("neighbor", "OPEN 8 g1 eli bo ann\nCORRECT 8 g1 1 {strikes_then(9)}") == "OK\nOK"
+  expect_replies([
+    ("lane", "OPENMATCH 7 m1 ann bo 1 1", "OK"),
+    ("lane", "PLACE 7 m1 1 1 ann 1 7/g1+0", "OK"),
+    ("lane", "PLACE 7 m1 2 1 bo 1 8/g1+0", "OK"),
+  ])
+}
+
+// Who has signed that match, lane 7's game and lane 8's.
+fn signatures() -> List<Text> {
+  ["SHOWMATCH 7 m1", "SHOW 7 g1", "SHOW 8 g1"].map(
+    request => field(send("viewer", request), "signed")
+  )
+}
+
+test "signing a match signs its games, and both signatures lock them all" {
+  with_server(() => {
+    finish_match()
+    connect_captain("cy")
+    for client in ["stranger", "lane", "cy"] {
+      expect send(client, "SIGNMATCH 7 m1 {each(1, 2)}") == "ERR forbidden"
+    }
+
+    expect send("cy", "SIGNMATCH 7 m9 2") == "ERR no_such_match"
+    expect send("ann", "SIGNMATCH 7 m1 1\nSIGNMATCH 7 m1 3") == "ERR stale\nERR stale"
+    expect signatures() == ["", "", ""]
+    expect send("ann", "SIGNMATCH 7 m1 2\nSIGNMATCH 7 m1 2") == "OK\nOK repeat"
+    expect signatures() == ["ann", "ann", "ann"]
+    expect_replies([
+      ("bo", "SIGNMATCH 7 m1 2", "OK"),
+      ("bo", "SIGN 8 g1 1", "OK repeat"),
+      ("ann", "SIGNMATCH 7 m1 2", "OK repeat"),
+      ("neighbor", "CORRECT 8 g1 2 none", "ERR locked"),
+      ("lane", "PLACE 7 m1 3 1 ann 1 none", "ERR locked"),
+      ("lane", "PLACE 7 m1 9 9 ann 1 none", "ERR locked"),
+      ("lane", "PLACE 7 m1 2 1 bo 1 none", "ERR conflict"),
+      ("lane", "PLACE 7 m1 2 1 bo 1 8/g1+0", "OK repeat"),
+    ])
+    expect signatures() == ["ann,bo", "ann,bo", "bo,ann"] and match_shown("status") == "locked"
+  })
+}
+
+test "a match that isn't finished can't be signed, and none of its games is" {
+  with_server(() => {
+    finish_match()
+    (client, request) =
+      each(("neighbor", "CORRECT 8 g1 2 10"), ("lane", "PLACE 7 m1 3 1 bo 1 none"))
+    expect send(client, request) == "OK"
+    expect send("ann", "SIGNMATCH 7 m1 2\nSIGNMATCH 7 m1 3") == "ERR stale\nERR unfinished"
+    expect signatures() == ["", "", ""]
+  })
+}
+
+test "any change voids a match's signature, but only a game's own correction voids the game's" {
+  (client, request, expected) = each(
+    ("neighbor", "CORRECT 8 g1 2 {strikes_then(9)}", ["", "bo", ""]),
+    ("lane", "PLACE 7 m1 3 1 bo 1 8/g1+0", ["", "bo", "bo"]),
+    ("lane", "PLACE 7 m1 3 1 bo 1 absent+0", ["", "bo", "bo"]),
+  )
+  with_server(() => {
+    finish_match()
+    expect send("bo", "SIGNMATCH 7 m1 2") == "OK"
+    expect send(client, request) == "OK"
+    expect send("bo", "SIGNMATCH 7 m1 2") == "ERR stale"
+    expect signatures() == expected.map(names => copy names)
+  })
+}
+
+test "signing its games singly never signs a match, which can still be signed once they're locked" {
+  with_server(() => {
+    finish_match()
+    for name in ["ann", "bo"] { expect send(name, "SIGN 7 g1 1\nSIGN 8 g1 1") == "OK\nOK" }
+    expect match_shown("signed") == "" and match_shown("status") == "finished"
+    for name in ["ann", "bo"] { expect send(name, "SIGNMATCH 7 m1 2") == "OK" }
+    expect match_shown("status") == "locked"
+  })
+}
+
+test "a game that has been taken out of a match isn't signed with it, and can't void its signature" {
+  with_server(() => {
+    finish_match()
+    expect send("lane", "PLACE 7 m1 3 1 bo 1 absent+150") == "OK"
+    expect send("ann", "SIGNMATCH 7 m1 3") == "OK"
+    expect signatures() == ["ann", "ann", ""]
+    expect send("neighbor", "CORRECT 8 g1 2 none") == "OK"
+    expect signatures() == ["ann", "ann", ""]
+  })
+}
+
 // ## Tokens at startup
 
 // Starts the server with this value for a setting, which it has to refuse before it listens. Its

@@ -35,6 +35,8 @@ pub type Match {
   // Every placing is kept, so that a resend can be told from a number that's used twice.
   pub readonly placings: List<Placing> = [],
   pub readonly revision: Size = 0,
+  pub readonly has_home_signed: Bool = false,
+  pub readonly has_away_signed: Bool = false,
 }
   claim @terms.home != @terms.away
 
@@ -61,9 +63,11 @@ pub fn Entrant.game(self) -> GameKey? {
 
 pub fn Match.entrant(self, place: Place) -> Entrant { @places.get(place) else :empty }
 
+pub fn Match.is_locked(self) -> Bool { @has_home_signed and @has_away_signed }
+
 // `rounds` is the match's own, as its games now stand.
 pub fn Match.status(self, rounds: [Round]) -> Status {
-  if standings.is_finished(rounds) { :finished } else { :playing }
+  if @is_locked() { :locked } else if standings.is_finished(rounds) { :finished } else { :playing }
 }
 
 // ## Placings
@@ -75,6 +79,7 @@ pub fn Match.place(edit self, number: Ordinal, placing: Placing) -> Outcome {
     return :repeated
   }
 
+  if @is_locked() { fail Refusal.locked }
   if number != @placings.size + 1 { fail Refusal.out_of_order }
   if @placings.size >= max_placings { fail Refusal.too_many_corrections }
   if not @terms.has_place(placing.place) { fail Refusal.no_such_place }
@@ -86,4 +91,29 @@ pub fn Match.place(edit self, number: Ordinal, placing: Placing) -> Outcome {
 }
 
 // Counts a change to a place, or to the rolls of a game that the match holds.
-pub fn Match.revise(edit self) { @revision += 1 }
+pub fn Match.revise(edit self) {
+  @revision += 1
+  @has_home_signed = false
+  @has_away_signed = false
+}
+
+// ## Signatures
+
+// `rounds` is the match's own, as its games now stand. The caller signs those games.
+pub fn Match.sign(edit self, captain: Name, revision: Int, rounds: [Round]) -> Outcome {
+  if captain != @terms.home and captain != @terms.away { fail Refusal.forbidden }
+  if revision != @revision { fail Refusal.stale }
+  if not standings.is_finished(rounds) { fail Refusal.unfinished }
+
+  edit has_signed = if captain == @terms.home { @has_home_signed } else { @has_away_signed }
+  if has_signed { return :repeated }
+  has_signed = true
+  :applied
+}
+
+pub fn Match.signers(self) -> List<Name> {
+  var signers = List<Name>()
+  if @has_home_signed { signers.push(@terms.home) }
+  if @has_away_signed { signers.push(@terms.away) }
+  signers
+}

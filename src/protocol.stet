@@ -64,9 +64,12 @@ pub fn parse(line: [u8]) -> Request {
       placing = Placing { place, entrant: parse_entrant(entry) }
       :change(:to_match(parse_match_key(lane, id), :place(parse_ordinal(number), placing)))
     }
+    ["SIGNMATCH", lane, id, revision] => {
+      :change(:to_match(parse_match_key(lane, id), :sign(parse_number(revision))))
+    }
     ["SHOWMATCH", lane, id] => :show_match(parse_match_key(lane, id))
     ["AUTH" | "OPEN" | "ROLL" | "CORRECT" | "SIGN" | "SHOW" | "FOLLOW", ..]
-      | ["OPENMATCH" | "PLACE" | "SHOWMATCH", ..] => fail Refusal.bad_arguments
+      | ["OPENMATCH" | "PLACE" | "SIGNMATCH" | "SHOWMATCH", ..] => fail Refusal.bad_arguments
     else => fail Refusal.unknown_command
   }
 }
@@ -155,6 +158,7 @@ pub fn match_line(key: MatchKey, league_match: Match, rounds: [Round]) -> Text {
     "placed={league_match.placings.size}",
     "revision={league_match.revision}",
     "status={league_match.status(rounds).name}",
+    "signed={comma_list(league_match.signers())}",
     "scores={comma_list(rounds.map(round => "{round.home.pins}-{round.away.pins}"))}",
     "points={points.home}-{points.away}",
     "places={places.join(";")}",

@@ -22,6 +22,8 @@ test "a malformed argument is refused" {
     "PLACE 7 m1 0 1 ann 1 none",
     "PLACE 7 m1 1 0 ann 1 none",
     "PLACE 7 m1 1 1 ann 0 none",
+    "SIGNMATCH 7 m1",
+    "SIGNMATCH 7 m1 -1",
     "SHOWMATCH 7",
   )
   expect parse(line) fails :bad_arguments
