@@ -1,28 +1,31 @@
-// Keeps a scoreboard up to date. Nothing is queued for it: it's sent each changed game as that now
-// stands, so a slow one skips ahead and holds nobody up.
+// Keeps a scoreboard up to date. Nothing is queued for it: it's sent each changed game or match as
+// that now stands, so a slow one skips ahead and holds nobody up.
 import server/listener
 import server/store
 import ./names { Name }
 import ./protocol
-import ./state { database }
+import ./state { State, database }
 
-const recent_games = 50  // How many of a lane's games a new follower is sent.
-const batch_size = 20    // How many games are read from the store at a time.
+const recent_count = 50  // How many of a lane's games or matches a new follower is sent.
+const batch_size = 20    // How many are read from the store at a time.
 
-// For each lane that a client follows, the latest of its updates that the client has been sent.
-pub type Follower { last_sent: Map<Name, Int> = Map() }
+pub type Topic = games | matches
+
+pub data Feed { topic: Topic, lane: Name }
+
+// For each feed that a client follows, the latest of its updates that the client has been sent.
+pub type Follower { last_sent: Map<Feed, Int> = Map() }
 
 pub fn Follower.new() -> Follower { Follower {} }
 
-pub fn Follower.follow(edit self, lane: Name) {
-  recent =
-    store.read_state(database.state(), state => state.update_before_latest(lane, recent_games))
+pub fn Follower.follow(edit self, feed: Feed) {
+  recent = store.read_state(database.state(), state => feed.update_before_recent(state))
 
-  // A client that follows the lane already may be further behind, and is still owed those games.
-  @last_sent[lane] = min(recent, @last_sent.get(lane) else recent)
+  // A client that follows the feed already may be further behind, and is still owed those lines.
+  @last_sent[feed] = min(recent, @last_sent.get(feed) else recent)
 }
 
-// Returns the client's next line, and sends it the games that change meanwhile.
+// Returns the client's next line, and sends it the games and matches that change meanwhile.
 pub fn Follower.next_line(
   edit self,
   edit connection: listener.Connection,
@@ -32,27 +35,53 @@ pub fn Follower.next_line(
   loop {
     // A read may end the connection, so it comes only once the client has all that it's owed.
     var may_have_more = false
-    for lane in @last_sent.keys() {
-      if @send_batch(edit connection, lane) == batch_size { may_have_more = true }
+    for feed in @last_sent.keys() {
+      if @send_batch(edit connection, feed) == batch_size { may_have_more = true }
     }
 
     if may_have_more { continue }
 
     last_sent = @last_sent
-    news = database.watch(state => last_sent.any((lane, sent) => state.latest_update(lane) > sent))
+    news = database.watch(state => last_sent.any((feed, sent) => feed.latest_update(state) > sent))
     connection.mark_idle()
     return connection.read_line_or(max_size, news.key, () => news.is_due()) else continue
   }
 }
 
-// Returns how many games it sent.
-fn Follower.send_batch(edit self, edit connection: listener.Connection, lane: Name) -> Size {
-  sent = @last_sent[lane]
-  sheets = store.read_state(database.state(), state => state.updated_after(lane, sent, batch_size))
-  for (key, sheet) in sheets {
-    connection.send("{protocol.game_line(key, sheet.game)}\n")
-    @last_sent[lane] = sheet.update
+// Returns how many lines it sent.
+fn Follower.send_batch(edit self, edit connection: listener.Connection, feed: Feed) -> Size {
+  sent = @last_sent[feed]
+  lines = store.read_state(database.state(), state => feed.lines_after(state, sent))
+  for (update, line) in lines {
+    connection.send("{line}\n")
+    @last_sent[feed] = update
   }
 
-  sheets.size
+  lines.size
+}
+
+fn Feed.latest_update(self, state: State) -> Int {
+  match @topic {
+    :games => state.latest_update(@lane)
+    :matches => state.latest_match_update(@lane)
+  }
+}
+
+fn Feed.update_before_recent(self, state: State) -> Int {
+  match @topic {
+    :games => state.update_before_latest(@lane, recent_count)
+    :matches => state.match_update_before_latest(@lane, recent_count)
+  }
+}
+
+// Returns the next batch of lines, each with its update.
+fn Feed.lines_after(self, state: State, sent: Int) -> List<(Int, Text)> {
+  match @topic {
+    :games => state.updated_after(@lane, sent, batch_size)
+      .map(((key, sheet)) => { (sheet.update, protocol.game_line(key, sheet.game)) })
+    :matches => state.matches_updated_after(@lane, sent, batch_size).map(((key, sheet)) => {
+      rounds = state.rounds(sheet.league_match)
+      (sheet.update, protocol.match_line(key, sheet.league_match, rounds))
+    })
+  }
 }

@@ -1003,6 +1003,61 @@ test "a game that has been taken out of a match isn't signed with it, and can't 
   })
 }
 
+// What each line is about, as in "GAME 7 g1".
+fn subjects(lines: [Text]) -> List<Text> { lines.map(line => line.words().list()[..3].join(" ")) }
+
+test "a scoreboard is sent just the games and the matches that it follows, when they change" {
+  with_server(() => {
+    finish_match()
+    expect send("board", "FOLLOWMATCH 9\nFOLLOWMATCH 8") == "ERR no_such_lane\nOK"
+    expect send("board", "FOLLOWMATCH 7")
+      == "OK\n" + send("viewer", "SHOWMATCH 7 m1").trim_prefix("OK ")
+    _ = send("board", "FOLLOW 7")
+    steps: List<(Text, Text, List<Text>)> = [
+      ("neighbor", "CORRECT 8 g1 2 {strikes_then(8)}", ["MATCH 7 m1"]),
+      ("lane", "CORRECT 7 g1 2 {strikes_then(8)}", ["MATCH 7 m1", "GAME 7 g1"]),
+      ("lane", "PLACE 7 m1 3 1 ann 1 7/g1+5", ["MATCH 7 m1"]),
+      ("lane", "PLACE 7 m1 3 1 ann 1 7/g1+5", []),
+      ("ann", "SIGN 7 g1 2", ["GAME 7 g1"]),
+      ("ann", "SIGNMATCH 7 m1 5", ["MATCH 7 m1"]),
+      ("bo", "SIGNMATCH 7 m1 5", ["MATCH 7 m1", "GAME 7 g1"]),
+      ("neighbor", "OPENMATCH 8 m1 ann bo 1 1", ["MATCH 8 m1"]),
+    ]
+    for (client, request, expected) in steps {
+      expect send(client, request).starts_with("OK")
+      expect subjects(receive("board")) == expected
+    }
+  })
+}
+
+test "a late scoreboard gets the latest fifty matches, and an older one when its game changes" {
+  with_server(() => {
+    finish_match()
+    for number in 2..=52 {
+      expect send("lane", "OPENMATCH 7 m{number} ann bo 1 1") == "OK"
+    }
+
+    lines = send("board", "FOLLOWMATCH 7").lines().map(line => copy line)
+    expect subjects(lines[1..]) == List.filled_by(50, i => "MATCH 7 m{i + 3}")
+    wait(2h)
+    expect send("neighbor", "CORRECT 8 g1 2 4,5") == "OK"
+    expect receive("board").map(line => field(line, "scores")) == ["300-9"]
+  })
+}
+
+test "a scoreboard that falls behind misses no match, even if it follows them again" {
+  with_server(() => {
+    expect send("board", "FOLLOWMATCH 7") == "OK"
+    leave_board_behind()
+    for number in 1..=100 {
+      expect send("lane", "OPENMATCH 7 m{number} ann bo 1 1") == "OK"
+    }
+
+    lines = send("board", "FOLLOWMATCH 7").lines().filter(line => line.starts_with("MATCH"))
+    expect Set.of(subjects(lines.map(line => copy line))).size == 100
+  })
+}
+
 // ## Tokens at startup
 
 // Starts the server with this value for a setting, which it has to refuse before it listens. Its

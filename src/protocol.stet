@@ -1,5 +1,6 @@
 // The text of the messages, which README.md describes.
 import ./access { Role }
+import ./following { Feed }
 import ./game { Entry, EntryNumber, Game, Lineup, Outcome }
 import ./matches { Allowance, Count, Entrant, Match, Ordinal, Place, Placing, Terms }
 import ./names { GameKey, MatchKey, Name }
@@ -13,7 +14,7 @@ pub type Request =
   | change(Change)
   | show(GameKey)
   | show_match(MatchKey)
-  | follow(lane: Name)
+  | follow(Feed)
 
 // ## Requests
 
@@ -43,7 +44,7 @@ pub fn parse(line: [u8]) -> Request {
       :change(:to_game(parse_key(lane, id), :sign(parse_number(revision))))
     }
     ["SHOW", lane, id] => :show(parse_key(lane, id))
-    ["FOLLOW", lane] => :follow(parse_name(lane))
+    ["FOLLOW", lane] => :follow(Feed { topic: :games, lane: parse_name(lane) })
     ["OPENMATCH", lane, id, home, away, rounds, size] => {
       terms = Terms {
         home: parse_name(home),
@@ -68,8 +69,10 @@ pub fn parse(line: [u8]) -> Request {
       :change(:to_match(parse_match_key(lane, id), :sign(parse_number(revision))))
     }
     ["SHOWMATCH", lane, id] => :show_match(parse_match_key(lane, id))
+    ["FOLLOWMATCH", lane] => :follow(Feed { topic: :matches, lane: parse_name(lane) })
     ["AUTH" | "OPEN" | "ROLL" | "CORRECT" | "SIGN" | "SHOW" | "FOLLOW", ..]
-      | ["OPENMATCH" | "PLACE" | "SIGNMATCH" | "SHOWMATCH", ..] => fail Refusal.bad_arguments
+      | ["OPENMATCH" | "PLACE" | "SIGNMATCH" | "SHOWMATCH" | "FOLLOWMATCH", ..] =>
+        fail Refusal.bad_arguments
     else => fail Refusal.unknown_command
   }
 }

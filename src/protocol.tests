@@ -25,6 +25,7 @@ test "a malformed argument is refused" {
     "SIGNMATCH 7 m1",
     "SIGNMATCH 7 m1 -1",
     "SHOWMATCH 7",
+    "FOLLOWMATCH 7 m1",
   )
   expect parse(line) fails :bad_arguments
 }

@@ -29,7 +29,8 @@ pub type State {
   // Games are never removed, so they're kept on disk and not in memory.
   games: store.Table<GameKey, Sheet, store.OnDisk, SheetIndexes> = store.Table(),
   latest_updates: store.Table<Name, Int> = store.Table(),
-  matches: store.Table<MatchKey, MatchSheet, store.OnDisk> = store.Table(),
+  matches: store.Table<MatchKey, MatchSheet, store.OnDisk, MatchIndexes> = store.Table(),
+  latest_match_updates: store.Table<Name, Int> = store.Table(),
   // Each game that's in a match. This isn't in the game's own row, as a locked game can be placed.
   holders: store.Table<GameKey, Holder, store.OnDisk> = store.Table(),
 }

@@ -124,9 +124,9 @@ fn Session.respond(
       league_match = state.league_match(key)
       "OK {protocol.match_line(key, league_match, state.rounds(league_match))}"
     })
-    :follow(lane) => {
-      roster.check_lane(lane)
-      @follower.follow(lane)
+    :follow(feed) => {
+      roster.check_lane(feed.lane)
+      @follower.follow(feed)
       connection.idle_timeout = forever  // A scoreboard only listens.
       "OK"
     }
