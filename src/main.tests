@@ -543,6 +543,11 @@ fn outsiders_view() -> List<Text> {
     "SHOW 7 g2",
     "FOLLOW 7",
     "FOLLOW 9",
+    "OPENMATCH 7 m1 ann guess 1 1",
+    "PLACE 7 m1 1 1 ann 1 none",
+    "SIGNMATCH 7 m1 0",
+    "SHOWMATCH 7 m1",
+    "FOLLOWMATCH 7",
     "HELLO",
   ]
   requests.map(request => {
@@ -1058,6 +1063,189 @@ test "a scoreboard that falls behind misses no match, even if it follows them ag
   })
 }
 
+// Nine frames of nine pins each.
+const nine_nines = "9,0,9,0,9,0,9,0,9,0,9,0,9,0,9,0,9,0"
+
+fn expect_match_has(fields: Str) {
+  expect send("viewer", "SHOWMATCH 7 m1").contains(" {fields} ")
+}
+
+fn expect_game_has(name: Str, fields: Str) {
+  expect send("viewer", "SHOW {name}").contains(" {fields} ")
+}
+
+test "a league match is placed, bowled, corrected and signed" {
+  with_server(() => {
+    finish_game()
+    for name in ["ann", "bo"] {
+      expect send(name, "SIGN 7 g1 1") == "OK"
+      close(name)
+    }
+
+    start([])
+    connect_everyone()
+    expect_replies([
+      ("8", "OPEN 8 g2 eli bo ann", "OK"),
+      ("8", "OPEN 8 g3 eli ann bo", "OK"),
+      ("8", "OPEN 8 g4 fay ann cy", "OK"),
+      ("8", "CORRECT 8 g2 1 {nine_nines},10,10,10", "OK"),
+      ("7", "OPENMATCH 7 m1 ann bo 2 2", "OK"),
+      ("7", "OPENMATCH 7 m1 ann bo 2 2", "OK repeat"),
+      ("7", "OPENMATCH 7 m1 ann bo 3 2", "ERR id_in_use"),
+      ("7", "OPENMATCH 7 m2 ann bo 7 2", "ERR bad_arguments"),
+      ("7", "SHOWMATCH 7 g1", "ERR no_such_match"),
+    ])
+    expect send("match_board", "FOLLOWMATCH 7")
+      == "OK\nMATCH 7 m1 captains=ann,bo placed=0 revision=0 status=playing signed= "
+        + "scores=0-0,0-0 points=0-0 places=none,none:none,none;none,none:none,none"
+
+    first_round = "OK MATCH 7 m1 captains=ann,bo placed=4 revision=4 status=playing signed= "
+      + "scores=450-320,0-0 points=2-0 "
+      + "places=7/g1+0,absent+150:8/g2+20,absent+189;none,none:none,none"
+    expect_replies([
+      ("7", "PLACE 7 m1 1 1 ann 1 7/g1+0", "OK"),
+      ("7", "PLACE 7 m1 2 1 ann 2 absent+150", "OK"),
+      ("7", "PLACE 7 m1 3 1 bo 1 8/g2+20", "OK"),
+      ("7", "PLACE 7 m1 4 1 bo 2 absent+189", "OK"),
+      ("7", "SHOWMATCH 7 m1", first_round),
+      ("7", "PLACE 7 m1 3 1 bo 1 8/g2+20", "OK repeat"),
+      ("7", "PLACE 7 m1 3 1 bo 1 8/g2+21", "ERR conflict"),
+      ("7", "PLACE 7 m1 5 3 bo 1 8/g3+0", "ERR no_such_place"),
+      ("7", "PLACE 7 m1 5 2 bo 1 8/g9+0", "ERR no_such_game"),
+      ("7", "PLACE 7 m1 5 2 bo 1 8/g4+0", "ERR wrong_captains"),
+      ("7", "PLACE 7 m1 5 2 bo 1 8/g2+20", "ERR already_placed"),
+      ("7", "PLACE 7 m1 5 2 bo 1 8/g3+301", "ERR bad_arguments"),
+      ("8", "PLACE 7 m1 5 2 bo 1 8/g3+20", "ERR forbidden"),
+      ("7", "SHOWMATCH 7 m1", first_round),
+      ("7", "PLACE 7 m1 5 2 bo 1 8/g3+20", "OK"),
+      ("7", "PLACE 7 m1 6 2 bo 2 absent+100", "OK"),
+      ("7", "PLACE 7 m1 7 2 ann 1 absent+110", "OK"),
+      ("7", "PLACE 7 m1 8 2 ann 2 absent+100", "OK"),
+    ])
+
+    _ = receive("match_board")
+    expect send("8", "ROLL 8 g3 1 10") == "OK"
+    [pushed] = receive("match_board") else panic("there should be one line")
+    expect pushed.contains(" revision=9 ")
+      and pushed.contains(" scores=450-320,210-120 points=2-0 ")
+    expect send("ann", "SIGNMATCH 7 m1 9") == "ERR unfinished"
+    expect send("8", "CORRECT 8 g3 2 {nine_nines},9,0") == "OK"
+    expect_match_has("revision=10 status=finished signed= scores=450-320,210-210 points=5-1")
+
+    _ = receive("board")
+    expect send("cy", "SIGNMATCH 7 m1 10") == "ERR forbidden"
+    for reply in ["OK", "OK repeat"] { expect send("ann", "SIGNMATCH 7 m1 10") == reply }
+    expect_match_has("signed=ann")
+    for name in ["8 g2", "8 g3"] { expect_game_has(name, "signed=ann") }
+    expect subjects(receive("board")) == ["GAME 8 g2", "GAME 8 g3"]
+
+    expect send("8", "CORRECT 8 g3 3 {nine_nines}") == "OK"
+    expect_match_has("revision=11 status=playing signed= scores=450-320,210-201 points=2-0")
+    expect_game_has("8 g3", "signed=")
+    expect_game_has("8 g2", "signed=ann")
+
+    expect send("8", "ROLL 8 g3 4 9\nROLL 8 g3 5 0") == "OK\nOK"
+    expect send("bo", "SIGNMATCH 7 m1 10\nSIGNMATCH 7 m1 13") == "ERR stale\nOK"
+    expect_game_has("8 g2", "status=locked")
+    expect_game_has("8 g3", "status=finished signed=bo")
+    expect_match_has("status=finished signed=bo")
+
+    expect send("7", "PLACE 7 m1 9 1 bo 1 8/g2+151") == "OK"
+    expect_match_has(
+      "placed=9 revision=14 status=finished signed= scores=450-451,210-210 points=1-5"
+    )
+    expect send("ann", "SIGNMATCH 7 m1 14") == "OK"
+    expect_game_has("8 g3", "status=locked")
+    expect_match_has("status=finished signed=ann")
+    expect send("bo", "SIGNMATCH 7 m1 14") == "OK"
+    expect_match_has("status=locked signed=ann,bo")
+
+    cut_power()
+    expect_replies([
+      ("7", "PLACE 7 m1 10 1 ann 2 none", "ERR locked"),
+      ("8", "CORRECT 8 g3 6 none", "ERR locked"),
+      ("7", "PLACE 7 m1 3 1 bo 1 8/g2+20", "OK repeat"),
+    ])
+    expect send("7", "SHOWMATCH 7 m1")
+      == "OK MATCH 7 m1 captains=ann,bo placed=9 revision=14 status=locked signed=ann,bo "
+        + "scores=450-451,210-210 points=1-5 "
+        + "places=7/g1+0,absent+150:8/g2+151,absent+189;absent+110,absent+100:8/g3+20,absent+100"
+  })
+}
+
+test "when a change races a match's second signature, exactly one of them wins" {
+  (client, request, voided) = each(
+    ("neighbor", "CORRECT 8 g1 2 {strikes_then(8)}", ""),
+    ("lane", "PLACE 7 m1 3 1 bo 1 8/g1+50", "ann"),
+  )
+  with_server(() => {
+    finish_match()
+    expect send("ann", "SIGNMATCH 7 m1 2") == "OK"
+    replies = simulate(
+      only: [],
+      () => tasks.all(() => send(client, request), () => send("bo", "SIGNMATCH 7 m1 2")),
+    )
+
+    if replies.0 == "OK" {
+      expect replies.1 == "ERR stale" and signatures() == ["", "ann", voided]
+    } else {
+      expect replies == ("ERR locked", "OK") and signatures() == ["ann,bo", "ann,bo", "bo,ann"]
+      expect match_shown("scores") == "300-299"
+    }
+  })
+}
+
+test "captains who sign a match at once lock it and its games" {
+  with_server(() => {
+    finish_match()
+    replies =
+      simulate(only: [], () => tasks.map(["ann", "bo"], name => send(name, "SIGNMATCH 7 m1 2")))
+    expect replies == ["OK", "OK"] and signatures() == ["ann,bo", "ann,bo", "bo,ann"]
+  })
+}
+
+test "whatever fails, signing a match signs all of its games or none" {
+  with_server(() => {
+    finish_match()
+    _ = send("board", "FOLLOWMATCH 7\nFOLLOW 8")
+    (reply, pushed) =
+      simulate(() => tasks.all(() => send("ann", "SIGNMATCH 7 m1 2"), () => receive("board")))
+    was_known = reply == "OK" or pushed.any(line => line.contains("signed=ann"))
+
+    power_loss()
+    start([])
+    expect signatures() == ["ann", "ann", "ann"] or (signatures() == ["", "", ""] and not was_known)
+  })
+}
+
+test "whatever fails, a correction and the voiding of its match's signature are saved together" {
+  with_server(() => {
+    finish_match()
+    expect send("ann", "SIGNMATCH 7 m1 2") == "OK"
+    reply = simulate(() => send("neighbor", "CORRECT 8 g1 2 {strikes_then(8)}"))
+
+    power_loss()
+    start([])
+    ending = ([match_shown("revision"), match_shown("scores")] + signatures()).join(" ")
+    expect ending == "3 300-298  ann " or (ending == "2 300-299 ann ann ann" and reply != "OK")
+  })
+}
+
+test "whatever fails, a placing is saved together with the freeing of the game that it replaces" {
+  with_server(() => {
+    finish_match()
+    expect send("neighbor", "OPENMATCH 8 m1 ann bo 1 1") == "OK"
+    reply = simulate(() => send("lane", "PLACE 7 m1 3 1 bo 1 none"))
+
+    power_loss()
+    start([])
+    connect_terminal("again", "8")
+    ending = (match_shown("places"), send("again", "PLACE 8 m1 1 1 bo 1 8/g1+0"))
+    expect ending == ("7/g1+0:none", "OK")
+      or (ending == ("7/g1+0:8/g1+0", "ERR already_placed") and reply != "OK")
+  })
+}
+
 // ## Tokens at startup
 
 // Starts the server with this value for a setting, which it has to refuse before it listens. Its
@@ -1319,6 +1507,13 @@ fn connect_everyone() {
   for name in ["stranger", "viewer"] { expect send(name, "SHOW 7 g0") == "ERR no_such_game" }
 }
 
+fn cut_power() {
+  power_loss()
+  start([])
+  for name in clients + ["board", "viewer"] { close(name) }
+  connect_everyone()
+}
+
 fn Pair.ask(edit self, client: Str, request: Str) {
   @sent.push((copy client, copy request))
   expected = @model.reply(client, request)
@@ -1352,12 +1547,7 @@ fn Pair.take_step(edit self, step: Step) {
       @ask(client, request)
     }
     :replay(which, by) => @ask(clients[Int(by) % clients.size], @sent[Int(which) % @sent.size].1)
-    :cut_power => {
-      power_loss()
-      start([])
-      for name in clients + ["board", "viewer"] { close(name) }
-      connect_everyone()
-    }
+    :cut_power => cut_power()
   }
 }
 
