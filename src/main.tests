@@ -1137,7 +1137,7 @@ test "a league match is placed, bowled, corrected and signed" {
     for reply in ["OK", "OK repeat"] { expect send("ann", "SIGNMATCH 7 m1 10") == reply }
     expect_match_has("signed=ann")
     for name in ["8 g2", "8 g3"] { expect_game_has(name, "signed=ann") }
-    expect subjects(receive("board")) == ["GAME 8 g2", "GAME 8 g3"]
+    expect subjects(receive("board")) == ["GAME 8 g2", "GAME 8 g3", "MATCH 7 m1"]
 
     expect send("8", "CORRECT 8 g3 3 {nine_nines}") == "OK"
     expect_match_has("revision=11 status=playing signed= scores=450-320,210-201 points=2-0")
@@ -1503,7 +1503,7 @@ fn TestGame.text(self) -> Text { "{@lane} {@id}" }
 fn connect_everyone() {
   for lane in ["7", "8"] { connect_terminal(lane, lane) }
   for captain in Captain.all { connect_captain(captain.name) }
-  _ = send("board", "FOLLOW 7\nFOLLOW 8")
+  _ = send("board", "FOLLOW 7\nFOLLOW 8\nFOLLOWMATCH 7\nFOLLOWMATCH 8")
   for name in ["stranger", "viewer"] { expect send(name, "SHOW 7 g0") == "ERR no_such_game" }
 }
 
@@ -1516,18 +1516,12 @@ fn cut_power() {
 
 fn Pair.ask(edit self, client: Str, request: Str) {
   @sent.push((copy client, copy request))
+  before = @model.lines()
   expected = @model.reply(client, request)
   expect send(client, request) == expected
 
-  // The scoreboard is sent the game if it changed, and nothing else.
-  name = request.words().list()[1..3].join(" ")
-  pushed: List<Text> = if expected == "OK" and @model.line(name) is some(line) {
-    [line]
-  } else {
-    []
-  }
-
-  expect receive("board") == pushed
+  // The scoreboard is sent each game and match that changed, and nothing else.
+  expect receive("board").sorted() == @model.lines().filter(line => not before.has(line)).sorted()
 }
 
 fn Pair.take_step(edit self, step: Step) {
@@ -1568,6 +1562,95 @@ test "every reply, every push and every saved game agrees with the model" (steps
         expected = pair.model.line(game.text()).map(line => "OK {line}") else "ERR no_such_game"
         expect send("viewer", "SHOW {game.text()}") == expected
       }
+    }
+  })
+}
+
+table TestMatch | lane: Str | id: Str {
+  main          | "7"       | "m1"
+  next_door     | "8"       | "m1"
+}
+
+// Equal scores are likely, since `mixed` makes 167 and `perfect` 300.
+table TestEntry | text: Str {
+  first         | "7/g1+0"
+  first_helped  | "7/g1+133"
+  second        | "7/g2+0"
+  next_door     | "8/g1+0"
+  low           | "absent+167"
+  high          | "absent+300"
+  empty         | "none"
+}
+
+type OneOrTwo = Int where 1 <= it <= 2
+
+data TestPlace { round: OneOrTwo, captain: Captain, position: OneOrTwo }
+
+type MatchStep =
+  | game(Step)
+  | correct(TestGame, TestRolls)
+  | open(TestMatch, home: Captain, away: Captain, rounds: OneOrTwo, size: OneOrTwo)
+  | place(TestMatch, TestPlace, TestEntry, Drift)
+  // A placing with the right number, in a place that the opening's matches have.
+  | replace(TestMatch, is_home: Bool, TestEntry)
+  | sign(TestMatch, Captain, Drift)
+  | sign_as(TestMatch, is_home: Bool)
+
+fn TestMatch.text(self) -> Text { "{@lane} {@id}" }
+
+fn Pair.take_match_step(edit self, step: MatchStep) {
+  match step {
+    :game(game_step) => @take_step(game_step)
+    :correct(game, rolls) => @take_step(:correct(game, rolls))
+    :open(contest, home, away, rounds, size) => {
+      @ask(contest.lane, "OPENMATCH {contest.text()} {home.name} {away.name} {rounds} {size}")
+    }
+    :place(contest, place, entry, drift) => {
+      number = max(@model.placed(contest.text()) + 1 + drift, 1)
+      spot = "{place.round} {place.captain.name} {place.position}"
+      @ask(contest.lane, "PLACE {contest.text()} {number} {spot} {entry.text}")
+    }
+    :replace(contest, is_home, entry) => {
+      place = TestPlace { round: 1, captain: if is_home { :ann } else { :bo }, position: 1 }
+      @take_match_step(:place(contest, place, entry, 0))
+    }
+    :sign(contest, captain, drift) => {
+      revision = max(@model.match_revision(contest.text()) + drift, 0)
+      @ask(captain.name, "SIGNMATCH {contest.text()} {revision}")
+    }
+    :sign_as(contest, is_home) =>
+      @take_match_step(:sign(contest, if is_home { :ann } else { :bo }, 0))
+  }
+}
+
+test "matches agree with the model too" (rounds: OneOrTwo, size: OneOrTwo, steps: [MatchStep; 24]) {
+  // These give the generated steps a finished match, an empty one and a spare game to work on.
+  opening: List<MatchStep> = [
+    :game(:open(:first, :ann, :bo)),
+    :correct(:first, :mixed),
+    :game(:open(:next_door, :bo, :ann)),
+    :correct(:next_door, :perfect),
+    :game(:open(:second, each(Captain.bo, Captain.cy), :ann)),
+    :open(:next_door, :bo, :ann, 1, 1),
+    :open(:main, :ann, :bo, rounds, size),
+  ]
+  var filling = List<MatchStep>()
+  for round in 1..=rounds {
+    for position in 1..=size {
+      filling.push(:place(:main, TestPlace { round, captain: :ann, position }, :high, 0))
+      filling.push(:place(:main, TestPlace { round, captain: :bo, position }, :low, 0))
+    }
+  }
+
+  filling += [:replace(:main, true, :first), :replace(:main, false, :next_door)]
+  with_server(() => {
+    connect_everyone()
+    var pair = Pair { model: model.Server { captains: ["ann", "bo", "cy"] } }
+    for step in opening + filling + steps + [:game(:cut_power)] { pair.take_match_step(step) }
+    for line in pair.model.lines() {
+      words = line.words().list()
+      verb = if words[0] == "GAME" { "SHOW" } else { "SHOWMATCH" }
+      expect send("viewer", "{verb} {words[1]} {words[2]}") == "OK {line}"
     }
   })
 }
