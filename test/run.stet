@@ -1,6 +1,6 @@
 // A league night on the built server, for what a simulation can't show: real sockets, many clients,
-// a full server, the largest game, and a kill. It runs in an empty folder, with PROGRAM and PORT
-// set.
+// a full server, the largest game and match, and a kill. It runs in an empty folder, with PROGRAM
+// and PORT set.
 import exec
 import net
 import settings
@@ -55,7 +55,9 @@ fn with_client<E>(first_request: Str, act: fn(edit Connection) fails E) {
   act(edit client)
 }
 
-fn next_line(edit client: Connection) -> Text { client.read_line(1_024).utf8_lossy() }
+fn next_line(edit client: Connection, max_size: Int = 1_024) -> Text {
+  client.read_line(max_size).utf8_lossy()
+}
 
 fn confirm(edit client: Connection, request: Str, expected: Str = "OK") {
   client.send("{request}\n")
@@ -113,6 +115,82 @@ fn fill_largest_game() {
   })
 }
 
+const match_id = "m".repeat(64)
+const max_match_line_size = 16_384
+
+// The largest match has 72 places, which count from 0 here, and its games are spread over the
+// lanes.
+fn lane_at(place: Int) -> Int { place % lane_count }
+
+fn game_at(place: Int) -> Text { "{place}".pad_start(64, 'g') }
+
+fn entry_at(place: Int) -> Text {
+  "{lane_at(place)}/{game_at(place)}+{if place / 6 % 2 == 0 { 300 } else { 299 }}"
+}
+
+fn match_line(status: Str) -> Text {
+  teams = List.filled_by(12, team => List.filled_by(6, at => entry_at(team * 6 + at)).join(","))
+  places = teams.chunks(2).map(round => round.join(":")).join(";")
+  "MATCH 5 {match_id} captains=ann,bo placed=1000 revision={1_000 + 72 * rolls.size} {status} "
+    + "scores={List.filled(6, "2802-2796").join(",")} points=14-0 places={places}"
+}
+
+// Its games are all bowled at once, after the last placing that it can take.
+fn play_largest_match() {
+  for place in 0..72 {
+    with_client("AUTH lane {token_of("{lane_at(place)}")}", terminal => {
+      confirm(edit terminal, "OPEN {lane_at(place)} {game_at(place)} dee bo ann")
+    })
+  }
+
+  with_client("AUTH lane {token_of("5")}", terminal => {
+    confirm(edit terminal, "OPENMATCH 5 {match_id} ann bo 6 6")
+    for number in 1..=1_000 {
+      place = number % 72
+      spot = "{place / 12 + 1} {["ann", "bo"][place / 6 % 2]} {place % 6 + 1}"
+      confirm(edit terminal, "PLACE 5 {match_id} {number} {spot} {entry_at(place)}")
+    }
+
+    confirm(edit terminal, "PLACE 5 {match_id} 1001 1 ann 1 none", "ERR too_many_corrections")
+  })
+
+  _ = tasks.all(
+    () => await_match(match_line("status=finished signed=")),
+    () => tasks.map_index(72, place => bowl_at(place)),
+  )
+  for name in ["ann", "bo"] {
+    with_client("AUTH captain {token_of(name)}", captain => {
+      confirm(edit captain, "SIGNMATCH 5 {match_id} {1_000 + 72 * rolls.size}")
+    })
+  }
+}
+
+fn bowl_at(place: Int) {
+  with_client("AUTH lane {token_of("{lane_at(place)}")}", terminal => {
+    for at, pins in rolls {
+      confirm(edit terminal, "ROLL {lane_at(place)} {game_at(place)} {at + 1} {pins}")
+    }
+  })
+}
+
+// Follows the largest match until it's over, when its line has to be this one.
+fn await_match(expected: Str) {
+  with_client("FOLLOWMATCH 5", board => {
+    var line = next_line(edit board, max_match_line_size)
+    while line.contains("status=playing") { line = next_line(edit board, max_match_line_size) }
+    if line != expected { panic("the match was {line}") }
+  })
+}
+
+fn check_largest_match_is_locked() {
+  await_match(match_line("status=locked signed=ann,bo"))
+  for place in 0..72 {
+    with_client("AUTH lane {token_of("{lane_at(place)}")}", terminal => {
+      confirm(edit terminal, "CORRECT {lane_at(place)} {game_at(place)} 18 none", "ERR locked")
+    })
+  }
+}
+
 // A script can fetch a lane's games by sending FOLLOW and closing its half of the connection.
 fn fetch_latest_games() {
   with_client("AUTH lane {token_of("2")}", terminal => {
@@ -168,6 +246,7 @@ fn main() {
   server = start_server()
   _ = tasks.map_index(lane_count, lane => tasks.all(() => follow(lane), () => bowl_and_sign(lane)))
   fill_largest_game()
+  play_largest_match()
   _ = exec.stop(server, :kill, 10s)
 
   restarted = start_server()
@@ -177,6 +256,7 @@ fn main() {
     confirm(edit terminal, "CORRECT 7 0 18 none", "ERR locked")
   })
 
+  check_largest_match_is_locked()
   fetch_latest_games()
   mistype_a_sign_in()
   sign_in_past_a_crowd()
