@@ -18,6 +18,9 @@ data Holder { match_key: MatchKey, place: Place }
 // ## Reading
 
 pub fn State.league_match(self, key: MatchKey) -> Match {
+  claim succeeds == (@matches.row(key) is not none)
+  claim if succeeds { identical(@matches.row(key)?.league_match, some(result)) }
+
   @matches.get(key)?.league_match else fail Refusal.no_such_match
 }
 
@@ -45,6 +48,12 @@ pub fn State.match_update_before_latest(self, lane: Name, count: Size) -> Int {
 
 // Scores are never saved. They're worked out here each time, so none can outlast a correction.
 pub fn State.rounds(self, league_match: Match) -> List<Round> {
+  claim result.size == league_match.terms.rounds
+  claim every at, round in result {
+    @is_team_score(round.home, league_match, at + 1, league_match.terms.home)
+      and @is_team_score(round.away, league_match, at + 1, league_match.terms.away)
+  }
+
   var rounds = List<Round>()
   for at in 0..league_match.terms.rounds {
     home = @team_score(league_match, at + 1, league_match.terms.home)
@@ -56,9 +65,14 @@ pub fn State.rounds(self, league_match: Match) -> List<Round> {
 }
 
 fn State.team_score(self, league_match: Match, round: Ordinal, captain: Name) -> Score {
+  claim @is_team_score(result, league_match, round, captain)
+
   var pins = 0, is_finished = true
   for at in 0..league_match.terms.size {
-    score = @score(league_match.entrant(Place { round, captain, position: at + 1 }))
+    invariant pins == @team_pins(league_match, round, captain, at)
+    invariant is_finished == @is_team_finished(league_match, round, captain, at)
+
+    score = @score(league_match, Place { round, captain, position: at + 1 })
     pins += score.pins
     is_finished = is_finished and score.is_finished
   }
@@ -66,8 +80,11 @@ fn State.team_score(self, league_match: Match, round: Ordinal, captain: Name) ->
   Score { pins, is_finished }
 }
 
-fn State.score(self, entrant: Entrant) -> Score {
-  match entrant {
+fn State.score(self, league_match: Match, place: Place) -> Score {
+  claim result.pins == @pins_at(league_match, place)
+  claim result.is_finished == @is_finished_at(league_match, place)
+
+  match league_match.entrant(place) {
     :bowled(key, handicap) => {
       rolls = @placed_game(key).rolls
       Score {
@@ -141,18 +158,22 @@ fn State.place(edit self, key: MatchKey, number: Ordinal, placing: Placing) -> O
 fn State.sign_match(edit self, key: MatchKey, captain: Name, revision: Int) -> Outcome {
   var league_match = @league_match(key)
   if league_match.sign(captain, revision, @rounds(league_match)) is :repeated { return :repeated }
-  for _, entrant in league_match.places {
-    if entrant.game() is some(placed) { @sign_placed_game(placed, captain) }
-  }
-
+  @sign_games(league_match.games(), captain)
   @save_match(key, league_match)
   :applied
 }
 
-// The match's revision vouches for the game's, since it rises whenever that does.
-fn State.sign_placed_game(edit self, key: GameKey, captain: Name) {
-  _ = @edit_game(key, game => game.sign(captain, game.revision())) catch _ {
-    panic("a finished match's games are finished, and have its captains")
+// The match's revision vouches for each game's, since it rises whenever one of those does.
+fn State.sign_games(edit self, keys: [GameKey], captain: Name) {
+  claim succeeds == every key in keys { is_signable((old self).saved_game(key), captain) }
+  claim if succeeds { @has_signed_just(old self, keys, captain) }
+  claim identical(self, State { ..old self, games: @games, latest_updates: @latest_updates })
+
+  for at, key in keys {
+    invariant @has_signed_just(old self, keys[..at], captain)
+    invariant every signed in keys[..at] { is_signable((old self).saved_game(signed), captain) }
+
+    _ = @edit_game(key, game => game.sign(captain, game.revision()))
   }
 }
 

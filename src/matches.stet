@@ -63,6 +63,18 @@ pub fn Entrant.game(self) -> GameKey? {
 
 pub fn Match.entrant(self, place: Place) -> Entrant { @places.get(place) else :empty }
 
+pub spec fn Match.game_at(self, place: Place) -> GameKey? {
+  if @places.get(place) is some(:bowled(key, _)) { key } else { none }
+}
+
+pub fn Match.games(self) -> List<GameKey> {
+  claim every key: GameKey {
+    result.has(key) == any place: Place { @game_at(place) == key }
+  }
+
+  @places.filter_map((_, entrant) => entrant.game())
+}
+
 pub fn Match.is_locked(self) -> Bool { @has_home_signed and @has_away_signed }
 
 // `rounds` is the match's own, as its games now stand.

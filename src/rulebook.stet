@@ -48,6 +48,13 @@ pub spec fn rolls_needed(rolls: [Pins], frame: Int) -> Int {
   first_roll(rolls, frame) + if has_bonus { 3 } else { 2 }
 }
 
+// The running total of the last of the first `frames` frames that's settled, or 0 if none is.
+pub spec fn settled_total(rolls: [Pins], frames: Int) -> Int {
+  if frames <= 0 { return 0 }
+  is_settled = rolls_needed(rolls, frames - 1) <= rolls.size
+  if is_settled { running_total(rolls, frames) } else { settled_total(rolls, frames - 1) }
+}
+
 // Two rolls at the same rack knock down ten pins at most.
 pub spec fn is_within_rack(rolls: [Pins], frame: Int) -> Bool {
   is_strike(rolls, frame) or pins_from(rolls, frame, 0) + pins_from(rolls, frame, 1) <= 10

@@ -39,7 +39,11 @@ pub fn totals(rolls: [Pins]) -> List<Int> {
 }
 
 // Returns the total of the last frame that's settled, or 0 if none is.
-pub fn latest_total(rolls: [Pins]) -> Int { totals(rolls).last() else 0 }
+pub fn latest_total(rolls: [Pins]) -> Int {
+  claim result == rulebook.settled_total(rolls, 10)
+
+  totals(rolls).last() else 0
+}
 
 // No later roll takes back or changes a total that has been shown.
 pub proof fn totals_are_final(rolls: [Pins], longer: [Pins]) {

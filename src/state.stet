@@ -1,13 +1,14 @@
 // The saved games, and the commands that change them. league.stet has the same for matches.
-part commands, league
+part commands, league, match_rules
 
 import server/saved_state
 import server/store
 import ./access { Caller, Roster }
 import ./game { Entry, EntryNumber, Game, Lineup, Outcome }
-import ./matches { Entrant, Match, Ordinal, Place, Placing, Terms }
+import ./matches { Match, Ordinal, Place, Placing, Terms }
 import ./names { GameKey, MatchKey, Name }
 import ./refusal { Refusal }
+import ./rulebook
 import ./scoring
 import ./standings { Round, Score }
 
