@@ -110,6 +110,25 @@ pub fn State.run_match(
   key: MatchKey,
   command: MatchCommand,
 ) -> Outcome {
+  spec was_valid = (old self).is_valid()
+  spec is_repeat = (old self).is_repeat(caller, key, command)
+  spec is_applied = succeeds and result is :applied
+
+  // A command is confirmed exactly when its caller may give it, and it's a repeat or acceptable.
+  claim if was_valid {
+    succeeds
+      == (may_give(caller, key, command)
+        and (is_repeat or (old self).accepts(roster, caller, key, command)))
+  }
+
+  claim if succeeds { (result is :repeated) == is_repeat }
+
+  // It does what it says to its own match and that one's games, and nothing to any other.
+  claim if is_applied { @has_carried_out(old self, caller, key, command) }
+  claim @matches.differs_only_at(old @matches, key)
+  claim if was_valid and not is_applied { identical(self, old self) }
+  claim if was_valid { @is_valid() }
+
   match (caller, command) {
     (:terminal(lane), :open(terms)) if lane == key.lane => @open_match(roster, key, terms)
     (:terminal(lane), :place(number, placing)) if lane == key.lane => @place(key, number, placing)
@@ -178,6 +197,18 @@ fn State.sign_games(edit self, keys: [GameKey], captain: Name) {
 }
 
 fn State.revise_match_holding(edit self, game_key: GameKey) {
+  claim identical(self, State {
+    ..old self,
+    matches: @matches,
+    latest_match_updates: @latest_match_updates,
+  })
+
+  claim match @holders.row(game_key) {
+    some(holder) => @has_revised(old self, holder.match_key)
+      and @matches.differs_only_at(old @matches, holder.match_key)
+    none => identical(self, old self)
+  }
+
   key = @holders.get(game_key)?.match_key else return
   var league_match = @matches.get(key)?.league_match else panic("no match is ever removed")
   league_match.revise()

@@ -3,6 +3,140 @@ part of state
 
 spec fn State.saved_game(self, key: GameKey) -> Game? { @games.row(key)?.game }
 
+spec fn State.saved_match(self, key: MatchKey) -> Match? { @matches.row(key)?.league_match }
+
+spec fn State.holds(self, key: MatchKey, place: Place, game_key: GameKey) -> Bool {
+  @saved_match(key) is some(league_match) and league_match.game_at(place) == game_key
+}
+
+// ## What every change keeps true
+
+// `holders` has just the places that games hold, so no game holds two. Each such game is saved, has
+// its match's captains, and has any signature that its match has.
+spec fn State.is_valid(self) -> Bool {
+  (every key: MatchKey, place: Place, game_key: GameKey {
+    @holds(key, place, game_key) == (@holders.row(game_key) == Holder { match_key: key, place })
+  })
+    and every game_key: GameKey {
+      if @holders.row(game_key) is some(holder) {
+        @saved_match(holder.match_key) is some(league_match)
+          and @saved_game(game_key) is some(game)
+          and suits(game, league_match.terms)
+          and (if league_match.has_home_signed { has_signature(game, league_match.terms.home) })
+          and (if league_match.has_away_signed { has_signature(game, league_match.terms.away) })
+      }
+    }
+}
+
+// Data that was saved before there were matches is valid too.
+pub proof fn state_without_matches_is_valid(state: State) {
+  require every key: MatchKey { state.matches.row(key) is none }
+  require every key: GameKey { state.holders.row(key) is none }
+
+  claim state.is_valid()
+}
+
+spec fn suits(game: Game, terms: Terms) -> Bool {
+  Lineup { home, away, .. } = game.lineup
+  (home == terms.home or home == terms.away) and (away == terms.home or away == terms.away)
+}
+
+spec fn has_signature(game: Game, name: Name) -> Bool {
+  (game.has_home_signed and name == game.lineup.home)
+    or (game.has_away_signed and name == game.lineup.away)
+}
+
+// ## Commands
+
+// The lane's terminal opens its matches and fills their places, and captains sign them.
+spec fn may_give(caller: Caller, key: MatchKey, command: MatchCommand) -> Bool {
+  if command is :sign(_) { caller is :captain(_) } else { caller == :terminal(key.lane) }
+}
+
+// Whether the match already holds just what the command asks for.
+spec fn State.is_repeat(self, caller: Caller, key: MatchKey, command: MatchCommand) -> Bool {
+  saved = @saved_match(key) else return false
+  match command {
+    :open(terms) => saved.terms == terms
+    :place(number, placing) => saved.placings.get(number - 1) == placing
+      and if placing.entrant is :bowled(game_key, _) { @saved_game(game_key) is not none }
+    :sign(revision) => @accepts_signature(saved, caller, revision)
+      and caller is :captain(name)
+      and saved.has_signature_of(name)
+  }
+}
+
+// Whether a command that isn't a repeat has to be carried out.
+spec fn State.accepts(
+  self,
+  roster: Roster,
+  caller: Caller,
+  key: MatchKey,
+  command: MatchCommand,
+) -> Bool {
+  match command {
+    :open(terms) => @saved_match(key) is none
+      and terms.home != terms.away
+      and roster.has_captain(terms.home)
+      and roster.has_captain(terms.away)
+    :place(number, placing) => @saved_match(key) is some(saved)
+      and saved.accepts_placing(number, placing)
+      and if placing.entrant is :bowled(game_key, _) {
+        @saved_game(game_key) is some(game)
+          and suits(game, saved.terms)
+          and every other: MatchKey, place: Place {
+            if @holds(other, place, game_key) { other == key and place == placing.place }
+          }
+      }
+    :sign(revision) =>
+      @saved_match(key) is some(saved) and @accepts_signature(saved, caller, revision)
+  }
+}
+
+// The match's captains, and nobody else, can sign its latest revision once every round is finished.
+spec fn State.accepts_signature(self, saved: Match, caller: Caller, revision: Int) -> Bool {
+  Terms { home, away, rounds, size } = saved.terms
+  (caller == :captain(home) or caller == :captain(away))
+    and revision == saved.revision
+    and every round in 1..=rounds {
+      @is_team_finished(saved, round, home, size) and @is_team_finished(saved, round, away, size)
+    }
+}
+
+// Whether this is `before` once the command has been carried out, in its match and in every game.
+spec fn State.has_carried_out(
+  self,
+  before: State,
+  caller: Caller,
+  key: MatchKey,
+  command: MatchCommand,
+) -> Bool {
+  now = @saved_match(key) else return false
+  match command {
+    :open(terms) => now.is_new(terms) and identical(@games, before.games)
+    :place(_, placing) => before.saved_match(key) is some(was)
+      and now.is_placed(was, placing)
+      and identical(@games, before.games)
+    :sign(_) => before.saved_match(key) is some(was)
+      and caller is :captain(name)
+      and now.is_signed(was, name)
+      and every game_key: GameKey {
+        if any place: Place { was.game_at(place) == game_key } {
+          is_signed(before.games.row(game_key), @games.row(game_key), name)
+        } else {
+          @games.row(game_key) == before.games.row(game_key)
+        }
+      }
+  }
+}
+
+// Whether a match has the revision after its one in `before`, with the same places.
+spec fn State.has_revised(self, before: State, key: MatchKey) -> Bool {
+  was = before.saved_match(key) else return false
+  now = @saved_match(key) else return false
+  now.follows(was) and identical(now.places, was.places) and now.placings == was.placings
+}
+
 // ## Scores
 
 // An entry counts its own pins, and its game's latest settled total.

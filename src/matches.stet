@@ -39,12 +39,41 @@ pub type Match {
   pub readonly has_away_signed: Bool = false,
 }
   claim @terms.home != @terms.away
+  claim every place, _ in @places { @terms.has_place(place) }
+  // Once both captains have signed, nothing changes.
+  claim every method {
+    if old @has_home_signed and old @has_away_signed { identical(self, old self) }
+  }
+  // No signature is carried over to places or a revision that the captain didn't sign.
+  claim every method {
+    if @has_home_signed or @has_away_signed { @has_same_sheet(old self) }
+  }
 
 pub Match is store.Row
 
 pub fn Match.new(terms: Terms) -> Match {
+  claim succeeds == (terms.home != terms.away)
+  claim if succeeds { result.is_new(terms) }
+
   if terms.home == terms.away { fail Refusal.same_captain }
   Match { terms }
+}
+
+pub spec fn Match.is_new(self, terms: Terms) -> Bool {
+  @terms == terms
+    and @places.size == 0
+    and @placings.size == 0
+    and @revision == 0
+    and not @has_home_signed
+    and not @has_away_signed
+}
+
+// Whether two matches differ in nothing but their signatures.
+pub spec fn Match.has_same_sheet(self, other: Match) -> Bool {
+  @terms == other.terms
+    and identical(@places, other.places)
+    and @placings == other.placings
+    and @revision == other.revision
 }
 
 pub fn Terms.has_place(self, place: Place) -> Bool {
@@ -79,6 +108,12 @@ pub fn Match.is_locked(self) -> Bool { @has_home_signed and @has_away_signed }
 
 // `rounds` is the match's own, as its games now stand.
 pub fn Match.status(self, rounds: [Round]) -> Status {
+  claim (result is :locked) == (@has_home_signed and @has_away_signed)
+  claim if result is not :locked {
+    (result is :finished)
+      == every round in rounds { round.home.is_finished and round.away.is_finished }
+  }
+
   if @is_locked() { :locked } else if standings.is_finished(rounds) { :finished } else { :playing }
 }
 
@@ -86,6 +121,13 @@ pub fn Match.status(self, rounds: [Round]) -> Status {
 
 // Whether the entrant's game may be placed is for the caller to check, since it has the games.
 pub fn Match.place(edit self, number: Ordinal, placing: Placing) -> Outcome {
+  // A placing that's sent again is confirmed again, and changes nothing. Nor does a refusal.
+  claim (succeeds and result is :repeated) == ((old @placings).get(number - 1) == placing)
+  claim if fails or result is :repeated { identical(self, old self) }
+
+  claim (succeeds and result is :applied) == (old self).accepts_placing(number, placing)
+  claim if succeeds and result is :applied { @is_placed(old self, placing) }
+
   if @placings.get(number - 1) is some(recorded) {
     if recorded != placing { fail Refusal.conflict }
     return :repeated
@@ -102,8 +144,37 @@ pub fn Match.place(edit self, number: Ordinal, placing: Placing) -> Outcome {
   :applied
 }
 
+// Until the match is locked, it accepts the next of 1,000 placings, for a place that it has.
+pub spec fn Match.accepts_placing(self, number: Int, placing: Placing) -> Bool {
+  Place { round, captain, position } = placing.place
+  number == @placings.size + 1
+    and number <= 1_000
+    and not (@has_home_signed and @has_away_signed)
+    and 1 <= round <= @terms.rounds
+    and 1 <= position <= @terms.size
+    and (captain == @terms.home or captain == @terms.away)
+}
+
+// Whether this is `was` with one place set, and no other.
+pub spec fn Match.is_placed(self, was: Match, placing: Placing) -> Bool {
+  @follows(was) and @placings == was.placings + [placing] and every place: Place {
+    @places.get(place)
+      == if place == placing.place { some(placing.entrant) } else { was.places.get(place) }
+  }
+}
+
+// Whether this is the revision after `was`, which nobody has signed yet.
+pub spec fn Match.follows(self, was: Match) -> Bool {
+  @terms == was.terms
+    and @revision == was.revision + 1
+    and not @has_home_signed
+    and not @has_away_signed
+}
+
 // Counts a change to a place, or to the rolls of a game that the match holds.
 pub fn Match.revise(edit self) {
+  require not @is_locked()  // A locked match's games are locked too, so they take no entries.
+
   @revision += 1
   @has_home_signed = false
   @has_away_signed = false
@@ -113,6 +184,17 @@ pub fn Match.revise(edit self) {
 
 // `rounds` is the match's own, as its games now stand. The caller signs those games.
 pub fn Match.sign(edit self, captain: Name, revision: Int, rounds: [Round]) -> Outcome {
+  claim succeeds
+    == ((captain == @terms.home or captain == @terms.away)
+      and revision == @revision
+      and every round in rounds { round.home.is_finished and round.away.is_finished })
+  claim if succeeds { @is_signed(old self, captain) }
+  claim if succeeds {
+    (result is :repeated) == (old self).has_signature_of(captain)
+  }
+
+  claim if fails or result is :repeated { identical(self, old self) }
+
   if captain != @terms.home and captain != @terms.away { fail Refusal.forbidden }
   if revision != @revision { fail Refusal.stale }
   if not standings.is_finished(rounds) { fail Refusal.unfinished }
@@ -123,7 +205,20 @@ pub fn Match.sign(edit self, captain: Name, revision: Int, rounds: [Round]) -> O
   :applied
 }
 
+pub spec fn Match.has_signature_of(self, name: Name) -> Bool {
+  (@has_home_signed and name == @terms.home) or (@has_away_signed and name == @terms.away)
+}
+
+// Whether this is `was` with the captain's signature, for their own team only.
+pub spec fn Match.is_signed(self, was: Match, captain: Name) -> Bool {
+  @has_same_sheet(was)
+    and @has_home_signed == (was.has_home_signed or captain == @terms.home)
+    and @has_away_signed == (was.has_away_signed or captain == @terms.away)
+}
+
 pub fn Match.signers(self) -> List<Name> {
+  claim every name: Name { result.has(name) == @has_signature_of(name) }
+
   var signers = List<Name>()
   if @has_home_signed { signers.push(@terms.home) }
   if @has_away_signed { signers.push(@terms.away) }

@@ -132,6 +132,21 @@ pub fn State.run(
 
   claim @latest_updates.differs_only_at(old @latest_updates, key.lane)
 
+  // A new entry raises the revision of the match that holds the game. No match changes otherwise.
+  claim if (old self).is_valid() and succeeds {
+    every match_key: MatchKey {
+      if is_applied
+          and command is :record(_, _)
+          and any place: Place { (old self).holds(match_key, place, key) } {
+        @has_revised(old self, match_key)
+      } else {
+        identical(@matches.row(match_key), (old @matches).row(match_key))
+      }
+    }
+  }
+
+  claim if (old self).is_valid() { @is_valid() }
+
   match (caller, command) {
     (:terminal(lane), :open(lineup)) if lane == key.lane => @open(roster, key, lineup)
     (:terminal(lane), :record(number, entry)) if lane == key.lane => {
