@@ -15,6 +15,23 @@ MatchIndexes is store.Indexes<MatchKey, MatchSheet> {
 // The one place that a game holds.
 data Holder { match_key: MatchKey, place: Place }
 
+// Whether a saved match stays saved, with its terms and its placings. Its places change only with a
+// new revision, which voids the signatures, and nothing else takes one away.
+fn is_match_continued(saved: MatchSheet?, replacement: MatchSheet?) -> Bool {
+  was = saved?.league_match else return true
+  now = replacement?.league_match else return false
+  if now.terms != was.terms or now.placings.first_items(was.placings.size) != was.placings {
+    return false
+  }
+
+  if now.revision > was.revision { return not now.has_home_signed and not now.has_away_signed }
+  now.revision == was.revision
+    and now.places == was.places
+    and now.placings.size == was.placings.size
+    and (now.has_home_signed or not was.has_home_signed)
+    and (now.has_away_signed or not was.has_away_signed)
+}
+
 // ## Reading
 
 pub fn State.league_match(self, key: MatchKey) -> Match {

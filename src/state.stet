@@ -50,6 +50,22 @@ pub State is saved_state.Stored {
     only_added_to = after.games.all_changes(before.games, (_, was, now) => is_continued(was, now))
     is_nothing_lost = tx.keeps_rule("a saved game is only ever continued", only_added_to)
     proved require is_nothing_lost
+
+    only_open =
+      after.matches.all_old_rows(before.matches, sheet => not sheet.league_match.is_locked())
+    is_match_kept = tx.keeps_rule("a locked match is never changed or removed", only_open)
+    proved require is_match_kept
+
+    only_revised =
+      after.matches.all_changes(before.matches, (_, was, now) => is_match_continued(was, now))
+    is_no_match_lost = tx.keeps_rule("a saved match is only ever continued", only_revised)
+    proved require is_no_match_lost
+
+    // These span the tables, and are proved of every change but not checked as it's saved.
+    if not tx.skips_proof {
+      proved require if before.is_valid() { after.is_valid() }
+      proved require if before.is_valid() { after.keeps_what_was_signed(before) }
+    }
   }
 }
 

@@ -64,3 +64,64 @@ test "the store lets a signature go when the game is corrected, and only then" {
   expect not may_replace(perfect_game([captain]), perfect_game([]))
   expect not may_replace(perfect_game([captain]), corrected_game([captain]))
 }
+
+// ## Matches
+
+const match_key = MatchKey { lane: "7", id: "m1" }
+const terms = Terms { home: "ann", away: "bo", rounds: 1, size: 1 }
+
+// Each of `pins` is placed in turn for ann's absent bowler, and then the match is signed.
+fn match_of(pins: [matches.Allowance], signers: [Name] = []) -> Match {
+  var league_match = Match(terms)
+  for at, given in pins {
+    place = Place { round: 1, captain: "ann", position: 1 }
+    _ = league_match.place(at + 1, Placing { place, entrant: :absent(given) })
+  }
+
+  for name in signers { _ = league_match.sign(name, pins.size, []) }
+  league_match
+}
+
+// Whether the store's rules let a saved match be replaced by another, or removed.
+fn may_replace_match(saved: Match, replacement: Match?) -> Bool {
+  var before = State {}
+  before.save_match(match_key, saved)
+  var after = copy before, tx = saved_state.fake_tx("", Moment.epoch())
+  if replacement is some(next) {
+    after.save_match(match_key, next)
+  } else {
+    after.matches.remove(match_key)
+  }
+
+  saved_state.run_rules(before, after, edit tx)
+  tx.broken_rule is none
+}
+
+test "the store lets a match be placed and signed" {
+  expect may_replace_match(match_of([]), match_of([100]))
+  expect may_replace_match(match_of([100]), match_of([100], ["ann"]))
+  expect may_replace_match(match_of([100], ["ann"]), match_of([100, 120]))
+  expect may_replace_match(match_of([100], ["ann"]), match_of([100], ["ann", "bo"]))
+}
+
+test "the store lets no match be removed, and no locked one be changed" {
+  locked = match_of([100], ["ann", "bo"])
+  expect not may_replace_match(each(match_of([]), locked), none)
+  expect not may_replace_match(locked, match_of([100, 120]))
+}
+
+test "the store lets no match change its terms, lose a placing or go back a revision" {
+  expect not may_replace_match(match_of([]), Match(Terms { ..terms, rounds: 2 }))
+  expect not may_replace_match(match_of([100]), match_of(each([], [120], [120, 100])))
+
+  var revised = match_of([100])
+  revised.revise()
+  expect not may_replace_match(revised, match_of([100]))
+  expect not may_replace_match(revised, match_of([100, 100]))
+}
+
+test "the store lets a match's signature go with a new revision, and only then" {
+  captain: Name = each("ann", "bo")
+  expect not may_replace_match(match_of([100], [captain]), match_of([100]))
+  expect not may_replace_match(match_of([100], [captain]), match_of([100, 120], [captain]))
+}
