@@ -1,5 +1,5 @@
 # Lane frame score server
-A TCP server that collects bowling rolls from lane terminals, publishes frame totals once their bonuses are settled, and locks each game when both captains have signed it.
+A TCP server that collects bowling rolls from lane terminals, publishes frame totals once their bonuses are settled, and locks each game when both captains have signed it. It also scores league matches, which the captains sign once for all of their games.
 
 ## Running it
 Give each lane and each captain a random token, and start the server:
@@ -10,7 +10,7 @@ Give each lane and each captain a random token, and start the server:
     echo "$LANES $CAPTAINS"
     tmp/main --listen 127.0.0.1:9000
 
-Games are saved in the folder that `DATA` names, or in ./data. A token has to be 16 to 1,000 bytes of UTF-8, with no spaces or ASCII control characters, or the server exits with code 2. Tokens are read at startup, so keep them for the next one. They aren't encrypted on the wire, so run the server on a network that you trust.
+Games and matches are saved in the folder that `DATA` names, or in ./data. A build from before matches may refuse that folder afterwards, so back it up before you upgrade. A token has to be 16 to 1,000 bytes of UTF-8, with no spaces or ASCII control characters, or the server exits with code 2. Tokens are read at startup, so keep them for the next one. They aren't encrypted on the wire, so run the server on a network that you trust.
 
 ## A game
 Each name on the left is a connection. `>` is what it sends, and `<` what it receives.
@@ -46,6 +46,28 @@ Each name on the left is a connection. `>` is what it sends, and `<` what it rec
     lane  > CORRECT 7 jan6-dee-1 5 none
     lane  < ERR locked
 
+## A match
+This one has one round, and two bowlers in a team. Lane 7's g1 has finished at 300, and lane 8's g2 at 111.
+
+    lane  > OPENMATCH 7 m1 ann bo 1 2
+    lane  < OK
+    lane  > PLACE 7 m1 1 1 ann 1 7/g1+0
+    lane  < OK
+    lane  > PLACE 7 m1 2 1 ann 2 absent+150
+    lane  < OK
+    lane  > PLACE 7 m1 3 1 bo 1 8/g2+20
+    lane  < OK
+    lane  > PLACE 7 m1 4 1 bo 2 absent+189
+    lane  < OK
+    ann   > SHOWMATCH 7 m1
+    ann   < OK MATCH 7 m1 captains=ann,bo placed=4 revision=4 status=finished signed= scores=450-320 points=4-0 places=7/g1+0,absent+150:8/g2+20,absent+189
+    ann   > SIGNMATCH 7 m1 4
+    ann   < OK
+
+A team's score in a round is the sum of its entries' pins and its games' latest settled totals. A round is finished when none of its places is empty and none of its games needs a roll. It then gives 2 points to the higher score, or 1 each for a tie. Once every round is finished, so is the match, and the teams' sums over all rounds give 2 more points in the same way. Corrections and placings can withdraw points.
+
+A match's `revision` rises with each placing, and with each roll or correction in a game that it holds. Each rise voids any signature on the match, but a game keeps its own until that game is corrected. Signing games singly never signs the match, which locks when both captains' signatures stand on it.
+
 ## Messages
 A request is a line of up to 1,024 bytes that ends in LF or CR LF. Each gets one reply, in order, which begins with `OK` or `ERR`. A name or an id is 1 to 64 ASCII letters, digits, `-`, `_` or `.`, and case matters.
 
@@ -58,28 +80,38 @@ A request is a line of up to 1,024 bytes that ends in LF or CR LF. Each gets one
 | `SIGN lane id revision` | one of the game's captains | Signs the finished game, as it stands at that revision. |
 | `SHOW lane id` | anyone | Replies with `OK` and the game's `GAME` line. |
 | `FOLLOW lane` | anyone | Sends a `GAME` line for the 50 games that changed last, before the next request is read, and then whenever a game changes. Repeat it for more lanes. |
+| `OPENMATCH lane id captain captain rounds size` | the lane's terminal | Begins a match of 1 to 6 rounds, with 1 to 6 bowlers in a team, and every place empty. Match ids are separate from game ids. |
+| `PLACE lane id number round captain position entry` | the lane's terminal | Sets one place in that captain's team, and voids any signature on the match. Rounds and positions count from 1. The entry is a game on any lane with its handicap, such as `8/g2+20`, an absent bowler's pins, such as `absent+150`, or `none`. Pins are 0 to 300. |
+| `SIGNMATCH lane id revision` | one of the match's captains | Signs the finished match and every game in it, as they stand at that revision. |
+| `SHOWMATCH lane id` | anyone | Replies with `OK` and the match's `MATCH` line. |
+| `FOLLOWMATCH lane` | anyone | Does what `FOLLOW` does, with `MATCH` lines for the matches that the lane opened. A connection can follow both. |
 
 A terminal numbers each game's rolls and corrections together, from 1, and the latest number is the game's `revision`. `totals` has the running total of each frame that's settled, and `status` is `playing`, `finished` or `locked`. A `GAME` line replaces all that was said of that game before.
 
-`OK` means that a change is on disk. **If no reply comes, reconnect, sign in and send the same line again.** The reply is `OK repeat` if it had already counted, though a signature that a correction has since voided gets `ERR stale`. A terminal that has lost count can get the revision from `SHOW`.
+A terminal numbers each match's placings from 1 too, and the latest number is `placed`. `scores` and `places` have the rounds in order, and the first captain's team comes first in those and in `points`. A `MATCH` line can be about 10 KB long.
 
-A request that's wrong in several ways gets the first of these that applies, down to `unfinished`.
+`OK` means that a change is on disk. **If no reply comes, reconnect, sign in and send the same line again.** The reply is `OK repeat` if it had already counted, though a signature that has since been voided gets `ERR stale`. A terminal that has lost count can get the latest number from `SHOW` or `SHOWMATCH`.
+
+A request that's wrong in several ways gets the first of these that applies, down to `already_placed`.
 
 | `ERR` | Why |
 |-|-|
 | `bad_arguments` | An argument is missing, extra, malformed or out of range. The connection is closed only if the line's first word is `AUTH`. |
-| `forbidden` | The connection isn't signed in as the lane's terminal, or as one of the game's captains. |
-| `id_in_use` | The id belongs to a game with another bowler or other captains. |
-| `no_such_lane`, `no_such_captain`, `no_such_game` | The server doesn't know that name or id. |
-| `same_captain` | A game needs two different captains. |
-| `conflict` | The number was used for a different roll or correction. |
+| `forbidden` | The connection isn't signed in as the lane's terminal, or as one of the game's or the match's captains. |
+| `id_in_use` | The id belongs to a game with another bowler or other captains, or to a match with other captains, rounds or size. |
+| `no_such_lane`, `no_such_captain`, `no_such_match`, `no_such_game` | The server doesn't know that name or id. |
+| `same_captain` | A game or a match needs two different captains. |
+| `conflict` | The number was used for a different roll, correction or placing. |
 | `locked` | Both captains have signed. |
 | `out_of_order` | An earlier number hasn't arrived. |
 | `game_over` | The game has all of its rolls. |
-| `too_many_corrections` | The game has reached revision 1,000. |
+| `too_many_corrections` | The game has reached revision 1,000, or the match has 1,000 placings. |
 | `impossible` | The rolls couldn't have been bowled. |
-| `stale` | That isn't the game's latest revision. Look again before you sign. |
-| `unfinished` | The game still needs a roll, so it can't be signed. |
+| `stale` | That isn't the game's or the match's latest revision. Look again before you sign. |
+| `unfinished` | The game still needs a roll, or the match has an unfinished round, so it can't be signed. |
+| `no_such_place` | The match has no such round, captain or position. |
+| `wrong_captains` | The game's captains aren't the match's two, in either order. |
+| `already_placed` | The game holds another place, in any match. |
 | `unknown_command`, `too_long`, `bad_token` | The line isn't a request, or the token is wrong. The connection is closed. |
 | `unavailable` | The server is overloaded or can't use its disk, and the connection is closed. Treat it as no reply. |
 
@@ -106,6 +138,25 @@ Of every change to the saved games, whatever code makes it. These are also check
 - No game is removed, changes its bowler or captains, or loses a numbered roll or correction.
 - A game's rolls change only with a new roll or correction, which leaves no signature. Nothing else takes a signature away.
 
+Of a match's scores, in src/league.stet and src/standings.stet, against the rules in src/match_rules.stet:
+- A team's score in a round is the sum of its entries' pins and its saved games' latest settled totals. The round is finished exactly when no place is empty and no game needs a roll.
+- Each finished round gives its 2 points as described above, and an unfinished one gives none. The sums give theirs exactly when every round is finished.
+
+Of each `OPENMATCH`, `PLACE` and `SIGNMATCH` that reaches the saved matches, in src/league.stet, src/matches.stet and src/match_rules.stet:
+- Only the lane's terminal can open its matches or fill their places, and only one of a match's captains can sign it.
+- From them, it's accepted exactly when it's a repeat or the rules allow it. A placing needs the next of 1,000 numbers, an unlocked match that has the place, and for a game, the match's captains and no other place. A signature needs the latest revision, with every round finished.
+- A placing sets its one place, raises the revision by one, voids the match's signatures and changes no game.
+- A signature goes on the match and on every game in it, under the caller's own name, and on no other game.
+- No other match changes. A repeat or a refusal changes nothing.
+
+A new roll or correction raises the revision of the match that holds its game by one, and voids that match's signatures. No other `OPEN`, `ROLL`, `CORRECT` or `SIGN` changes a match.
+
+Of every change to the saved matches, whatever code makes it. The first two are also checked as each change is saved:
+- A match that both captains have signed is never changed.
+- No match is removed, changes its captains, rounds or size, or loses a placing. Its places change only with a higher revision, which leaves no signature. Nothing else takes a signature away.
+- The rolls of a match's games change only when its revision rises, and a locked match's games never change.
+- A game holds at most one place. It has its match's captains, and every signature that its match has.
+
 Of a connection, in src/talk.stet and src/access.stet:
 - A change is made as the parsed request asks, in the name of a lane or a captain whose token that connection gave for that role.
 - Once it has sent a line whose first word is `AUTH`, it makes a change only if the token on the latest such line was accepted, and only as that token's owner.
@@ -114,13 +165,13 @@ Of a connection, in src/talk.stet and src/access.stet:
 - The code that serves it can't read the environment, which holds the tokens.
 
 ### Where the proofs stop
-They assume that Stet's store and its check of a token work as documented. They start at a parsed request, or for a sign-in at the words of its line, and end before a reply is sent. They say when a command is refused, but not with which `ERR`. They take the limit on corrections from the code, whatever it is.
+They assume that Stet's store and its check of a token work as documented. They start at a parsed request, or for a sign-in at the words of its line, and end before a reply is sent. They say when a command is refused, but not with which `ERR`. They take the limit on corrections from the code, whatever it is. Those about matches assume that the data began with no matches, and that only this server has changed it.
 
 ### What's only tested
-- Reading requests, which `ERR` is given, and that a `GAME` line shows the right game with its proved totals. Generated requests are compared with a plain model of the server, in src/model.tests.
+- Reading requests, which `ERR` is given, and that a `GAME` or `MATCH` line shows the right game or match with its proved totals, scores and points. Generated requests are compared with a plain model of the server, in src/model.tests.
 - That the limit on corrections is 1,000, and that the check made at each save catches what's listed above.
 - That a right token is accepted, and that a refused `AUTH` gets its `ERR` and closes the connection.
 - That scoreboards are sent the changes, even when they fall behind.
-- That what's confirmed or shown survives crashes, power cuts and disk faults, and that requests which race each other end well.
+- That what's confirmed or shown survives crashes, power cuts and disk faults, that a match and its games are then signed together or not at all, and that requests which race each other end well.
 - Loading the tokens, refusing to start if one is shared, is short or couldn't sign in, closing silent connections, and keeping room for terminals and captains.
 - That an outsider is sent the same lines whatever the tokens are, and that no token reaches the log or the disk. How long a reply takes isn't checked.
