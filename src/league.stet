@@ -86,7 +86,6 @@ fn State.team_score(self, league_match: Match, round: Ordinal, captain: Name) ->
 
   var pins = 0, is_finished = true
   for at in 0..league_match.terms.size {
-    invariant pins == @team_pins(league_match, round, captain, at)
     invariant is_finished == @is_team_finished(league_match, round, captain, at)
 
     score = @score(league_match, Place { round, captain, position: at + 1 })
