@@ -1,35 +1,39 @@
 # Notes
 
 ## Open questions
-- Should a match's limit of 1,000 count its placings, or its revision? A game's corrections stop at revision 1,000, but rolls alone can take a large match past that. So for now it counts placings.
+- Should a wrong name be mendable once captains have signed, without their signing again? The ticket for `RENAME` says that the game needn't be in play and that nothing has to be entered again, but it doesn't mention signatures, and a signature also says whose score it is. So for now rules 4, 5, 12 and 13 hold for a renaming as for a correction: a locked game gets `locked`, and any other loses its signature, as does the match that holds it.
 
 ## Rules that must always hold
 1. A frame's total is never shown until every roll that it depends on is in, and is shown as soon as they are.
 2. Every total that's shown is right for the rolls as they now stand, corrections included.
-3. A roll, a correction or a placing that's sent again counts only once.
+3. A roll, a correction, a renaming or a placing that's sent again counts only once.
 4. Once both captains have signed, the game never changes.
-5. A captain's signature stands only on the finished game that they signed. A correction voids it.
-6. Nobody signs for a captain, and only a lane's own terminal scores its games and fills its matches' places.
+5. A captain's signature stands only on the finished game that they signed. A correction or a renaming voids it.
+6. Nobody signs for a captain, and only a lane's own terminal scores and renames its games and fills its matches' places.
 7. What the server has confirmed is never lost, even in a power cut.
 8. After an `AUTH` line, a connection never acts as anyone but the owner of the token on that line.
 9. If the server starts, each of its tokens has at least 16 bytes and can sign its owner in.
 10. No token is ever printed, logged, saved or sent back.
 11. A match's scores and points are right for its places and games as they now stand, and an unfinished round gives no points.
-12. A signature on a match stands only on what that captain signed. A placing voids it, and so does a roll or a correction in a game that the match holds.
+12. A signature on a match stands only on what that captain signed. A placing voids it, and so does a roll, a correction or a renaming in a game that the match holds.
 13. Once both captains have signed a match, nothing in it changes, and nor do its games.
 14. Signing a match signs all of its games or none, even in a power cut.
 15. A game holds at most one place, in one match, and that match has the game's two captains.
+16. A renaming never changes a game's rolls or totals.
+17. A game shows the name from its latest renaming. An earlier request that's sent again never brings an old name back.
 
 ## Other rules
 - A game is one bowler's, and its totals are running totals.
 - The terminal names a game's two captains, which can be any two that the server knows. The game stays with the lane that opened it.
 - The center's network is trusted, and anyone on it may read scores.
 - When a captain leaves, the center gives that name a new token, for whoever takes over.
-- Corrections stop at revision 1,000.
-- A correction voids a signature even if it leaves the rolls as they were.
-- A resend of an earlier roll or correction gets `OK repeat` even once the game is locked, and voids nothing.
+- Corrections and renamings stop at revision 1,000.
+- A correction voids a signature even if it leaves the rolls as they were, and a renaming even if it leaves the name as it was.
+- A resend of an earlier roll, correction or renaming gets `OK repeat` even once the game is locked, and voids nothing.
 - A correction can make a finished game unfinished, and withdraws any total that it unsettles.
-- Nobody can unlock or remove a game, or change its bowler or captains. For a wrong name, open another game.
+- Nobody can unlock or remove a game, or change its captains. For a wrong captain, open another game.
+- A renamed game keeps its place in a match. That match keeps its scores and points, but its revision rises, so its scoreboards are sent it.
+- An `OPEN` is compared with the game as it was opened, whatever its bowler is called now.
 - Placings stop at number 1,000, whatever the match's revision.
 - A placing raises the match's revision and voids its signatures even if it leaves the place as it was.
 - A resend of an earlier placing gets `OK repeat` even once that place has been set again or the match is locked, and changes nothing.
