@@ -2,7 +2,7 @@
 // none if there's no such game.
 part of state
 
-// The lane's terminal opens and scores its games, and captains sign them.
+// The lane's terminal opens, scores and renames its games, and captains sign them.
 spec fn is_permitted(caller: Caller, key: GameKey, command: Command) -> Bool {
   if command is :sign(_) { caller is :captain(_) } else { caller == :terminal(key.lane) }
 }

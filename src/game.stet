@@ -5,11 +5,11 @@ import ./refusal { Refusal }
 import ./rulebook
 import ./scoring { Pins }
 
-// A game with this many entries takes no more corrections, so that a faulty terminal can't make it
-// grow without end. It still takes rolls.
+// A game with this many entries takes no more corrections or renamings, so that a faulty terminal
+// can't make it grow without end. It still takes rolls.
 const max_entries = 1_000
 
-// Who bowls a game, and the two teams' captains.
+// The bowler that a game was opened with, and the two teams' captains.
 pub data Lineup { bowler: Name, home: Name, away: Name }
 
 // A request that wasn't refused either took effect now, or repeats one that already had.
@@ -22,6 +22,8 @@ pub type Entry =
   // All of the game's rolls, as they should read. Changing a strike moves every later roll into
   // another frame, so the terminal has to say what it means the whole game to be.
   | correction(List<Pins>)
+  // The bowler's name, as it should read.
+  | renaming(Name)
 
 pub type EntryNumber = Int where it >= 1
 
@@ -38,7 +40,7 @@ pub type Game {
   claim @lineup.home != @lineup.away
   claim scoring.is_possible(@rolls)
   claim if @has_home_signed or @has_away_signed { scoring.is_finished(@rolls) }
-  // A game keeps its bowler and its captains.
+  // A game keeps its captains, and the name that it was opened with.
   claim every method { @lineup == old @lineup }
   // Once both captains have signed, nothing changes.
   claim every method {
@@ -70,6 +72,12 @@ pub spec fn Game.is_new(self, lineup: Lineup) -> Bool {
 // The number of the latest entry.
 pub fn Game.revision(self) -> Size { @entries.size }
 
+// The bowler's name as it now reads. The lineup keeps the first one, which a resent OPEN has.
+pub fn Game.bowler(self) -> Name {
+  latest = @entries.last_where(entry => entry is :renaming(_))
+  if latest is some(:renaming(name)) { name } else { @lineup.bowler }
+}
+
 pub fn Game.is_locked(self) -> Bool { @has_home_signed and @has_away_signed }
 
 pub fn Game.status(self) -> Status {
@@ -79,7 +87,7 @@ pub fn Game.status(self) -> Status {
   if @is_locked() { :locked } else if scoring.is_finished(@rolls) { :finished } else { :playing }
 }
 
-// ## Rolls and corrections
+// ## Rolls, corrections and renamings
 
 pub fn Game.record(edit self, number: EntryNumber, entry: Entry) -> Outcome {
   // An entry that's sent again is confirmed again, and changes nothing. Nor does a refusal.
@@ -101,15 +109,14 @@ pub fn Game.record(edit self, number: EntryNumber, entry: Entry) -> Outcome {
 
   if @is_locked() { fail Refusal.locked }
   if number != @revision() + 1 { fail Refusal.out_of_order }
+  if entry is not :roll(_) and @entries.size >= max_entries { fail Refusal.too_many_corrections }
   rolls = match entry {
     :roll(pins) => {
       if scoring.is_finished(@rolls) { fail Refusal.game_over }
       @rolls + [pins]
     }
-    :correction(corrected) => {
-      if @entries.size >= max_entries { fail Refusal.too_many_corrections }
-      corrected
-    }
+    :correction(corrected) => corrected
+    :renaming(_) => copy @rolls
   }
 
   if not scoring.is_possible(rolls) { fail Refusal.impossible }
@@ -134,6 +141,7 @@ pub spec fn rolls_after(rolls: [Pins], entry: Entry) -> [Pins] {
   match entry {
     :roll(pins) => rolls + [pins]
     :correction(corrected) => corrected
+    :renaming(_) => rolls
   }
 }
 

@@ -59,6 +59,43 @@ test "a game that's out of corrections can still be bowled" {
   expect game.record(1_001, :roll(2)) == :applied
 }
 
+test "a game has its latest name, whatever is bowled, corrected or sent again" {
+  entries: List<Entry> = [
+    :renaming("eli"),
+    :roll(4),
+    :renaming("dee"),
+    :renaming("fay"),
+    :correction([5]),
+    :roll(2),
+  ]
+  var game = game_with([])
+  expect game.bowler() == "dee"
+  for at, name in ["eli", "eli", "dee", "fay", "fay", "fay"] {
+    expect game.record(at + 1, entries[at]) == :applied and game.bowler() == name
+  }
+
+  for at, entry in entries {
+    expect game.record(at + 1, entry) == :repeated and game.bowler() == "fay"
+  }
+
+  expect game.rolls == [5, 2]
+}
+
+test "renamings stop at revision 1,000, whatever took the game there" {
+  var game = game_with([4])
+  earlier = each(Entry.correction([4]), Entry.renaming("eli"))
+  for number in 2..=999 { _ = game.record(number, earlier) }
+  expect game.record(1_000, :renaming("fay")) == :applied
+  expect game.record(1_000, :renaming("fay")) == :repeated
+  expect game.record(1_000, :renaming("gus")) fails :conflict
+  expect game.record(1_002, :renaming("gus")) fails :out_of_order
+  expect game.record(1_001, :renaming("gus")) fails :too_many_corrections
+  expect game.record(1_001, :correction([5])) fails :too_many_corrections
+  expect game.record(1_001, :roll(2)) == :applied
+  expect game.record(1_002, :renaming("gus")) fails :too_many_corrections
+  expect game.bowler() == "fay"
+}
+
 test "a game can't be signed until its last bonus roll is in" {
   var game = game_with([10; 11])
   expect game.sign("ann", 11) fails :unfinished

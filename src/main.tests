@@ -538,6 +538,7 @@ fn outsiders_view() -> List<Text> {
     "OPEN 7 g2 dee ann guess",
     "ROLL 7 g1 2 4",
     "CORRECT 7 g1 2 none",
+    "RENAME 7 g1 2 eli",
     "SIGN 7 g1 1",
     "SHOW 7 g1",
     "SHOW 7 g2",
@@ -1243,6 +1244,59 @@ test "whatever fails, a placing is saved together with the freeing of the game t
     ending = (match_shown("places"), send("again", "PLACE 8 m1 1 1 bo 1 8/g1+0"))
     expect ending == ("7/g1+0:none", "OK")
       or (ending == ("7/g1+0:8/g1+0", "ERR already_placed") and reply != "OK")
+  })
+}
+
+// ## Renaming
+
+test "a bowler's name is put right, during the game and after it" {
+  with_server(() => {
+    connect_everyone()
+    expect send("8", "OPEN 8 g4 fay ann cy\nROLL 8 g4 1 10\nROLL 8 g4 2 7") == "OK\nOK\nOK"
+    _ = send("game_board", "FOLLOW 8")
+    expect send("8", "RENAME 8 g4 3 gus") == "OK"
+    expect receive("game_board") == [
+      "GAME 8 g4 bowler=gus captains=ann,cy revision=3 status=playing signed= rolls=10,7 totals=",
+    ]
+
+    expect_replies([
+      ("8", "RENAME 8 g4 3 gus", "OK repeat"),
+      ("8", "RENAME 8 g4 3 hal", "ERR conflict"),
+      ("8", "ROLL 8 g4 3 2", "ERR conflict"),
+      ("8", "RENAME 8 g4 2 gus", "ERR conflict"),
+      ("8", "RENAME 8 g4 5 hal", "ERR out_of_order"),
+    ])
+    expect receive("game_board") == []
+
+    playing = "GAME 8 g4 bowler=gus captains=ann,cy revision=4 status=playing signed= "
+      + "rolls=10,7,2 totals=19,28"
+    expect send("8", "ROLL 8 g4 4 2") == "OK"
+    expect receive("game_board") == [playing]
+
+    expect_replies([
+      ("7", "RENAME 8 g4 5 hal", "ERR forbidden"),
+      ("ann", "RENAME 8 g4 5 hal", "ERR forbidden"),
+      ("game_board", "RENAME 8 g4 5 hal", "ERR forbidden"),
+      ("8", "RENAME 8 g9 1 hal", "ERR no_such_game"),
+      ("8", "RENAME 8 g4 5", "ERR bad_arguments"),
+      ("8", "RENAME 8 g4 0 hal", "ERR bad_arguments"),
+      ("8", "RENAME 8 g4 5 hal,ida", "ERR bad_arguments"),
+      ("8", "SHOW 8 g4", "OK {playing}"),
+      ("8", "OPEN 8 g4 fay ann cy", "OK repeat"),
+      ("8", "OPEN 8 g4 gus ann cy", "ERR id_in_use"),
+      ("8", "SHOW 8 g4", "OK {playing}"),
+      ("8", "CORRECT 8 g4 5 {nine_nines},9,0", "OK"),
+    ])
+    expect_game_has("8 g4", "bowler=gus captains=ann,cy revision=5 status=finished")
+
+    finished = "OK GAME 8 g4 bowler=hal captains=ann,cy revision=7 status=finished signed= "
+      + "rolls={nine_nines},9,0 totals=9,18,27,36,45,54,63,72,81,90"
+    expect send("8", "RENAME 8 g4 6 hal\nRENAME 8 g4 7 hal") == "OK\nOK"
+    expect send("8", "SHOW 8 g4") == finished
+
+    cut_power()
+    expect send("8", "RENAME 8 g4 3 gus\nOPEN 8 g4 fay ann cy") == "OK repeat\nOK repeat"
+    expect send("8", "SHOW 8 g4") == finished
   })
 }
 

@@ -171,7 +171,7 @@ pub spec fn Match.follows(self, was: Match) -> Bool {
     and not @has_away_signed
 }
 
-// Counts a change to a place, or to the rolls of a game that the match holds.
+// Counts a change to a place, or a new entry in a game that the match holds.
 pub fn Match.revise(edit self) {
   require not @is_locked()  // A locked match's games are locked too, so they take no entries.
 

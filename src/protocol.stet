@@ -40,6 +40,10 @@ pub fn parse(line: [u8]) -> Request {
       correction = Entry.correction(parse_rolls(rolls))
       :change(:to_game(parse_key(lane, id), :record(parse_entry_number(number), correction)))
     }
+    ["RENAME", lane, id, number, bowler] => {
+      renaming = Entry.renaming(parse_name(bowler))
+      :change(:to_game(parse_key(lane, id), :record(parse_entry_number(number), renaming)))
+    }
     ["SIGN", lane, id, revision] => {
       :change(:to_game(parse_key(lane, id), :sign(parse_number(revision))))
     }
@@ -70,7 +74,7 @@ pub fn parse(line: [u8]) -> Request {
     }
     ["SHOWMATCH", lane, id] => :show_match(parse_match_key(lane, id))
     ["FOLLOWMATCH", lane] => :follow(Feed { topic: :matches, lane: parse_name(lane) })
-    ["AUTH" | "OPEN" | "ROLL" | "CORRECT" | "SIGN" | "SHOW" | "FOLLOW", ..]
+    ["AUTH" | "OPEN" | "ROLL" | "CORRECT" | "RENAME" | "SIGN" | "SHOW" | "FOLLOW", ..]
       | ["OPENMATCH" | "PLACE" | "SIGNMATCH" | "SHOWMATCH" | "FOLLOWMATCH", ..] =>
         fail Refusal.bad_arguments
     else => fail Refusal.unknown_command
@@ -134,10 +138,10 @@ pub fn refusal_line(reason: Refusal) -> Text { "ERR {reason.name}" }
 
 // Totals are never saved. They're worked out here each time, so none can outlast a correction.
 pub fn game_line(key: GameKey, game: Game) -> Text {
-  Lineup { bowler, home, away } = game.lineup
+  Lineup { home, away, .. } = game.lineup
   fields = [
     "GAME {key.lane} {key.id}",
-    "bowler={bowler}",
+    "bowler={game.bowler()}",
     "captains={home},{away}",
     "revision={game.revision()}",
     "status={game.status().name}",

@@ -11,6 +11,9 @@ test "a malformed argument is refused" {
     "CORRECT 7 g1 1",
     "CORRECT 7 g1 1 4,,5",
     "CORRECT 7 g1 1 4,11",
+    "RENAME 7 g1 1 eli fay",
+    "RENAME 7 g1 1 totals=300",
+    "RENAME 7 g1 eli 1",
     "OPEN 7 g1 totals=300 ann bo",
     "OPEN 7 g1 dee ann,cy bo",
     "OPENMATCH 7 m1 ann bo 2",
@@ -57,9 +60,18 @@ test "an entry is written as it was read, even if its lane is called absent" {
 test "a name has at most 64 characters" {
   expect parse("SHOW 7 {"g".repeat(64)}") is :show(_)
   expect parse("SHOW 7 {"g".repeat(65)}") fails :bad_arguments
+  expect parse("RENAME 7 g1 1 {"e".repeat(64)}") is :change(_)
+  expect parse("RENAME 7 g1 1 {"e".repeat(65)}") fails :bad_arguments
 }
 
 test "no line makes the parser panic" (rest: List<u8>) {
-  start = each("", "SHOW 7 ", "ROLL 7 g1 1 ", "CORRECT 7 g1 1 ", "PLACE 7 m1 1 1 ann 1 ")
+  start = each(
+    "",
+    "SHOW 7 ",
+    "ROLL 7 g1 1 ",
+    "CORRECT 7 g1 1 ",
+    "RENAME 7 g1 1 ",
+    "PLACE 7 m1 1 1 ann 1 ",
+  )
   _ = parse(concat([start, rest])) catch _ { return }
 }
