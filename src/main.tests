@@ -1300,6 +1300,99 @@ test "a bowler's name is put right, during the game and after it" {
   })
 }
 
+test "a renaming voids a signature, even with the same name, and a locked game keeps its name" {
+  name = each("eli", "dee")
+  with_server(() => {
+    finish_game()
+    expect_replies([
+      ("ann", "SIGN 7 g1 1", "OK"),
+      ("lane", "RENAME 7 g1 2 {name}", "OK"),
+      ("bo", "SIGN 7 g1 1", "ERR stale"),
+    ])
+    expect shown("signed") == ""
+
+    expect_replies([
+      ("ann", "SIGN 7 g1 2", "OK"),
+      ("lane", "RENAME 7 g1 2 {name}", "OK repeat"),
+      ("bo", "SIGN 7 g1 2", "OK"),
+      ("lane", "RENAME 7 g1 3 fay", "ERR locked"),
+      ("lane", "RENAME 7 g1 9 fay", "ERR locked"),
+      ("lane", "RENAME 7 g1 2 fay", "ERR conflict"),
+      ("lane", "RENAME 7 g1 2 {name}", "OK repeat"),
+    ])
+    expect_game_has("7 g1", "bowler={name} captains=ann,bo revision=2 status=locked")
+  })
+}
+
+test "a renamed game keeps its place and its match the points, but the captains look again" {
+  with_server(() => {
+    finish_match()
+    expect send("ann", "SIGNMATCH 7 m1 2") == "OK"
+    _ = send("board", "FOLLOWMATCH 7")
+    expect send("neighbor", "RENAME 8 g1 2 fay\nRENAME 8 g1 2 fay") == "OK\nOK repeat"
+    expect receive("board") == [
+      "MATCH 7 m1 captains=ann,bo placed=2 revision=3 status=finished signed= "
+        + "scores=300-299 points=4-0 places=7/g1+0:8/g1+0",
+    ]
+    expect signatures() == ["", "ann", ""]
+
+    expect_replies([
+      ("lane", "PLACE 7 m1 3 1 ann 1 8/g1+0", "ERR already_placed"),
+      ("bo", "SIGNMATCH 7 m1 2", "ERR stale"),
+      ("bo", "SIGNMATCH 7 m1 3", "OK"),
+      ("ann", "SIGNMATCH 7 m1 3", "OK"),
+      ("neighbor", "RENAME 8 g1 3 gus", "ERR locked"),
+    ])
+    expect_game_has("8 g1", "bowler=fay captains=bo,ann revision=2 status=locked")
+    expect_match_has("revision=3 status=locked")
+  })
+}
+
+test "when two renamings take one number at once, the game has the name that was confirmed" {
+  with_server(() => {
+    finish_game()
+    names = ["eli", "fay"]
+    for name in names { connect_terminal(name) }
+    replies = simulate(only: [], () => tasks.map(names, name => send(name, "RENAME 7 g1 2 {name}")))
+    ending = replies + [shown("bowler")]
+    expect ending == ["OK", "ERR conflict", "eli"] or ending == ["ERR conflict", "OK", "fay"]
+  })
+}
+
+test "when a renaming races the second signature, exactly one of them wins" {
+  signing = each("SIGN 7 g1 1", "SIGNMATCH 7 m1 2")
+  with_server(() => {
+    finish_match()
+    expect send("ann", signing) == "OK"
+    replies = simulate(
+      only: [],
+      () => tasks.all(() => send("lane", "RENAME 7 g1 2 fay"), () => send("bo", signing)),
+    )
+
+    ending = (replies.0, replies.1, shown("signed"), shown("bowler"))
+    expect ending == ("OK", "ERR stale", "", "fay")
+      or ending == ("ERR locked", "OK", "ann,bo", "dee")
+  })
+}
+
+test "whatever fails, a renaming that was confirmed or shown is kept, with all that it voided" {
+  with_server(() => {
+    finish_match()
+    expect send("ann", "SIGNMATCH 7 m1 2") == "OK"
+    _ = send("board", "FOLLOW 7")
+    (reply, pushed) =
+      simulate(() => tasks.all(() => send("lane", "RENAME 7 g1 2 fay"), () => receive("board")))
+    was_known = reply == "OK" or pushed.any(line => line.contains("bowler=fay"))
+
+    power_loss()
+    start([])
+    connect_terminal("again")
+    ending = [shown("bowler")] + signatures() + [send("again", "RENAME 7 g1 2 fay")]
+    expect ending == ["fay", "", "", "ann", "OK repeat"]
+      or (ending == ["dee", "ann", "ann", "ann", "OK"] and not was_known)
+  })
+}
+
 // ## Tokens at startup
 
 // Starts the server with this value for a setting, which it has to refuse before it listens. Its
