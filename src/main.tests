@@ -1626,6 +1626,13 @@ table TestRolls | list: Str {
   impossible    | "10,6,5"
 }
 
+// Every game is opened for dee, and one name could pass for a roll.
+table TestBowler | text: Str {
+  first          | "dee"
+  other          | "eli"
+  numeric        | "10"
+}
+
 type Captain = ann | bo | cy
 type Drift = Int where -1 <= it <= 1
 
@@ -1633,6 +1640,7 @@ type Step =
   | open(TestGame, home: Captain, away: Captain)
   | roll(TestGame, Pins, Drift)
   | correct(TestGame, TestRolls)
+  | rename(TestGame, TestBowler, Drift)
   | sign(TestGame, Captain)
   | sign_all(TestGame)
   // An earlier request is sent again, by its own client or by any.
@@ -1680,6 +1688,10 @@ fn Pair.take_step(edit self, step: Step) {
     }
     :correct(game, rolls) => {
       @ask(game.lane, "CORRECT {game.text()} {@model.revision(game.text()) + 1} {rolls.list}")
+    }
+    :rename(game, bowler, drift) => {
+      number = max(@model.revision(game.text()) + 1 + drift, 1)
+      @ask(game.lane, "RENAME {game.text()} {number} {bowler.text}")
     }
     :sign(game, captain) => @ask(captain.name, "SIGN {game.text()} {@model.revision(game.text())}")
     :sign_all(game) => for captain in Captain.all { @take_step(:sign(game, captain)) }
@@ -1736,6 +1748,7 @@ data TestPlace { round: OneOrTwo, captain: Captain, position: OneOrTwo }
 type MatchStep =
   | game(Step)
   | correct(TestGame, TestRolls)
+  | rename(TestGame, TestBowler)
   | open(TestMatch, home: Captain, away: Captain, rounds: OneOrTwo, size: OneOrTwo)
   | place(TestMatch, TestPlace, TestEntry, Drift)
   // A placing with the right number, in a place that the opening's matches have.
@@ -1749,6 +1762,7 @@ fn Pair.take_match_step(edit self, step: MatchStep) {
   match step {
     :game(game_step) => @take_step(game_step)
     :correct(game, rolls) => @take_step(:correct(game, rolls))
+    :rename(game, bowler) => @take_step(:rename(game, bowler, 0))
     :open(contest, home, away, rounds, size) => {
       @ask(contest.lane, "OPENMATCH {contest.text()} {home.name} {away.name} {rounds} {size}")
     }

@@ -44,6 +44,7 @@ fn card_of(rolls: [Int]) -> Card? {
 // ## One game
 
 data Game {
+  opened_for: Text,
   bowler: Text,
   captains: List<Text>,
   rolls: List<Int> = [],
@@ -62,11 +63,16 @@ fn Game.record(edit self, verb: Str, number: Int, argument: Str) -> Text {
   if @signed.size == 2 { return "ERR locked" }
   if number > @entries.size + 1 { return "ERR out_of_order" }
   if verb == "ROLL" and @card().is_over() { return "ERR game_over" }
-  given = argument.split(',').filter_map(pins => pins.to_int())
-  rolls = if verb == "ROLL" { @rolls + given } else { given }
-  if card_of(rolls) is none { return "ERR impossible" }
+  if verb != "ROLL" and number > 1_000 { return "ERR too_many_corrections" }
+  if verb == "RENAME" {
+    @bowler = argument
+  } else {
+    given = argument.split(',').filter_map(pins => pins.to_int())
+    rolls = if verb == "ROLL" { @rolls + given } else { given }
+    if card_of(rolls) is none { return "ERR impossible" }
+    @rolls = rolls
+  }
 
-  @rolls = rolls
   @entries.push(entry)
   @signed = Set()
   "OK"
@@ -176,7 +182,7 @@ fn number_in(word: Str) -> Int { word.to_int() else panic("the request is malfor
 
 fn Server.open(edit self, name: Str, bowler: Str, captains: [Text]) -> Text {
   if @games.get(name) is some(game) {
-    return if game.bowler == bowler and game.captains == captains {
+    return if game.opened_for == bowler and game.captains == captains {
       "OK repeat"
     } else {
       "ERR id_in_use"
@@ -185,7 +191,7 @@ fn Server.open(edit self, name: Str, bowler: Str, captains: [Text]) -> Text {
 
   if not captains.all(captain => @captains.has(captain)) { return "ERR no_such_captain" }
   if captains[0] == captains[1] { return "ERR same_captain" }
-  @games[name] = Game { bowler, captains }
+  @games[name] = Game { opened_for: bowler, bowler, captains }
   "OK"
 }
 
