@@ -115,6 +115,27 @@ fn fill_largest_game() {
   })
 }
 
+// Each name is as long as one can be.
+fn renaming(number: Int) -> Text { "RENAME 4 renamed {number} {"{number}".pad_start(64, 'n')}" }
+
+fn fill_game_with_renamings() {
+  with_client("AUTH lane {token_of("4")}", terminal => {
+    confirm(edit terminal, "OPEN 4 renamed dee ann bo")
+    for number in 1..=1_000 { confirm(edit terminal, renaming(number)) }
+    confirm(edit terminal, renaming(1_001), "ERR too_many_corrections")
+    confirm(edit terminal, "ROLL 4 renamed 1001 7")
+  })
+}
+
+fn check_game_has_its_last_name() {
+  expected = "OK GAME 4 renamed bowler={"n".repeat(60)}1000 captains=ann,bo revision=1001 "
+    + "status=playing signed= rolls=7 totals="
+  with_client("AUTH lane {token_of("4")}", terminal => {
+    confirm(edit terminal, renaming(1), "OK repeat")
+    confirm(edit terminal, "SHOW 4 renamed", expected)
+  })
+}
+
 const match_id = "m".repeat(64)
 const max_match_line_size = 16_384
 
@@ -246,6 +267,7 @@ fn main() {
   server = start_server()
   _ = tasks.map_index(lane_count, lane => tasks.all(() => follow(lane), () => bowl_and_sign(lane)))
   fill_largest_game()
+  fill_game_with_renamings()
   play_largest_match()
   _ = exec.stop(server, :kill, 10s)
 
@@ -256,6 +278,7 @@ fn main() {
     confirm(edit terminal, "CORRECT 7 0 18 none", "ERR locked")
   })
 
+  check_game_has_its_last_name()
   check_largest_match_is_locked()
   fetch_latest_games()
   mistype_a_sign_in()
