@@ -46,7 +46,7 @@ pub type Game {
   claim every method {
     if old @has_home_signed and old @has_away_signed { identical(self, old self) }
   }
-  // No signature is carried over to rolls that the captain didn't sign.
+  // No signature is carried over to rolls or a name that the captain didn't sign.
   claim every method {
     if @has_home_signed or @has_away_signed { @rolls == old @rolls and @entries == old @entries }
   }
@@ -74,8 +74,17 @@ pub fn Game.revision(self) -> Size { @entries.size }
 
 // The bowler's name as it now reads. The lineup keeps the first one, which a resent OPEN has.
 pub fn Game.bowler(self) -> Name {
+  claim if has_no_renaming(@entries) { result == @lineup.bowler }
+  claim every at, entry in @entries {
+    if entry is :renaming(name) and has_no_renaming(@entries[at + 1..]) { result == name }
+  }
+
   latest = @entries.last_where(entry => entry is :renaming(_))
   if latest is some(:renaming(name)) { name } else { @lineup.bowler }
+}
+
+spec fn has_no_renaming(entries: [Entry]) -> Bool {
+  every entry in entries { entry is not :renaming(_) }
 }
 
 pub fn Game.is_locked(self) -> Bool { @has_home_signed and @has_away_signed }
@@ -101,6 +110,14 @@ pub fn Game.record(edit self, number: EntryNumber, entry: Entry) -> Outcome {
 
   // It voids any signature.
   claim if succeeds and result is :applied { not @has_home_signed and not @has_away_signed }
+
+  // A renaming costs nobody a pin, and nothing but a new one changes the name.
+  claim if entry is :renaming(_) { @rolls == old @rolls }
+  claim if succeeds and result is :applied and entry is :renaming(name) {
+    @bowler() == name
+  } else {
+    @bowler() == (old self).bowler()
+  }
 
   if @entries.get(number - 1) is some(recorded) {
     if recorded != entry { fail Refusal.conflict }

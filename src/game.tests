@@ -4,6 +4,9 @@ fn game_with(rolls: [Pins]) -> Game {
   game
 }
 
+// No method can do this, so it's for testing the store's own check.
+pub fn with_rolls(game: Game, rolls: [Pins]) -> Game { Game { ..game, rolls } }
+
 test "a roll that's sent again counts once, but the same pins with the next number count again" {
   var game = game_with([4, 3])
   expect game.record(2, :roll(3)) == :repeated

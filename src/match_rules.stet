@@ -28,14 +28,15 @@ spec fn State.is_valid(self) -> Bool {
     }
 }
 
-// A game's rolls never change under a match that keeps its revision, as a signed one does. So a
-// captain who looked at that revision has seen them. Nothing at all changes in a locked match's
-// games.
+// A game's rolls never change under a match that keeps its revision, as a signed one does, and nor
+// do its entries, which name its bowler. So a captain who looked at that revision has seen them.
+// Nothing at all changes in a locked match's games.
 spec fn State.keeps_what_was_signed(self, before: State) -> Bool {
   every key: MatchKey, place: Place, game_key: GameKey {
     if before.saved_match(key) is some(was) and was.game_at(place) == game_key {
       (if @saved_match(key)?.revision == was.revision {
         @saved_game(game_key)?.rolls == before.saved_game(game_key)?.rolls
+          and @saved_game(game_key)?.entries == before.saved_game(game_key)?.entries
       })
         and if was.has_home_signed and was.has_away_signed {
           @games.row(game_key) == before.games.row(game_key)

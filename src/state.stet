@@ -70,7 +70,7 @@ pub State is saved_state.Stored {
 }
 
 // Whether a saved game stays saved, with its lineup and its entries. Its rolls change only with a
-// new entry, which voids the signatures, and nothing else takes one away.
+// new roll or correction. Any new entry voids the signatures, and nothing else takes one away.
 fn is_continued(saved: Sheet?, replacement: Sheet?) -> Bool {
   was = saved?.game else return true
   now = replacement?.game else return false
@@ -79,6 +79,8 @@ fn is_continued(saved: Sheet?, replacement: Sheet?) -> Bool {
   }
 
   if now.entries.size > was.entries.size {
+    is_only_renamed = now.entries[was.entries.size..].all(entry => entry is :renaming(_))
+    if is_only_renamed and now.rolls != was.rolls { return false }
     return not now.has_home_signed and not now.has_away_signed
   }
 

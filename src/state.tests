@@ -18,6 +18,14 @@ fn corrected_game(signers: [Name]) -> Game {
   game
 }
 
+// The perfect game with each of these names in turn, and then signed.
+fn renamed_game(bowlers: [Name], signers: [Name] = []) -> Game {
+  var game = perfect_game([])
+  for bowler in bowlers { _ = game.record(game.revision() + 1, :renaming(bowler)) }
+  for name in signers { _ = game.sign(name, game.revision()) }
+  game
+}
+
 // Whether the store's rules let a saved game be replaced by another, or removed.
 fn may_replace(saved: Game, replacement: Game?) -> Bool {
   var before = State {}
@@ -50,7 +58,7 @@ test "the store lets no game lose a roll, or have one rewritten" {
   expect not may_replace(game_of([4, 3]), game_of(each([], [4], [4, 2], [5, 3, 1])))
 }
 
-test "the store lets no game change its bowler or a captain" {
+test "the store lets no game change a captain, or the bowler that it was opened with" {
   other = each(
     Lineup { ..lineup, bowler: "eli" },
     Lineup { ..lineup, home: "cy" },
@@ -59,10 +67,27 @@ test "the store lets no game change its bowler or a captain" {
   expect not may_replace(game_of([]), Game(other))
 }
 
-test "the store lets a signature go when the game is corrected, and only then" {
+test "the store lets a signature go when the game is corrected, and not for nothing" {
   captain: Name = each("ann", "bo")
   expect not may_replace(perfect_game([captain]), perfect_game([]))
   expect not may_replace(perfect_game([captain]), corrected_game([captain]))
+}
+
+test "the store lets a game be renamed, but not if it's locked or keeps a signature" {
+  expect may_replace(perfect_game(["ann"]), renamed_game(["eli"]))
+  expect not may_replace(perfect_game(["ann"]), renamed_game(["eli"], ["ann"]))
+  expect not may_replace(perfect_game(["ann", "bo"]), renamed_game(["eli"]))
+}
+
+test "the store lets no renaming be lost or rewritten" {
+  expect not may_replace(
+    renamed_game(["eli", "fay"]),
+    renamed_game(each([], ["eli"], ["eli", "gus"])),
+  )
+}
+
+test "the store lets no renaming change a roll" {
+  expect not may_replace(perfect_game([]), game.with_rolls(renamed_game(["eli"]), [10]))
 }
 
 // ## Matches
