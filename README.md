@@ -10,7 +10,7 @@ Give each lane and each captain a random token, and start the server:
     echo "$LANES $CAPTAINS"
     tmp/main --listen 127.0.0.1:9000
 
-Games and matches are saved in the folder that `DATA` names, or in ./data. A build from before matches may refuse that folder afterwards, so back it up before you upgrade. A token has to be 16 to 1,000 bytes of UTF-8, with no spaces or ASCII control characters, or the server exits with code 2. Tokens are read at startup, so keep them for the next one. They aren't encrypted on the wire, so run the server on a network that you trust.
+Games and matches are saved in the folder that `DATA` names, or in ./data. A build from before matches or renamings may refuse that folder afterwards, so back it up before you upgrade. A token has to be 16 to 1,000 bytes of UTF-8, with no spaces or ASCII control characters, or the server exits with code 2. Tokens are read at startup, so keep them for the next one. They aren't encrypted on the wire, so run the server on a network that you trust.
 
 ## A game
 Each name on the left is a connection. `>` is what it sends, and `<` what it receives.
@@ -66,7 +66,7 @@ This one has one round, and two bowlers in a team. Lane 7's g1 has finished at 3
 
 A team's score in a round is the sum of its entries' pins and its games' latest settled totals. A round is finished when none of its places is empty and none of its games needs a roll. It then gives 2 points to the higher score, or 1 each for a tie. Once every round is finished, so is the match, and the teams' sums over all rounds give 2 more points in the same way. Corrections and placings can withdraw points.
 
-A match's `revision` rises with each placing, and with each roll or correction in a game that it holds. Each rise voids any signature on the match, but a game keeps its own until that game is corrected. Signing games singly never signs the match, which locks when both captains' signatures stand on it.
+A match's `revision` rises with each placing, and with each roll, correction or renaming in a game that it holds. Each rise voids any signature on the match, but a game keeps its own until that game is corrected or renamed. Signing games singly never signs the match, which locks when both captains' signatures stand on it.
 
 ## Messages
 A request is a line of up to 1,024 bytes that ends in LF or CR LF. Each gets one reply, in order, which begins with `OK` or `ERR`. A name or an id is 1 to 64 ASCII letters, digits, `-`, `_` or `.`, and case matters.
@@ -77,6 +77,7 @@ A request is a line of up to 1,024 bytes that ends in LF or CR LF. Each gets one
 | `OPEN lane id bowler captain captain` | the lane's terminal | Begins one bowler's game. A lane can have many going at once. An id is taken for good, so put the date in it. |
 | `ROLL lane id number pins` | the lane's terminal | Adds a roll of 0 to 10 pins. |
 | `CORRECT lane id number rolls` | the lane's terminal | Replaces all of the game's rolls with a list such as `10,7,3`, or with `none`, and voids any signature. |
+| `RENAME lane id number bowler` | the lane's terminal | Gives the game that bowler, at any time until it's locked, and voids any signature. It keeps its rolls, its totals and any place in a match. An `OPEN` that's sent again still needs the first name. |
 | `SIGN lane id revision` | one of the game's captains | Signs the finished game, as it stands at that revision. |
 | `SHOW lane id` | anyone | Replies with `OK` and the game's `GAME` line. |
 | `FOLLOW lane` | anyone | Sends a `GAME` line for the 50 games that changed last, before the next request is read, and then whenever a game changes. Repeat it for more lanes. |
@@ -86,7 +87,7 @@ A request is a line of up to 1,024 bytes that ends in LF or CR LF. Each gets one
 | `SHOWMATCH lane id` | anyone | Replies with `OK` and the match's `MATCH` line. |
 | `FOLLOWMATCH lane` | anyone | Does what `FOLLOW` does, with `MATCH` lines for the matches that the lane opened. A connection can follow both. |
 
-A terminal numbers each game's rolls and corrections together, from 1, and the latest number is the game's `revision`. `totals` has the running total of each frame that's settled, and `status` is `playing`, `finished` or `locked`. A `GAME` line replaces all that was said of that game before.
+A terminal numbers each game's rolls, corrections and renamings together, from 1, and the latest number is the game's `revision`. `totals` has the running total of each frame that's settled, and `status` is `playing`, `finished` or `locked`. A `GAME` line replaces all that was said of that game before.
 
 A terminal numbers each match's placings from 1 too, and the latest number is `placed`. `scores` and `places` have the rounds in order, and the first captain's team comes first in those and in `points`. A `MATCH` line can be about 10 KB long.
 
@@ -98,10 +99,10 @@ A request that's wrong in several ways gets the first of these that applies, dow
 |-|-|
 | `bad_arguments` | An argument is missing, extra, malformed or out of range. The connection is closed only if the line's first word is `AUTH`. |
 | `forbidden` | The connection isn't signed in as the lane's terminal, or as one of the game's or the match's captains. |
-| `id_in_use` | The id belongs to a game with another bowler or other captains, or to a match with other captains, rounds or size. |
+| `id_in_use` | The id belongs to a game that was opened with another bowler or other captains, or to a match with other captains, rounds or size. |
 | `no_such_lane`, `no_such_captain`, `no_such_match`, `no_such_game` | The server doesn't know that name or id. |
 | `same_captain` | A game or a match needs two different captains. |
-| `conflict` | The number was used for a different roll, correction or placing. |
+| `conflict` | The number was used for a different roll, correction, renaming or placing. |
 | `locked` | Both captains have signed. |
 | `out_of_order` | An earlier number hasn't arrived. |
 | `game_over` | The game has all of its rolls. |
@@ -122,21 +123,23 @@ Of the scoring, in src/scoring.stet, against the rules as src/rulebook.stet word
 - A frame adds 0 to 30 to the total, and a possible game can always be bowled to its end, within 21 rolls.
 
 Of one game, in src/game.stet:
-- A roll or a correction that's sent again is confirmed again and changes nothing. One that's refused changes nothing either.
-- The next one is accepted exactly when it's possible, the game isn't locked and it isn't a correction over the limit. It then voids any signature.
+- A roll, a correction or a renaming that's sent again is confirmed again and changes nothing. One that's refused changes nothing either.
+- The next one is accepted exactly when it's possible, the game isn't locked and it isn't a correction or a renaming over the limit. It then voids any signature.
+- A renaming never changes the rolls, from which the totals are worked out.
+- Its bowler is the one in its latest renaming, or the one that it was opened with if it has had none. No roll, correction, resend or refusal changes that.
 - The game's two captains, and nobody else, can sign its latest revision once it's finished, each for their own team.
 - Its status is `playing` exactly while it needs a roll, and `locked` exactly when both captains have signed. Its signers are just those who have signed.
 
-Of each `OPEN`, `ROLL`, `CORRECT` and `SIGN` that reaches the saved games, in src/state.stet and src/commands.stet:
-- Only the lane's terminal can open, score or correct its games, and only one of a game's captains can sign it.
-- From them, it's accepted exactly when it's a repeat or the rules above allow it. An `OPEN` is a repeat only with the same bowler and captains, and otherwise needs an unused id and two different captains that the server knows.
+Of each `OPEN`, `ROLL`, `CORRECT`, `RENAME` and `SIGN` that reaches the saved games, in src/state.stet and src/commands.stet:
+- Only the lane's terminal can open, score, correct or rename its games, and only one of a game's captains can sign it.
+- From them, it's accepted exactly when it's a repeat or the rules above allow it. An `OPEN` is a repeat only with the bowler and captains that the game was opened with, and otherwise needs an unused id and two different captains that the server knows.
 - It does just what it says to its own game, and changes no other. A signature goes under the caller's own name. A repeat or a refusal changes nothing.
 - Each change is numbered as its lane's next update, which is how scoreboards find it.
 
 Of every change to the saved games, whatever code makes it. These are also checked as each change is saved:
 - A game that both captains have signed is never changed.
-- No game is removed, changes its bowler or captains, or loses a numbered roll or correction.
-- A game's rolls change only with a new roll or correction, which leaves no signature. Nothing else takes a signature away.
+- No game is removed, changes its captains or the bowler that it was opened with, or loses a numbered roll, correction or renaming.
+- A game's rolls change only with a new roll or correction. That leaves no signature, and nor does a new renaming. Nothing else takes a signature away.
 
 Of a match's scores, in src/league.stet and src/standings.stet, against the rules in src/match_rules.stet:
 - A team's score in a round is the sum of its entries' pins and its saved games' latest settled totals. The round is finished exactly when no place is empty and no game needs a roll.
@@ -149,12 +152,12 @@ Of each `OPENMATCH`, `PLACE` and `SIGNMATCH` that reaches the saved matches, in 
 - A signature goes on the match and on every game in it, under the caller's own name, and on no other game.
 - No other match changes. A repeat or a refusal changes nothing.
 
-A new roll or correction raises the revision of the match that holds its game by one, and voids that match's signatures. No other `OPEN`, `ROLL`, `CORRECT` or `SIGN` changes a match.
+A new roll, correction or renaming raises the revision of the match that holds its game by one, voids that match's signatures and leaves its places alone. No other `OPEN`, `ROLL`, `CORRECT`, `RENAME` or `SIGN` changes a match.
 
 Of every change to the saved matches, whatever code makes it. The first two are also checked as each change is saved:
 - A match that both captains have signed is never changed.
 - No match is removed, changes its captains, rounds or size, or loses a placing. Its places change only with a higher revision, which leaves no signature. Nothing else takes a signature away.
-- The rolls of a match's games change only when its revision rises, and a locked match's games never change.
+- The rolls and bowlers of a match's games change only when its revision rises, and a locked match's games never change.
 - A game holds at most one place. It has its match's captains, and every signature that its match has.
 
 Of a connection, in src/talk.stet and src/access.stet:
@@ -165,11 +168,11 @@ Of a connection, in src/talk.stet and src/access.stet:
 - The code that serves it can't read the environment, which holds the tokens.
 
 ### Where the proofs stop
-They assume that Stet's store and its check of a token work as documented. They start at a parsed request, or for a sign-in at the words of its line, and end before a reply is sent. They say when a command is refused, but not with which `ERR`. They take the limit on corrections from the code, whatever it is. Those about matches assume that the data began with no matches, and that only this server has changed it.
+They assume that Stet's store and its check of a token work as documented. They start at a parsed request, or for a sign-in at the words of its line, and end before a reply is sent. They say when a command is refused, but not with which `ERR`. They take the limit on corrections and renamings from the code, whatever it is. Those about matches assume that the data began with no matches, and that only this server has changed it.
 
 ### What's only tested
-- Reading requests, which `ERR` is given, and that a `GAME` or `MATCH` line shows the right game or match with its proved totals, scores and points. Generated requests are compared with a plain model of the server, in src/model.tests.
-- That the limit on corrections is 1,000, and that the check made at each save catches what's listed above.
+- Reading requests, which `ERR` is given, and that a `GAME` or `MATCH` line shows the right game or match with its proved bowler, totals, scores and points. Generated requests are compared with a plain model of the server, in src/model.tests.
+- That the limit on corrections and renamings is 1,000, and that the check made at each save catches what's listed above.
 - That a right token is accepted, and that a refused `AUTH` gets its `ERR` and closes the connection.
 - That scoreboards are sent the changes, even when they fall behind.
 - That what's confirmed or shown survives crashes, power cuts and disk faults, that a match and its games are then signed together or not at all, and that requests which race each other end well.
