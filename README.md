@@ -124,22 +124,22 @@ Of the scoring, in src/scoring.stet, against the rules as src/rulebook.stet word
 
 Of one game, in src/game.stet:
 - A roll, a correction or a renaming that's sent again is confirmed again and changes nothing. One that's refused changes nothing either.
-- The next one is accepted exactly when it's possible, the game isn't locked and it isn't a correction or a renaming over the limit. It then voids any signature.
+- A new one is accepted exactly when it has the next number, the game isn't locked and the resulting rolls could have been bowled. A correction or a renaming also has to be within the limit. Each one that's accepted voids any signature.
 - A renaming never changes the rolls, from which the totals are worked out.
-- Its bowler is the one in its latest renaming, or the one that it was opened with if it has had none. No roll, correction, resend or refusal changes that.
+- A game's bowler is the one in its latest renaming, or the one that it was opened with if it has had none. No roll, correction, resend or refusal changes that.
 - The game's two captains, and nobody else, can sign its latest revision once it's finished, each for their own team.
 - Its status is `playing` exactly while it needs a roll, and `locked` exactly when both captains have signed. Its signers are just those who have signed.
 
 Of each `OPEN`, `ROLL`, `CORRECT`, `RENAME` and `SIGN` that reaches the saved games, in src/state.stet and src/commands.stet:
 - Only the lane's terminal can open, score, correct or rename its games, and only one of a game's captains can sign it.
-- From them, it's accepted exactly when it's a repeat or the rules above allow it. An `OPEN` is a repeat only with the bowler and captains that the game was opened with, and otherwise needs an unused id and two different captains that the server knows.
-- It does just what it says to its own game, and changes no other. A signature goes under the caller's own name. A repeat or a refusal changes nothing.
+- From the right sender, a request is accepted exactly when it's a repeat or the rules above allow it. An `OPEN` is a repeat only with the bowler and captains that the game was opened with, and otherwise needs an unused id and two different captains that the server knows.
+- A request does just what it says to its own game, and changes no other. A signature goes under the caller's own name. A repeat or a refusal changes nothing.
 - Each change is numbered as its lane's next update, which is how scoreboards find it.
 
 Of every change to the saved games, whatever code makes it. These are also checked as each change is saved:
 - A game that both captains have signed is never changed.
 - No game is removed, changes its captains or the bowler that it was opened with, or loses a numbered roll, correction or renaming.
-- A game's rolls change only with a new roll or correction. That leaves no signature, and nor does a new renaming. Nothing else takes a signature away.
+- A game's rolls change only with a new roll or correction. Those and a new renaming void its signatures, and nothing else does.
 
 Of a match's scores, in src/league.stet and src/standings.stet, against the rules in src/match_rules.stet:
 - A team's score in a round is the sum of its entries' pins and its saved games' latest settled totals. The round is finished exactly when no place is empty and no game needs a roll.
@@ -147,7 +147,7 @@ Of a match's scores, in src/league.stet and src/standings.stet, against the rule
 
 Of each `OPENMATCH`, `PLACE` and `SIGNMATCH` that reaches the saved matches, in src/league.stet, src/matches.stet and src/match_rules.stet:
 - Only the lane's terminal can open its matches or fill their places, and only one of a match's captains can sign it.
-- From them, it's accepted exactly when it's a repeat or the rules allow it. A placing needs the next of 1,000 numbers, an unlocked match that has the place, and for a game, the match's captains and no other place. A signature needs the latest revision, with every round finished.
+- From the right sender, a request is accepted exactly when it's a repeat or the rules allow it. A placing needs the next of 1,000 numbers, an unlocked match that has the place, and for a game, the match's captains and no other place. A signature needs the latest revision, with every round finished.
 - A placing sets its one place, raises the revision by one, voids the match's signatures and changes no game.
 - A signature goes on the match and on every game in it, under the caller's own name, and on no other game.
 - No other match changes. A repeat or a refusal changes nothing.
@@ -161,14 +161,19 @@ Of every change to the saved matches, whatever code makes it. The first two are 
 - A game holds at most one place. It has its match's captains, and every signature that its match has.
 
 Of a connection, in src/talk.stet and src/access.stet:
-- A change is made as the parsed request asks, in the name of a lane or a captain whose token that connection gave for that role.
-- Once it has sent a line whose first word is `AUTH`, it makes a change only if the token on the latest such line was accepted, and only as that token's owner.
+- A change is made as the parsed request asks, in the name of the lane or the captain whose token that connection gave.
+- Once a connection has sent a line whose first word is `AUTH`, it makes a change only if the token on the latest such line was accepted, and only as that token's owner.
 - The reply to a change is `OK` or `OK repeat` only once the store has taken it.
-- The code that answers a parsed change always hands it to the store, even if it ends in a refusal.
-- The code that serves it can't read the environment, which holds the tokens.
+- The code that answers a request for a change never refuses it without asking the store, which alone knows whether it's a repeat.
+- The code that serves a connection can't read the environment, which holds the tokens.
 
 ### Where the proofs stop
-They assume that Stet's store and its check of a token work as documented. They start at a parsed request, or for a sign-in at the words of its line, and end before a reply is sent. They say when a command is refused, but not with which `ERR`. They take the limit on corrections and renamings from the code, whatever it is. Those about matches assume that the data began with no matches, and that only this server has changed it.
+- They assume that Stet's store and its check of a token work as documented.
+- Only the scoring of a game is proved never to panic. Elsewhere, a request that the rules accept could still be cut short by a bug.
+- They start once a request has been read and parsed, and end before its reply is sent. For an `AUTH`, they also show that the token that's checked is the one on the line. Reading its `lane` or `captain` is only tested.
+- They say when a request is refused, but not with which `ERR`.
+- They take the limit on corrections and renamings from the code, whatever it is.
+- Those about matches assume that the data began with no matches, and that only this server has changed it.
 
 ### What's only tested
 - Reading requests, which `ERR` is given, and that a `GAME` or `MATCH` line shows the right game or match with its proved bowler, totals, scores and points. Generated requests are compared with a plain model of the server, in src/model.tests.
