@@ -1451,7 +1451,7 @@ type Position = Int where 0 <= it <= 2
 data Listing { setting: TestSetting, spelling: Spelling, position: Position }
 
 fn Listing.value(self, token: Str) -> Text {
-  var entries = ["other", @setting.owner].map(name => (name, token_of("spare-{name}")))
+  var entries = ["other", "another"].map(name => (name, token_of("spare-{name}")))
   entries.insert(@position, (@setting.owner, copy token))
   items = entries.map(((name, text)) => match @spelling {
     :pairs => "{name}:{text}"
@@ -1601,10 +1601,15 @@ test "a mistyped sign-in is told so even when there's no room for another visito
 }
 
 test "clients that have signed in can use every connection, even to follow a lane" {
+  owners = [("lane", "7"), ("lane", "8"), ("captain", "ann"), ("captain", "bo"), ("captain", "cy")]
   with_small_server(() => {
     for number in 0..small_size {
-      connect_terminal("lane{number}")
-      expect send("lane{number}", "FOLLOW 7") == "OK"
+      (role, name) = owners[number % owners.size]
+      expect send("client{number}", "AUTH {role} {token_of(name)}\nFOLLOW 7") == "OK\nOK"
+    }
+
+    for number in 0..small_size {
+      expect send("client{number}", "SHOW 7 g1") == "ERR no_such_game"
     }
   })
 }

@@ -19,6 +19,9 @@ fn token_of(name: Str) -> Text { "the-secret-token-of-{name}-".pad_end(1_000, 'x
 
 fn token_list(names: [Text]) -> Text { names.map(name => "{name}:{token_of(name)}").join(",") }
 
+// The lanes finish together, so each has captains of its own to sign its games.
+fn captains_at(lane: Int) -> List<Text> { ["ann{lane}", "bo{lane}"] }
+
 fn server_port() -> net.Port { settings.port("PORT") else panic("PORT isn't set") }
 
 fn start_server() -> exec.Child {
@@ -37,7 +40,8 @@ fn start_server() -> exec.Child {
     value: token_list(List.filled_by(lane_count, lane => "{lane}")),
   }
 
-  captains = exec.Variable { name: "CAPTAINS", value: token_list(["ann", "bo"]) }
+  names = List.filled_by(lane_count, lane => captains_at(lane)).flat_map(pair => copy pair)
+  captains = exec.Variable { name: "CAPTAINS", value: token_list(names + ["ann", "bo"]) }
   :started(server) = exec.start(command, exec.Start {
     output: :pipe,
     error: :inherit,
@@ -68,7 +72,7 @@ fn confirm(edit client: Connection, request: Str, expected: Str = "OK") {
 fn bowl_and_sign(lane: Int) {
   with_client("AUTH lane {token_of("{lane}")}", terminal => {
     for game in 0..games_per_lane {
-      confirm(edit terminal, "OPEN {lane} {game} dee ann bo")
+      confirm(edit terminal, "OPEN {lane} {game} dee {captains_at(lane).join(" ")}")
       for at, pins in rolls {
         for reply in ["OK", "OK repeat"] {
           confirm(edit terminal, "ROLL {lane} {game} {at + 1} {pins}", reply)
@@ -77,7 +81,7 @@ fn bowl_and_sign(lane: Int) {
     }
   })
 
-  for name in ["ann", "bo"] {
+  for name in captains_at(lane) {
     with_client("AUTH captain {token_of(name)}", captain => {
       for game in 0..games_per_lane { confirm(edit captain, "SIGN {lane} {game} {rolls.size}") }
     })
