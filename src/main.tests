@@ -1397,14 +1397,14 @@ test "whatever fails, a renaming that was confirmed or shown is kept, with all t
 
 // Starts the server with this value for a setting, which it has to refuse before it listens. Its
 // one message names the setting and the rule, and has none of `hidden`.
-fn expect_refusal(setting: Str, value: Str, hidden: [Text]) {
+fn expect_refusal(setting: Str, value: Str, hidden: [Text], rule: Str = "a token has to be") {
   send_sigterm()
   since = checkpoint()
   start(["{setting}={value}"])
   expect since.exit_codes() == [2] and since.output() == ""
 
   [message] = since.log_lines() else panic("there should be one message")
-  expect message.contains("{setting}: ") and message.contains("a token has to be")
+  expect message.contains("{setting}: ") and message.contains(rule)
   expect not hidden.any(text => message.contains(text))
 }
 
@@ -1436,6 +1436,34 @@ test "once its tokens are put right, the server starts with its games as they we
     start(["LANES=7:{shortest}", "CAPTAINS=ann:{longest}"])
     expect send("again", "AUTH lane {shortest}\nAUTH captain {longest}") == "OK\nOK"
     expect shown("status") == "locked" and shown("signed") == "ann,bo"
+  })
+}
+
+const one_token_rule = "a name may be listed only once"
+
+test "the server won't start with a name's old token left in beside its new one" {
+  (former, other, new) = (token_of("leaver"), token_of("x"), token_of("successor"))
+  (setting, value) = each(
+    ("CAPTAINS", "ann:{former},bo:{other},ann:{new}"),
+    ("CAPTAINS", "\{\"{former}\":\"ann\",\"{other}\":\"bo\",\"{new}\":\"ann\"}"),
+    ("LANES", "7:{former},8:{other},7:{new}"),
+  )
+  with_server(
+    () => expect_refusal(setting, value, ["secret", "ann", "bo", "7", "8"], one_token_rule)
+  )
+}
+
+test "names that differ in case are different, and a lane and a captain can share one" {
+  with_server(() => {
+    start(["CAPTAINS=ann:{token_of("ann")},Ann:{token_of("Ann")},7:{token_of("captain-7")}"])
+    connect_terminal("again")
+    expect send("again", "OPEN 7 g1 dee Ann 7\nCORRECT 7 g1 1 {strikes_then(10)}") == "OK\nOK"
+    for (name, reply) in [("ann", "ERR forbidden"), ("Ann", "OK"), ("captain-7", "OK")] {
+      connect_captain(name)
+      expect send(name, "SIGN 7 g1 1") == reply
+    }
+
+    expect shown("signed") == "Ann,7"
   })
 }
 
