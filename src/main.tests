@@ -1481,13 +1481,27 @@ data Listing { setting: TestSetting, spelling: Spelling, position: Position }
 fn Listing.value(self, token: Str) -> Text {
   var entries = ["other", "another"].map(name => (name, token_of("spare-{name}")))
   entries.insert(@position, (@setting.owner, copy token))
-  items = entries.map(((name, text)) => match @spelling {
-    :pairs => "{name}:{text}"
-    :plain_json => "{json.quote(text)}:\"{name}\""
-    :escaped_json => "\n \"{text.char_list().map(c => "\\u{Int(c).hex(4)}").join("")}\": \"{name}\""
+  @spelling.write(entries)
+}
+
+// Each entry is a name and its token. Only every other name is escaped, so a name that's listed
+// twice may be written in two ways.
+fn Spelling.write(self, entries: [(Str, Text)]) -> Text {
+  items = List.filled_by(entries.size, at => {
+    (name, token) = entries[at]
+    match self {
+      :pairs => "{name}:{token}"
+      :plain_json => "{json.quote(token)}:\"{name}\""
+      :escaped_json =>
+        "\n {escaped(token)}: {if at % 2 == 0 { escaped(name) } else { json.quote(name) }}"
+    }
   })
 
-  if @spelling is :pairs { items.join(",") } else { " \{{items.join(",")}}" }
+  if self is :pairs { items.join(",") } else { " \{{items.join(",")}}" }
+}
+
+fn escaped(text: Str) -> Text {
+  "\"{text.char_list().map(c => "\\u{Int(c).hex(4)}").join("")}\""
 }
 
 // The server has to start with a usable token, which then signs its owner in, and refuse any other.
@@ -1549,6 +1563,38 @@ test "however its tokens are written, the server starts only if each can sign it
 ) {
   token = "z".repeat(8 * position) + oddity.text + "z".repeat(16 - 8 * position)
   try_token(listing, token, oddity.is_usable)
+}
+
+table TestName | text: Str {
+  short        | "ann"
+  capital      | "Ann"
+  longer       | "anne"
+  number       | "7"
+  padded       | "07"
+}
+
+type TestNames = List<TestName> where 1 <= it.size <= 4
+
+test "however its names are written, the server starts only if each has exactly one token" (
+  setting: TestSetting,
+  spelling: Spelling,
+  names: TestNames,
+) {
+  // A name that's listed again may have the same token, or another.
+  has_new_token = each(true, false)
+  entries = List.filled_by(names.size, at => {
+    (names[at].text, token_of(if has_new_token { "entry-{at}" } else { copy names[at].name }))
+  })
+
+  with_server(() => {
+    if names.any(name => names.count(other => other == name) > 1) {
+      hidden = names.map(name => copy name.text) + ["secret"]
+      return expect_refusal(setting.variable, spelling.write(entries), hidden, one_token_rule)
+    }
+
+    start(["{setting.variable}={spelling.write(entries)}"])
+    for (_, token) in entries { expect send("owner", "AUTH {setting.role} {token}") == "OK" }
+  })
 }
 
 // ## A full server
