@@ -12,7 +12,7 @@
 6. Nobody signs for a captain, and only a lane's own terminal scores and renames its games and fills its matches' places.
 7. What the server has confirmed is never lost, even in a power cut.
 8. After an `AUTH` line, a connection never acts as anyone but the owner of the token on that line.
-9. If the server starts, each of its tokens has at least 16 bytes and can sign its owner in.
+9. If the server starts, each lane and captain has exactly one token, which has at least 16 bytes and can sign its owner in.
 10. No token is ever printed, logged, saved or sent back.
 11. A match's scores and points are right for its places and games as they now stand, and an unfinished round gives no points.
 12. A signature on a match stands only on what that captain signed. A placing voids it, and so does a roll, a correction or a renaming in a game that the match holds.
@@ -26,7 +26,7 @@
 - A game is one bowler's, and its totals are running totals.
 - The terminal names a game's two captains, which can be any two that the server knows. The game stays with the lane that opened it.
 - The center's network is trusted, and anyone on it may read scores.
-- When a captain leaves, the center gives that name a new token, for whoever takes over.
+- When a captain leaves, the center replaces that name's token with a new one, for whoever takes over.
 - Corrections and renamings stop at revision 1,000.
 - A correction voids a signature even if it leaves the rolls as they were, and a renaming even if it leaves the name as it was.
 - A resend of an earlier roll, correction or renaming gets `OK repeat` even once the game is locked, and voids nothing.

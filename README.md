@@ -10,7 +10,7 @@ Give each lane and each captain a random token, and start the server:
     echo "$LANES $CAPTAINS"
     tmp/main --listen 127.0.0.1:9000
 
-Games and matches are saved in the folder that `DATA` names, or in ./data. A build from before matches or renamings may refuse that folder afterwards, so back it up before you upgrade. A token has to be 16 to 1,000 bytes of UTF-8, with no spaces or ASCII control characters, or the server exits with code 2. Tokens are read at startup, so keep them for the next one. They aren't encrypted on the wire, so run the server on a network that you trust.
+Games and matches are saved in the folder that `DATA` names, or in ./data. A build from before matches or renamings may refuse that folder afterwards, so back it up before you upgrade. A token has to be 16 to 1,000 bytes of UTF-8, with no spaces or ASCII control characters, or the server exits with code 2. It does the same if either setting lists a name twice, so take an old token out when you add a new one. Case matters in a name, and a lane and a captain may share one. Tokens are read at startup, so keep them for the next one. They aren't encrypted on the wire, so run the server on a network that you trust.
 
 ## A game
 Each name on the left is a connection. `>` is what it sends, and `<` what it receives.
@@ -181,5 +181,5 @@ Of a connection, in src/talk.stet and src/access.stet:
 - That a right token is accepted, and that a refused `AUTH` gets its `ERR` and closes the connection.
 - That scoreboards are sent the changes, even when they fall behind.
 - That what's confirmed or shown survives crashes, power cuts and disk faults, that a match and its games are then signed together or not at all, and that requests which race each other end well.
-- Loading the tokens, refusing to start if one is shared, is short or couldn't sign in, closing silent connections, and keeping room for terminals and captains.
+- Loading the tokens, refusing to start if a name is listed twice or a token is shared, is short or couldn't sign in, closing silent connections, and keeping room for terminals and captains.
 - That an outsider is sent the same lines whatever the tokens are, and that no token reaches the log or the disk. How long a reply takes isn't checked.

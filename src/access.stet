@@ -29,33 +29,51 @@ pub fn load_roster() -> Roster {
 }
 
 fn load_tokens(setting: Literal) -> config.Tokens {
-  check_tokens(setting)
+  check_pairs(setting)
   tokens = config.tokens_from_env(setting)
   check_names(setting, tokens)
   tokens
 }
 
-// The library accepts more tokens than this server may, and keeps only their hashes, so this reads
-// the setting for itself. The message shows no name, since that may be a token in the wrong place.
-fn check_tokens(setting: Literal) {
+// The library accepts more than this server may, and keeps only the tokens' hashes, so this reads
+// the setting for itself. A message shows no name, since that may be a token in the wrong place.
+fn check_pairs(setting: Literal) {
   value = settings.secret(setting) else return  // The library refuses one that isn't set.
-  if tokens_in(value.expose().exact_bytes()) is some(tokens) and tokens.all(is_usable) { return }
-  fail settings.invalid(
+  pairs = pairs_in(value.expose().exact_bytes()) else fail unusable_token(setting)
+  if not pairs.all(pair => is_usable(pair.token)) { fail unusable_token(setting) }
+  if Set.of(pairs.map(pair => copy pair.name)).size < pairs.size {
+    fail settings.invalid(setting, "a name may be listed only once, with one token")
+  }
+}
+
+fn unusable_token(setting: Literal) -> settings.Invalid {
+  settings.invalid(
     setting,
     "list name:token pairs separated by commas, or map tokens to names in JSON; a token has to be {min_token_size} to {max_token_size} bytes of UTF-8, with no spaces or control characters",
   )
 }
 
+data Pair { name: Text, token: Text }
+
 // Reads either of the forms that config.tokens_from_env does. Returns none if it's in neither.
-fn tokens_in(value: [u8]) -> List<Text>? {
+fn pairs_in(value: [u8]) -> List<Pair>? {
   text = try value.utf8()
   if text.trim_start().starts_with("\{") {
-    return json.parse(text).root().entries().map(member => copy member.name) catch _ { none }
+    return json.parse_with(text, json.Options { allow_duplicates: true })
+        .root()
+        .entries()
+        .map(member => Pair { name: member.value.text(), token: member.name }) catch _ {
+      none
+    }
   }
 
-  var tokens = List<Text>()
-  for pair in text.split(',') { tokens.push(try pair.cut(':').1) }
-  tokens
+  var pairs = List<Pair>()
+  for pair in text.split(',') {
+    (name, token) = pair.cut(':')
+    pairs.push(Pair { name: name.trim(), token: try token })
+  }
+
+  pairs
 }
 
 // Whether a token is long enough, and can be sent as one word of an AUTH line.
