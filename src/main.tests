@@ -1688,6 +1688,57 @@ test "clients that have signed in can use every connection, even to follow a lan
   })
 }
 
+// ## Too many sign-ins
+
+// The connection has to have been sent ERR unavailable and nothing else, and then closed.
+fn expect_displaced(connection: Str) {
+  ending = write_bytes(connection, "", 1s)
+  expect ending.bytes().utf8_lossy() == "ERR unavailable\n" and ending.is_closed()
+}
+
+fn expect_served(connections: [Text]) {
+  for name in connections { expect send(name, "SHOW 7 g") == "ERR no_such_game" }
+}
+
+fn numbered(first: Int, last: Int) -> List<Text> {
+  List.filled_by(last - first + 1, at => "{first + at}")
+}
+
+test "a ninth sign-in closes its owner's earliest, and a connection counts from its latest AUTH" {
+  with_small_server(() => {
+    connect_terminal("neighbor", "8")
+    connect_captain("ann")
+    for name in numbered(1, 8) { connect_terminal(name) }
+    expect send("2", "FOLLOW 7") == "OK"
+    connect_terminal("9")
+    expect_displaced("1")
+    connect_terminal("10")
+    expect_displaced("2")
+    expect_served(numbered(3, 10) + ["neighbor", "ann"])
+
+    connect_terminal("3")
+    expect_hang_up("guesser", "AUTH lane guess", "bad_token")
+    expect_served(numbered(3, 10))
+    connect_terminal("11")
+    expect_displaced("4")
+
+    expect send("5", "AUTH captain {token_of("bo")}") == "OK"
+    close("6")
+    wait(1s)
+    for name in ["12", "13"] { connect_terminal(name) }
+    expect_served(numbered(7, 13) + ["3", "5", "neighbor", "ann"])
+  })
+}
+
+test "a terminal that never closes a connection shuts nobody out" {
+  with_small_server(() => {
+    for name in numbered(1, small_size * 3) { connect_terminal(name) }
+    connect_terminal("neighbor", "8")
+    connect_captain("ann")
+    expect send("{small_size * 3}", "OPEN 7 g dee ann bo") == "OK"
+  })
+}
+
 // ## Against the model
 
 // Two games share a lane, and two share an id.

@@ -247,6 +247,26 @@ fn mistype_a_sign_in() {
   })
 }
 
+// A faulty terminal signs in 50 times a second, and then neither reads nor closes.
+fn sign_in_past_a_leak() {
+  var leaked = List<net.Conn>()
+  for number in 1..=600 {
+    socket = net.connect("127.0.0.1", server_port())
+    var terminal = listener.wrap_outgoing(socket.id(), 60s)
+    confirm(edit terminal, "AUTH lane {token_of("7")}")
+    leaked.push(socket)
+    _ = tasks.sleep(20ms)
+    if number < 600 { continue }
+
+    with_client("AUTH lane {token_of("8")}", _ => {
+      with_client(
+        "AUTH captain {token_of("ann")}",
+        _ => confirm(edit terminal, "OPEN 7 g dee ann bo"),
+      )
+    })
+  }
+}
+
 // Strangers follow a lane until the server turns one away, and they all stay connected.
 fn sign_in_past_a_crowd() {
   var crowd = List<net.Conn>()
@@ -286,6 +306,7 @@ fn main() {
   check_largest_match_is_locked()
   fetch_latest_games()
   mistype_a_sign_in()
+  sign_in_past_a_leak()
   sign_in_past_a_crowd()
   if exec.stop(restarted, :term, 10s) is not :exited(0) { panic("the server didn't stop cleanly") }
 }
