@@ -1739,6 +1739,138 @@ test "a terminal that never closes a connection shuts nobody out" {
   })
 }
 
+// A lane and a captain share a name.
+table TestOwner | role: Str | token_name: Str {
+  lane_seven    | "lane"    | "7"
+  lane_eight    | "lane"    | "8"
+  captain_seven | "captain" | "captain-7"
+}
+
+fn TestOwner.sign_in_line(self) -> Text { "AUTH {@role} {token_of(@token_name)}" }
+
+// What a connection may be doing when its turn to be closed comes.
+table Pastime    | sent: Str         | reply: Str {
+  silence        | ""                | ""
+  follow         | "FOLLOW 7\n"      | "OK\n"
+  follow_matches | "FOLLOWMATCH 8\n" | "OK\n"
+}
+
+type SignInStep =
+  | join(TestOwner, Pastime)
+  | sign_in_again(which: u8, TestOwner)
+  | mistype(which: u8)
+  | hang_up(which: u8)
+
+// The connections that should be open, in the order of their latest sign-ins.
+type SignedIn { open: List<(Text, TestOwner)> = [], joined: Int = 0 }
+
+fn SignedIn.sign_in(edit self, connection: Str, owner: TestOwner) {
+  expect send(connection, owner.sign_in_line()) == "OK"
+  @open.push((copy connection, owner))
+  if @open.count(entry => entry.1 == owner) > 8 {
+    earliest = @open.find_where(entry => entry.1 == owner) else panic("there are nine")
+    expect_displaced(@open.remove(earliest).0)
+  }
+}
+
+fn SignedIn.pick(edit self, which: u8) -> Text { @open.remove(Int(which) % @open.size).0 }
+
+fn SignedIn.take_step(edit self, step: SignInStep) {
+  match step {
+    :join(owner, pastime) => {
+      @joined += 1
+      @sign_in("{@joined}", owner)
+      expect write_bytes("{@joined}", pastime.sent, 100ms).bytes().utf8_lossy() == pastime.reply
+    }
+    :sign_in_again(which, owner) => @sign_in(@pick(which), owner)
+    :mistype(which) => expect_hang_up(@pick(which), "AUTH lane guess", "bad_token")
+    :hang_up(which) => {
+      close(@pick(which))
+      wait(1s)
+    }
+  }
+}
+
+test "whoever signs in and however connections end, each owner keeps just its latest eight" (
+  pastime: Pastime,
+  steps: [SignInStep; 20],
+) {
+  with_small_server(() => {
+    start(["CAPTAINS=7:{token_of("captain-7")}"])
+    var signed_in = SignedIn {}
+    for _ in 0..8 {
+      for owner in TestOwner.all { signed_in.take_step(:join(owner, pastime)) }
+    }
+
+    for step in steps { signed_in.take_step(step) }
+    expect_served(signed_in.open.map(entry => copy entry.0))
+  })
+}
+
+test "when many sign in at once, each gets OK and their owner keeps eight" {
+  with_small_server(() => {
+    connect_captain("ann")
+    endings = simulate(only: [], () => tasks.map(numbered(1, 20), name => {
+      reply = send(name, "AUTH lane {token_of("7")}")
+      (copy name, ([reply] + receive(name)).join("\n"))
+    }))
+
+    expect endings.count(ending => ending.1 == "OK\nERR unavailable") == 12
+    kept = endings.filter(ending => ending.1 == "OK").map(ending => copy ending.0)
+    expect kept.size == 8
+    expect_served(kept + ["ann"])
+  })
+}
+
+test "a connection that has to go finishes its request, and runs no later line" {
+  later = each("", "ROLL 7 g1 2 5", "ROLL 7 g1 2 5\n", "AUTH lane {token_of("7")}\nROLL 7 g1 2 5\n")
+  with_server(() => {
+    expect send("lane", "OPEN 7 g1 dee ann bo") == "OK"
+    for name in numbered(2, 8) { connect_terminal(name) }
+    set_disk_fault(:slow(3s))
+    expect write_bytes("lane", "ROLL 7 g1 1 4\n{later}", 200ms).bytes() == ""
+    connect_terminal("9")
+
+    wait(20s)
+    ending = write_bytes("lane", "", 1s)
+    expect ending.bytes().utf8_lossy() == "OK\nERR unavailable\n" and ending.is_closed()
+    expect shown("rolls") == "4"
+    expect_served(numbered(2, 9))
+  })
+}
+
+test "a connection that has to go is first sent all the games that its FOLLOW asked for" {
+  with_server(() => {
+    for number in 1..=50 { expect send("lane", "OPEN 7 g{number} dee ann bo") == "OK" }
+
+    // As above, the slow OPEN leaves the replies unread, so the server stops partway through them.
+    set_disk_fault(:slow(1s))
+    requests = "OPEN 7 g0 dee ann bo\n" + "FOLLOW 7\n".repeat(100)
+    expect write_bytes("lane", requests, 200ms).bytes() == ""
+    set_disk_fault(:ok)
+    wait(5s)
+    for name in numbered(2, 9) { connect_terminal(name) }
+
+    lines = receive("lane")
+    follows = lines.count(line => line == "OK") - 1
+    expect 0 < follows < 100 and lines.count(line => line.starts_with("GAME")) == follows * 50
+    expect lines.last() == "ERR unavailable"
+  })
+}
+
+test "a connection that has to go can't stay on by being far behind" {
+  with_server(() => {
+    connect_terminal("board", "8")
+    leave_board_behind()
+    for number in 2..=200 { expect send("lane", "OPEN 7 g{number} eli ann bo") == "OK" }
+    for name in numbered(2, 9) { connect_terminal(name, "8") }
+
+    lines = receive("board")
+    expect lines.count(line => line.contains("bowler=eli")) < 100
+    expect lines.last() == "ERR unavailable"
+  })
+}
+
 // ## Against the model
 
 // Two games share a lane, and two share an id.
