@@ -21,6 +21,7 @@
 15. A game holds at most one place, in one match, and that match has the game's two captains.
 16. A renaming never changes a game's rolls or totals.
 17. A game shows the name from its latest renaming. An earlier request that's sent again never brings an old name back.
+18. Nobody stays signed in on more than 8 connections, and nobody's sign-in closes another owner's.
 
 ## Other rules
 - A game is one bowler's, and its totals are running totals.
@@ -43,6 +44,7 @@
 - A placing sends scoreboards no `GAME` line, and signing a game singly sends no `MATCH` line. Signing a match sends just the games that gained a signature.
 - A scoreboard that falls behind skips to each game's or match's latest state, and misses none that changed, even if it follows the lane again. Its requests wait while it catches up. It's disconnected if the server can't send it anything for a minute.
 - Clients that haven't signed in get at most three quarters of the connections, so that terminals and captains can still get in. One more gets `ERR unavailable`, unless it begins with `AUTH`. A burst of new connections can still turn anyone away for a few seconds.
+- A connection that a ninth sign-in displaces runs no later line, even one that has arrived in whole or in part. A `FOLLOW` or a `FOLLOWMATCH` is under way until its 50 lines have been sent.
 - A connection that hasn't signed in or followed a lane is closed after a minute of silence.
 - Any connection is closed if it takes over 30 seconds to finish a line, and that line isn't run.
 - The server won't start if two lanes or captains share a token.

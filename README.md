@@ -93,6 +93,8 @@ A terminal numbers each match's placings from 1 too, and the latest number is `p
 
 `OK` means that a change is on disk. **If no reply comes, reconnect, sign in and send the same line again.** The reply is `OK repeat` if it had already counted, though a signature that has since been voided gets `ERR stale`. A terminal that has lost count can get the latest number from `SHOW` or `SHOWMATCH`.
 
+Each lane and each captain keeps at most 8 signed-in connections, and a connection counts from its latest `AUTH` until it closes. A ninth gets `OK`. The one that signed in earliest then finishes any request under way, is sent `ERR unavailable` and is closed. Silence alone never closes a connection that has signed in.
+
 A request that's wrong in several ways gets the first of these that applies, down to `already_placed`.
 
 | `ERR` | Why |
@@ -114,7 +116,7 @@ A request that's wrong in several ways gets the first of these that applies, dow
 | `wrong_captains` | The game's captains aren't the match's two, in either order. |
 | `already_placed` | The game holds another place, in any match. |
 | `unknown_command`, `too_long`, `bad_token` | The line isn't a request, or the token is wrong. The connection is closed. |
-| `unavailable` | The server is overloaded or can't use its disk, and the connection is closed. Treat it as no reply. |
+| `unavailable` | The server is overloaded or can't use its disk, or a ninth sign-in has displaced this one. The connection is closed. Treat it as no reply. |
 
 ## What's proved
 Of the scoring, in src/scoring.stet, against the rules as src/rulebook.stet words them:

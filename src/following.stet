@@ -4,6 +4,7 @@ import server/listener
 import server/store
 import ./names { Name }
 import ./protocol
+import ./sign_ins { Pass }
 import ./state { State, database }
 
 const recent_count = 50  // How many of a lane's games or matches a new follower is sent.
@@ -25,26 +26,41 @@ pub fn Follower.follow(edit self, feed: Feed) {
   @last_sent[feed] = min(recent, @last_sent.get(feed) else recent)
 }
 
-// Returns the client's next line, and sends it the games and matches that change meanwhile.
+// Returns the client's next line, and sends it the games and matches that change meanwhile. A
+// client that has signed in has a pass, and this fails once that has been displaced.
 pub fn Follower.next_line(
   edit self,
   edit connection: listener.Connection,
   max_size: Int,
+  pass: Pass?,
 ) -> List<u8> {
-  if @last_sent.is_empty() { return connection.read_line(max_size) }
+  if @last_sent.is_empty() {
+    held = pass else return connection.read_line(max_size)
+    return held.read_line(edit connection, max_size)
+  }
+
+  var batches = 0
   loop {
-    // A read may end the connection, so it comes only once the client has all that it's owed.
+    // A read may end the connection, so it comes only once the client has all that it's owed. One
+    // that has been displaced is owed just the rest of its FOLLOW, or it might never catch up.
     var may_have_more = false
     for feed in @last_sent.keys() {
       if @send_batch(edit connection, feed) == batch_size { may_have_more = true }
     }
 
-    if may_have_more { continue }
+    batches += 1
+    must_go = batches * batch_size >= recent_count and pass is some(held) and held.is_displaced()
+    if may_have_more and not must_go { continue }
 
     last_sent = @last_sent
     news = database.watch(state => last_sent.any((feed, sent) => feed.latest_update(state) > sent))
     connection.mark_idle()
-    return connection.read_line_or(max_size, news.key, () => news.is_due()) else continue
+    line = match pass {
+      some(held) => held.read_line_or(edit connection, max_size, news.key, () => news.is_due())
+      none => connection.read_line_or(max_size, news.key, () => news.is_due())
+    }
+
+    return line else continue
   }
 }
 

@@ -11,6 +11,7 @@ import server/saved_state
 import server/saved_state_disk
 import ./access { Roster }
 import ./seats { Seats, Stand }
+import ./sign_ins { Register, SignIns }
 import ./state { database }
 import ./talk
 
@@ -41,7 +42,8 @@ fn run(limits: listener.Options) {
   options = cli.read<Options>("lanescore")
   roster = access.load_roster()
   with saved_state.Store = saved_state_disk.open(database),
-      Seats = Stand(limits.effective_max_connections()) {
+      Seats = Stand(limits.effective_max_connections()),
+      SignIns = Register() {
     database.upkeep().run(() => serve(options.listen, limits, roster))
   }
 }

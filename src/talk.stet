@@ -11,6 +11,7 @@ import ./game { Outcome }
 import ./protocol { Request }
 import ./refusal { Refusal }
 import ./seats { Seat }
+import ./sign_ins { Pass }
 import ./state { Change, State, database }
 
 const max_line_size = 1_024
@@ -21,7 +22,12 @@ pub const options: listener.Options = listener.Options {
   shutdown_timeout: 4s,
 }
 
-type Session { caller: Caller = :visitor, seat: Seat? = none, follower: Follower = Follower() }
+type Session {
+  caller: Caller = :visitor,
+  seat: Seat? = none,
+  pass: Pass? = none,
+  follower: Follower = Follower(),
+}
 
 pub fn handle_connection(edit connection: listener.Connection, roster: Roster) {
   // A change is made in the name of a token that this connection gave, or else as a visitor.
@@ -63,7 +69,7 @@ spec fn is_signed_in_as(caller: Caller) -> Bool {
 }
 
 spec fn has_signed_in_since_each_auth(caller: Caller) -> Bool {
-  after Follower.next_line(_, _, _) returned line {
+  after Follower.next_line(_, _, _, _) returned line {
     if words_of(line).first() == "AUTH" { last Roster.identify returned owner and owner == caller }
   }
 }
@@ -76,7 +82,7 @@ spec fn words_of(line: [u8]) -> List<Str> {
 // Reads a line and answers it. A failure ends the connection.
 fn Session.take_turn(edit self, edit connection: listener.Connection, roster: Roster) {
   connection.mark_idle()  // A shutdown doesn't wait for a connection that is between requests.
-  line = @follower.next_line(edit connection, max_line_size)
+  line = @follower.next_line(edit connection, max_line_size, @pass)
 
   // A visitor needs a seat for any line but an AUTH, which signs it in or ends the connection.
   if @caller is :visitor and @seat is none and not protocol.is_sign_in(line) {
@@ -112,6 +118,8 @@ fn Session.respond(
     :authenticate(role, token) => {
       @caller = roster.identify(connection.socket, role, token)
       @seat = none
+      @pass = none  // This comes first, or the connection would count twice and displace another.
+      @pass = Pass(@caller)
       connection.idle_timeout = forever  // A lane can be quiet for hours.
       "OK"
     }

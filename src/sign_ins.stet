@@ -1,0 +1,73 @@
+// Keeps one faulty terminal from taking every connection. A signed-in connection holds a pass, and
+// each lane or captain has only so many. One more sign-in displaces that owner's earliest.
+must only panic explicitly
+
+import tasks
+import server/listener
+import ./access { Caller }
+import ./refusal { Refusal }
+
+const max_passes = 8
+
+pub shared port SignIns = Register { admit, release, is_current, set_alarm }
+
+// Waking `alarm` ends the connection's wait for its next line.
+data SignIn { id: tasks.Notify, alarm: tasks.Notify }
+
+// Each owner's sign-ins, earliest first.
+pub type Register { current: Map<Caller, List<SignIn>> = Map() }
+
+pub fn Register.new() -> Register { Register {} }
+
+// However a connection ends, its pass is dropped, and then it no longer counts.
+pub unique type Pass { owner: Caller, id: tasks.Notify } cleanup SignIns.release(owner, id)
+
+fn Register.admit(edit self, owner: Caller, id: tasks.Notify) {
+  edit sign_ins = @current.get_or_insert(owner, [])
+  if sign_ins.size >= max_passes { sign_ins.remove(0).alarm.wake_all() }
+  sign_ins.push(SignIn { id, alarm: id })
+}
+
+fn Register.release(edit self, owner: Caller, id: tasks.Notify) {
+  edit sign_ins = @current.get(owner) else return
+  sign_ins.retain(sign_in => sign_in.id != id)
+}
+
+fn Register.is_current(self, owner: Caller, id: tasks.Notify) -> Bool {
+  @current.get(owner) is some(sign_ins) and sign_ins.any(sign_in => sign_in.id == id)
+}
+
+fn Register.set_alarm(edit self, owner: Caller, id: tasks.Notify, alarm: tasks.Notify) {
+  edit sign_ins = @current.get(owner) else return
+  edit sign_in = sign_ins.first_where(it => it.id == id) else return
+  sign_in.alarm = alarm
+}
+
+pub fn Pass.new(owner: Caller) -> Pass {
+  pass = Pass { owner, id: tasks.Notify.new() }
+  SignIns.admit(pass.owner, pass.id)
+  pass
+}
+
+pub fn Pass.is_displaced(self) -> Bool { not SignIns.is_current(@owner, @id) }
+
+// These two read as a Connection's own methods do, but fail once the pass has been displaced, even
+// if a line has arrived.
+pub fn Pass.read_line(self, edit connection: listener.Connection, max_size: Int) -> List<u8> {
+  loop {
+    return @read_line_or(edit connection, max_size, @id, () => false) else continue
+  }
+}
+
+pub fn Pass.read_line_or(
+  self,
+  edit connection: listener.Connection,
+  max_size: Int,
+  key: tasks.Notify,
+  test: concurrent nonblocking fn() -> Bool,
+) -> List<u8>? {
+  SignIns.set_alarm(@owner, @id, key)  // A read can wait on only one key.
+  line = connection.read_line_or(max_size, key, () => test() or @is_displaced())
+  if @is_displaced() { fail Refusal.unavailable }
+  line
+}
