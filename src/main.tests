@@ -1739,6 +1739,28 @@ test "a terminal that never closes a connection shuts nobody out" {
   })
 }
 
+test "a terminal that never reads or closes its connections shuts nobody out" {
+  with_small_server(() => {
+    connect_terminal("lane")
+    for number in 1..=50 {
+      expect send("lane", "OPENMATCH 7 m{number} ann bo 6 6") == "OK"
+    }
+
+    for name in numbered(1, small_size * 2) {
+      connect_terminal(name)
+
+      // The slow OPEN keeps the replies from being read, so the server stops partway through them.
+      set_disk_fault(:slow(100ms))
+      requests = "OPEN 7 g{name} dee ann bo\n" + "FOLLOWMATCH 7\n".repeat(20)
+      expect write_bytes(name, requests, 10ms).bytes() == ""
+      wait(500ms)
+    }
+
+    connect_terminal("neighbor", "8")
+    connect_captain("ann")
+  })
+}
+
 // A lane and a captain share a name.
 table TestOwner | role: Str | token_name: Str {
   lane_seven    | "lane"    | "7"
