@@ -33,6 +33,7 @@ fn serve(address: net.Address, limits: listener.Options, roster: Roster) {
     port => Console.line("listening on {address.line_with_port(port)}"),
     connection => talk.handle_connection(edit connection, roster),
     talk.send_goodbye,
+    background: sign_ins.close_stuck_connections,
   )
   if not has_listened { tasks.quit(1) }
 }

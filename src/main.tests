@@ -1849,7 +1849,7 @@ test "a connection that has to go finishes its request, and runs no later line" 
   with_server(() => {
     expect send("lane", "OPEN 7 g1 dee ann bo") == "OK"
     for name in numbered(2, 8) { connect_terminal(name) }
-    set_disk_fault(:slow(3s))
+    set_disk_fault(:slow(each(3s, 8s)))
     expect write_bytes("lane", "ROLL 7 g1 1 4\n{later}", 200ms).bytes() == ""
     connect_terminal("9")
 
@@ -1890,6 +1890,22 @@ test "a connection that has to go can't stay on by being far behind" {
     lines = receive("board")
     expect lines.count(line => line.contains("bowler=eli")) < 100
     expect lines.last() == "ERR unavailable"
+  })
+}
+
+test "a connection that has to go has 5 seconds to read its lines, and anyone else has a minute" {
+  (is_displaced, pause) = each((true, 4s), (true, 6s), (false, 50s))
+  with_server(() => {
+    connect_terminal("board", "8")
+    leave_board_behind()
+    for name in numbered(2, 9) {
+      connect_terminal(name, if is_displaced { "8" } else { "7" })
+    }
+
+    wait(pause)
+    ending = write_bytes("board", "", 1s)
+    expect ending.is_closed() == is_displaced
+    expect ending.bytes().ends_with("\nERR unavailable\n") == (pause == 4s)
   })
 }
 

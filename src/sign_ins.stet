@@ -2,31 +2,51 @@
 // each lane or captain has only so many. One more sign-in displaces that owner's earliest.
 must only panic explicitly
 
+import net
 import tasks
 import server/listener
 import ./access { Caller }
 import ./refusal { Refusal }
 
 const max_passes = 8
+const time_to_leave = 5s  // How long a displaced client has to read what it's still being sent.
+const displacement = tasks.Notify.new()
 
-pub shared port SignIns = Register { admit, release, is_current, set_alarm }
+pub shared port SignIns = Register { admit, release, is_current, set_alarm, next_displaced }
 
 // Waking `alarm` ends the connection's wait for its next line.
-data SignIn { id: tasks.Notify, alarm: tasks.Notify }
+data SignIn { id: tasks.Notify, alarm: tasks.Notify, socket: net.ConnId }
 
-// Each owner's sign-ins, earliest first.
-pub type Register { current: Map<Caller, List<SignIn>> = Map() }
+data Displaced { socket: net.ConnId, deadline: MonotonicTime }
+
+pub type Register {
+  // Each owner's sign-ins, earliest first.
+  current: Map<Caller, List<SignIn>> = Map(),
+  displaced: Deque<Displaced> = Deque(),
+}
 
 pub fn Register.new() -> Register { Register {} }
 
 // However a connection ends, its pass is dropped, and then it no longer counts.
 pub unique type Pass { owner: Caller, id: tasks.Notify } cleanup SignIns.release(owner, id)
 
-fn Register.admit(edit self, owner: Caller, id: tasks.Notify) {
+fn Register.admit(edit self, owner: Caller, id: tasks.Notify, socket: net.ConnId) {
   edit sign_ins = @current.get_or_insert(owner, [])
-  if sign_ins.size >= max_passes { sign_ins.remove(0).alarm.wake_all() }
-  sign_ins.push(SignIn { id, alarm: id })
+  if sign_ins.size >= max_passes {
+    earliest = sign_ins.remove(0)
+    earliest.alarm.wake_all()
+    @displaced.push_back(Displaced {
+      socket: earliest.socket,
+      deadline: Clock.monotonic() + time_to_leave,
+    })
+
+    displacement.wake_all()
+  }
+
+  sign_ins.push(SignIn { id, alarm: id, socket })
 }
+
+fn Register.next_displaced(edit self) -> Displaced? { @displaced.pop_front() }
 
 fn Register.release(edit self, owner: Caller, id: tasks.Notify) {
   edit sign_ins = @current.get(owner) else return
@@ -43,9 +63,9 @@ fn Register.set_alarm(edit self, owner: Caller, id: tasks.Notify, alarm: tasks.N
   sign_in.alarm = alarm
 }
 
-pub fn Pass.new(owner: Caller) -> Pass {
+pub fn Pass.new(owner: Caller, socket: net.ConnId) -> Pass {
   pass = Pass { owner, id: tasks.Notify.new() }
-  SignIns.admit(pass.owner, pass.id)
+  SignIns.admit(pass.owner, pass.id, socket)
   pass
 }
 
@@ -70,4 +90,13 @@ pub fn Pass.read_line_or(
   line = connection.read_line_or(max_size, key, () => test() or @is_displaced())
   if @is_displaced() { fail Refusal.unavailable }
   line
+}
+
+// An alarm can't end a send, so without this a terminal that doesn't read could still fill the
+// server with displaced connections. One that's only waiting for the disk is left to finish.
+pub fn close_stuck_connections() {
+  while displacement.wait_for_item(() => SignIns.next_displaced()) is :ok(displaced) {
+    if tasks.sleep(displaced.deadline - Clock.monotonic()) is not :woke { return }
+    if Net.unacked_bytes(displaced.socket) > 0 { Net.shutdown(displaced.socket) }
+  }
 }

@@ -119,7 +119,7 @@ fn Session.respond(
       @caller = roster.identify(connection.socket, role, token)
       @seat = none
       @pass = none  // This comes first, or the connection would count twice and displace another.
-      @pass = Pass(@caller)
+      @pass = Pass(@caller, connection.socket)
       connection.idle_timeout = forever  // A lane can be quiet for hours.
       "OK"
     }
