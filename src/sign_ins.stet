@@ -24,6 +24,9 @@ pub type Register {
   current: Map<Caller, List<SignIn>> = Map(),
   displaced: Deque<Displaced> = Deque(),
 }
+  claim every _, sign_ins in @current { sign_ins.size <= 8 }
+
+spec fn Register.sign_ins_of(self, owner: Caller) -> List<SignIn> { @current.get(owner) else [] }
 
 pub fn Register.new() -> Register { Register {} }
 
@@ -31,6 +34,17 @@ pub fn Register.new() -> Register { Register {} }
 pub unique type Pass { owner: Caller, id: tasks.Notify } cleanup SignIns.release(owner, id)
 
 fn Register.admit(edit self, owner: Caller, id: tasks.Notify, socket: net.ConnId) {
+  // The owner keeps its latest eight, and nobody else loses one.
+  spec was = (old self).sign_ins_of(owner)
+  claim @sign_ins_of(owner).size == min(was.size + 1, 8)
+  claim @sign_ins_of(owner).last()?.id == id
+  claim identical(@sign_ins_of(owner).first_items(min(was.size, 7)), was.last_items(7))
+  claim every other: Caller {
+    if other != owner {
+      identical(@sign_ins_of(other), (old self).sign_ins_of(other))
+    }
+  }
+
   edit sign_ins = @current.get_or_insert(owner, [])
   if sign_ins.size >= max_passes {
     earliest = sign_ins.remove(0)
