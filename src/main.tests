@@ -3,7 +3,7 @@ import json
 import tasks
 import server/scenarios {
   checkpoint, close, count_writes_containing, power_loss, send_sigterm, set_disk_fault, start, wait,
-  write_bytes,
+  write_bytes, write_bytes_until,
 }
 import ./model
 import ./scoring { Pins }
@@ -1244,6 +1244,70 @@ test "whatever fails, a placing is saved together with the freeing of the game t
     ending = (match_shown("places"), send("again", "PLACE 8 m1 1 1 bo 1 8/g1+0"))
     expect ending == ("7/g1+0:none", "OK")
       or (ending == ("7/g1+0:8/g1+0", "ERR already_placed") and reply != "OK")
+  })
+}
+
+// Sends the requests in one write, and waits through any pauses until each has its OK.
+fn confirm_all(connection: Str, requests: [Text]) {
+  expected = "OK\n".repeat(requests.size)
+  reply = write_bytes_until(
+    connection,
+    requests.join("\n") + "\n",
+    60s,
+    it => it.bytes().size >= expected.size,
+  )
+  expect reply.bytes().utf8_lossy() == expected
+}
+
+// Leaves lane 7's game h at 90 in lane 8's match x, which has 1,000 placings and ann's signature.
+fn fill_wrong_match() {
+  connect_everyone()
+  expect_replies([
+    ("7", "OPEN 7 h dee ann bo", "OK"),
+    ("7", "CORRECT 7 h 1 {nine_nines},9,0", "OK"),
+    ("8", "OPENMATCH 8 x ann bo 1 1", "OK"),
+    ("8", "PLACE 8 x 1 1 ann 1 7/h+0", "OK"),
+  ])
+  placings = List.filled_by(999, at => "PLACE 8 x {at + 2} 1 bo 1 absent+1")
+  confirm_all("8", placings)
+  expect send("ann", "SIGNMATCH 8 x 1000") == "OK"
+}
+
+const refused_at_limit = ["1 bo 1 none", "2 ann 1 none", "1 ann 1 absent+5"]
+
+test "a game can be taken out of a match that has 1,000 placings, and placed in the right one" {
+  with_server(() => {
+    fill_wrong_match()
+    for placing in refused_at_limit {
+      expect send("8", "PLACE 8 x 1001 {placing}") == "ERR too_many_corrections"
+    }
+
+    expect send("7", "PLACE 8 x 1001 1 ann 1 none") == "ERR forbidden"
+    expect send("8", "PLACE 8 x 1002 1 ann 1 none") == "ERR out_of_order"
+    expect send("8", "PLACE 8 x 1001 1 ann 1 none") == "OK"
+    expect send("8", "SHOWMATCH 8 x")
+      == "OK MATCH 8 x captains=ann,bo placed=1001 revision=1001 status=playing signed= "
+        + "scores=0-1 points=0-0 places=none:absent+1"
+
+    cut_power()
+    expect_replies([
+      ("8", "PLACE 8 x 1001 1 ann 1 none", "OK repeat"),
+      ("8", "PLACE 8 x 1002 1 ann 1 none", "ERR too_many_corrections"),
+      ("8", "PLACE 8 x 1002 1 ann 1 7/h+0", "ERR too_many_corrections"),
+      ("7", "OPENMATCH 7 m ann bo 1 1", "OK"),
+      ("7", "PLACE 7 m 1 1 ann 1 7/h+0", "OK"),
+    ])
+    expect_game_has("7 h", "signed=ann")
+  })
+}
+
+test "a locked match that has 1,000 placings keeps its games" {
+  with_server(() => {
+    fill_wrong_match()
+    expect send("bo", "SIGNMATCH 8 x 1000") == "OK"
+    for placing in refused_at_limit[..] + ["1 ann 1 none"] {
+      expect send("8", "PLACE 8 x 1001 {placing}") == "ERR locked"
+    }
   })
 }
 
