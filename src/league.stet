@@ -145,6 +145,11 @@ pub fn State.run_match(
   claim if was_valid and not is_applied { identical(self, old self) }
   claim if was_valid { @is_valid() }
 
+  // Whatever else the rules say, no game is ever stuck in a match that isn't locked.
+  claim if was_valid and (old self).game_to_take_out(caller, key, command) is some(freed) {
+    is_applied and every other: MatchKey, place: Place { not @holds(other, place, freed) }
+  }
+
   match (caller, command) {
     (:terminal(lane), :open(terms)) if lane == key.lane => @open_match(roster, key, terms)
     (:terminal(lane), :place(number, placing)) if lane == key.lane => @place(key, number, placing)

@@ -2179,3 +2179,35 @@ test "matches agree with the model too" (rounds: OneOrTwo, size: OneOrTwo, steps
     }
   })
 }
+
+test "a match at its limit of placings agrees with the model" {
+  // These and the filling leave a match with two games in it, and one placing to spare.
+  opening: List<MatchStep> = [
+    :game(:open(:first, :ann, :bo)),
+    :game(:open(:next_door, :bo, :ann)),
+    :open(:main, :ann, :bo, 1, 1),
+    :open(:next_door, :bo, :ann, 1, 1),
+    :replace(:main, true, :first),
+    :replace(:main, false, :next_door),
+  ]
+  filling = List.filled_by(997, at => "PLACE 7 m1 {at + 3} 1 ann 1 7/g1+0")
+  with_server(() => {
+    connect_everyone()
+    var pair = Pair { model: model.Server { captains: ["ann", "bo", "cy"] } }
+    for step in opening { pair.take_match_step(step) }
+
+    close("board")
+    for request in filling { expect pair.model.reply("7", request) == "OK" }
+    confirm_all("7", filling)
+    _ = send("board", "FOLLOWMATCH 7\nFOLLOWMATCH 8")
+
+    // Each entry is tried in a place that holds a game, and again once `none` has emptied it.
+    for is_home in [true, true, false, false] {
+      for entry in TestEntry.all {
+        for contest in TestMatch.all { pair.take_match_step(:replace(contest, is_home, entry)) }
+      }
+    }
+
+    expect pair.model.placed("7 m1") == 1_002
+  })
+}

@@ -110,6 +110,24 @@ spec fn State.accepts(
   }
 }
 
+// The game whose place an unlocked match's own lane is setting to `none`, with the next number.
+spec fn State.game_to_take_out(
+  self,
+  caller: Caller,
+  key: MatchKey,
+  command: MatchCommand,
+) -> GameKey? {
+  saved = try @saved_match(key)
+  :place(number, placing) = command else return none
+  is_next = caller == :terminal(key.lane) and number == saved.placings.size + 1
+  is_locked = saved.has_home_signed and saved.has_away_signed
+  if is_next and not is_locked and placing.entrant is :empty {
+    saved.game_at(placing.place)
+  } else {
+    none
+  }
+}
+
 // The match's captains, and nobody else, can sign its latest revision once every round is finished.
 spec fn State.accepts_signature(self, saved: Match, caller: Caller, revision: Int) -> Bool {
   Terms { home, away, rounds, size } = saved.terms

@@ -271,6 +271,8 @@ fn Server.place(edit self, name: Str, number: Int, spot: [Text], entry: Str) -> 
 
   if contest.signed.size == 2 { return "ERR locked" }
   if number > contest.placings.size + 1 { return "ERR out_of_order" }
+  takes_game_out = entry == "none" and game_in(contest.places.get(place) else "none") is not none
+  if number > 1_000 and not takes_game_out { return "ERR too_many_corrections" }
   is_inside = number_in(spot[0]) <= contest.rounds and number_in(spot[2]) <= contest.size
   if not is_inside or not contest.captains.has(spot[1]) { return "ERR no_such_place" }
   if game_in(entry) is some(game) {
