@@ -22,6 +22,7 @@
 16. A renaming never changes a game's rolls or totals.
 17. A game shows the name from its latest renaming. An earlier request that's sent again never brings an old name back.
 18. Nobody stays signed in on more than 8 connections, and nobody's sign-in closes another owner's.
+19. A game can always be taken out of an unlocked match.
 
 ## Other rules
 - A game is one bowler's, and its totals are running totals.
@@ -35,7 +36,7 @@
 - Nobody can unlock or remove a game, or change its captains. For a wrong captain, open another game.
 - A renamed game keeps its place in a match. That match keeps its scores and points, but its revision rises, so its scoreboards are sent it.
 - An `OPEN` is compared with the game as it was opened, whatever its bowler is called now.
-- Placings stop at number 1,000, whatever the match's revision.
+- Placings stop at number 1,000, whatever the match's revision, except that a place which holds a game can still be set to `none`.
 - A placing raises the match's revision and voids its signatures even if it leaves the place as it was.
 - A resend of an earlier placing gets `OK repeat` even once that place has been set again or the match is locked, and changes nothing.
 - In a `PLACE`, a round or a position of 0 gets `bad_arguments`. One that's too high gets `no_such_place`, and so does a captain that the server doesn't know. A game on a lane that it doesn't know gets `no_such_game`.

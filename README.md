@@ -108,7 +108,7 @@ A request that's wrong in several ways gets the first of these that applies, dow
 | `locked` | Both captains have signed. |
 | `out_of_order` | An earlier number hasn't arrived. |
 | `game_over` | The game has all of its rolls. |
-| `too_many_corrections` | The game has reached revision 1,000, or the match has 1,000 placings. |
+| `too_many_corrections` | The game has reached revision 1,000, or the match has 1,000 placings or more. A place that holds a game can still be set to `none`. |
 | `impossible` | The rolls couldn't have been bowled. |
 | `stale` | That isn't the game's or the match's latest revision. Look again before you sign. |
 | `unfinished` | The game still needs a roll, or the match has an unfinished round, so it can't be signed. |
@@ -149,7 +149,8 @@ Of a match's scores, in src/league.stet and src/standings.stet, against the rule
 
 Of each `OPENMATCH`, `PLACE` and `SIGNMATCH` that reaches the saved matches, in src/league.stet, src/matches.stet and src/match_rules.stet:
 - Only the lane's terminal can open its matches or fill their places, and only one of a match's captains can sign it.
-- From the right sender, a request is accepted exactly when it's a repeat or the rules allow it. A placing needs the next of 1,000 numbers, an unlocked match that has the place, and for a game, the match's captains and no other place. A signature needs the latest revision, with every round finished.
+- From the right sender, a request is accepted exactly when it's a repeat or the rules allow it. A placing needs the next number, an unlocked match that has the place, and for a game, the match's captains and no other place. After number 1,000, it has to be `none` for a place that holds a game. A signature needs the latest revision, with every round finished.
+- The lane's terminal can always take a game out of its unlocked match, by setting that place to `none` with the next number. The game then holds no place.
 - A placing sets its one place, raises the revision by one, voids the match's signatures and changes no game.
 - A signature goes on the match and on every game in it, under the caller's own name, and on no other game.
 - No other match changes. A repeat or a refusal changes nothing.

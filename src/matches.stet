@@ -5,8 +5,9 @@ import ./names { GameKey, Name }
 import ./refusal { Refusal }
 import ./standings { Round }
 
-// A match with this many placings takes no more, so that a faulty terminal can't make it grow
-// without end. Its revision doesn't count, since rolls alone can take that past any such limit.
+// A match with this many placings takes only those that free a game, so that a faulty terminal
+// can't make it grow without end. Its revision doesn't count, since rolls alone can take that past
+// any such limit.
 const max_placings = 1_000
 
 // How many rounds a match has, or how many bowlers a team has.
@@ -135,7 +136,8 @@ pub fn Match.place(edit self, number: Ordinal, placing: Placing) -> Outcome {
 
   if @is_locked() { fail Refusal.locked }
   if number != @placings.size + 1 { fail Refusal.out_of_order }
-  if @placings.size >= max_placings { fail Refusal.too_many_corrections }
+  frees_game = placing.entrant is :empty and @entrant(placing.place) is :bowled(_, _)
+  if @placings.size >= max_placings and not frees_game { fail Refusal.too_many_corrections }
   if not @terms.has_place(placing.place) { fail Refusal.no_such_place }
 
   @places[placing.place] = placing.entrant
@@ -144,11 +146,12 @@ pub fn Match.place(edit self, number: Ordinal, placing: Placing) -> Outcome {
   :applied
 }
 
-// Until the match is locked, it accepts the next of 1,000 placings, for a place that it has.
+// Until the match is locked, it accepts the next placing for a place that it has. After 1,000, that
+// has to be `none` for a place that holds a game.
 pub spec fn Match.accepts_placing(self, number: Int, placing: Placing) -> Bool {
   Place { round, captain, position } = placing.place
   number == @placings.size + 1
-    and number <= 1_000
+    and (number <= 1_000 or (placing.entrant is :empty and @game_at(placing.place) is not none))
     and not (@has_home_signed and @has_away_signed)
     and 1 <= round <= @terms.rounds
     and 1 <= position <= @terms.size

@@ -153,6 +153,10 @@ fn entry_at(place: Int) -> Text {
   "{lane_at(place)}/{game_at(place)}+{if place / 6 % 2 == 0 { 300 } else { 299 }}"
 }
 
+fn spot_at(place: Int) -> Text {
+  "{place / 12 + 1} {["ann", "bo"][place / 6 % 2]} {place % 6 + 1}"
+}
+
 fn match_line(status: Str) -> Text {
   teams = List.filled_by(12, team => List.filled_by(6, at => entry_at(team * 6 + at)).join(","))
   places = teams.chunks(2).map(round => round.join(":")).join(";")
@@ -160,7 +164,18 @@ fn match_line(status: Str) -> Text {
     + "scores={List.filled(6, "2802-2796").join(",")} points=14-0 places={places}"
 }
 
-// Its games are all bowled at once, after the last placing that it can take.
+// Opens a match on lane 5, and puts the 72 games in it with 1,000 placings.
+fn fill_match(edit terminal: Connection, id: Str) {
+  confirm(edit terminal, "OPENMATCH 5 {id} ann bo 6 6")
+  for number in 1..=1_000 {
+    confirm(edit terminal, "PLACE 5 {id} {number} {spot_at(number % 72)} {entry_at(number % 72)}")
+  }
+
+  confirm(edit terminal, "PLACE 5 {id} 1001 1 ann 1 absent+0", "ERR too_many_corrections")
+}
+
+// Its games are first put in the wrong match and taken out again, which is as many placings as a
+// match can have. They're all bowled at once, after the last placing in the right one.
 fn play_largest_match() {
   for place in 0..72 {
     with_client("AUTH lane {token_of("{lane_at(place)}")}", terminal => {
@@ -169,14 +184,13 @@ fn play_largest_match() {
   }
 
   with_client("AUTH lane {token_of("5")}", terminal => {
-    confirm(edit terminal, "OPENMATCH 5 {match_id} ann bo 6 6")
-    for number in 1..=1_000 {
-      place = number % 72
-      spot = "{place / 12 + 1} {["ann", "bo"][place / 6 % 2]} {place % 6 + 1}"
-      confirm(edit terminal, "PLACE 5 {match_id} {number} {spot} {entry_at(place)}")
+    fill_match(edit terminal, "wrong")
+    for place in 0..72 {
+      confirm(edit terminal, "PLACE 5 wrong {1_001 + place} {spot_at(place)} none")
     }
 
-    confirm(edit terminal, "PLACE 5 {match_id} 1001 1 ann 1 none", "ERR too_many_corrections")
+    confirm(edit terminal, "PLACE 5 wrong 1073 1 ann 1 none", "ERR too_many_corrections")
+    fill_match(edit terminal, match_id)
   })
 
   _ = tasks.all(
