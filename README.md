@@ -12,6 +12,15 @@ Give each lane and each captain a random token, and start the server:
 
 Games and matches are saved in the folder that `DATA` names, or in ./data. A build from before matches or renamings may refuse that folder afterwards, so back it up before you upgrade. A token has to be 16 to 1,000 bytes of UTF-8, with no spaces or ASCII control characters, or the server exits with code 2. It does the same if either setting lists a name twice, so take an old token out when you add a new one. Case matters in a name, and a lane and a captain may share one. Tokens are read at startup, so keep them for the next one. They aren't encrypted on the wire, so run the server on a network that you trust.
 
+### Restoring a backup
+To take a backup, stop the server and copy its folder. Restoring one loses every change since, and revisions and numbers are then used again for other changes. The server can't tell those apart, so **a `SIGN` or a `SIGNMATCH` from before the restore could sign a score that the captain never saw.** To restore:
+
+1. Stop the server, and put the backup in place of its folder.
+2. Give every lane and captain a new token, and only then start the server.
+3. Resend nothing from before the restore, even a line that got no reply.
+4. Have scoreboards start afresh, forgetting all that they showed.
+5. Have captains look again, by `SHOW` or `SHOWMATCH`, before signing.
+
 ## A game
 Each name on the left is a connection. `>` is what it sends, and `<` what it receives.
 
@@ -91,7 +100,7 @@ A terminal numbers each game's rolls, corrections and renamings together, from 1
 
 A terminal numbers each match's placings from 1 too, and the latest number is `placed`. `scores` and `places` have the rounds in order, and the first captain's team comes first in those and in `points`. A `MATCH` line can be about 10 KB long.
 
-`OK` means that a change is on disk. **If no reply comes, reconnect, sign in and send the same line again.** The reply is `OK repeat` if it had already counted, though a signature that has since been voided gets `ERR stale`. A terminal that has lost count can get the latest number from `SHOW` or `SHOWMATCH`.
+`OK` means that a change is on disk. **If no reply comes, reconnect, sign in and send the same line again.** The reply is `OK repeat` if it had already counted, though a signature that has since been voided gets `ERR stale`. A terminal that has lost count can get the latest number from `SHOW` or `SHOWMATCH`. But never resend a line from before a backup was restored.
 
 Each lane and each captain keeps at most 8 signed-in connections, and a connection counts from its latest `AUTH` until it closes. A ninth gets `OK`. The one that signed in earliest then finishes any request under way, is sent `ERR unavailable` and is closed. If it still has lines that can't be delivered 5 seconds later, it's closed without them. Silence alone never closes a connection that has signed in.
 

@@ -2,8 +2,8 @@
 import json
 import tasks
 import server/scenarios {
-  checkpoint, close, count_writes_containing, power_loss, send_sigterm, set_disk_fault, start, wait,
-  write_bytes, write_bytes_until,
+  checkpoint, close, count_writes_containing, main_host, power_loss, send_sigterm, set_disk_fault,
+  start, wait, write_bytes, write_bytes_until,
 }
 import ./model
 import ./scoring { Pins }
@@ -747,6 +747,31 @@ test "a roll that can't be saved isn't confirmed or shown" {
     set_disk_fault(:full)
     expect send("lane", "ROLL 7 g1 1 4") == "ERR unavailable"
     expect shown("rolls") == ""
+  })
+}
+
+test "once a backup is restored with new tokens, a resent signature doesn't land on other rolls" {
+  with_server(() => {
+    expect send("lane", "OPEN 7 g1 dee ann bo") == "OK"
+    send_sigterm()
+    backup = main_host().edit_disk(disk => copy disk.files)
+
+    start([])
+    connect_terminal("before")
+    signing = "AUTH captain {token_of("ann")}\nSIGN 7 g1 1"
+    expect send("before", "CORRECT 7 g1 1 {nine_nines},9,0") == "OK"
+    expect send("ann", signing) == "OK\nOK"
+
+    send_sigterm()
+    main_host().edit_disk(disk => { disk.files = backup })
+    start([
+      "LANES=7:{token_of("new-7")},8:{token_of("new-8")}",
+      "CAPTAINS=ann:{token_of("new-ann")},bo:{token_of("new-bo")}",
+    ])
+    connect_terminal("after", "new-7")
+    expect send("after", "CORRECT 7 g1 1 {strikes_then(10)}") == "OK"
+    expect_hang_up("resender", signing, "bad_token")
+    expect shown("signed") == ""
   })
 }
 
