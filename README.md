@@ -102,6 +102,8 @@ A terminal numbers each match's placings from 1 too, and the latest number is `p
 
 `OK` means that a change is on disk. **If no reply comes, reconnect, sign in and send the same line again.** The reply is `OK repeat` if it had already counted, though a signature that has since been voided gets `ERR stale`. A terminal that has lost count can get the latest number from `SHOW` or `SHOWMATCH`. But never resend a line from before a backup was restored.
 
+A scoreboard that reconnects is sent only a lane's 50 games or matches that changed last, and isn't told if it missed others. Signing one match can change 72 games, so it could go on showing an old score. **After following again, ask by `SHOW` or `SHOWMATCH` for everything that's still on display.**
+
 Each lane and each captain keeps at most 8 signed-in connections, and a connection counts from its latest `AUTH` until it closes. A ninth gets `OK`. The one that signed in earliest then finishes any request under way, is sent `ERR unavailable` and is closed. If it still has lines that can't be delivered 5 seconds later, it's closed without them. Silence alone never closes a connection that has signed in.
 
 A request that's wrong in several ways gets the first of these that applies, down to `already_placed`.

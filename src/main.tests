@@ -1092,6 +1092,29 @@ test "a scoreboard that falls behind misses no match, even if it follows them ag
 // Nine frames of nine pins each.
 const nine_nines = "9,0,9,0,9,0,9,0,9,0,9,0,9,0,9,0,9,0"
 
+test "a scoreboard that reconnects can miss a correction, and gets it from SHOW" {
+  var requests: List<Text> = ["OPENMATCH 7 m ann bo 6 6"]
+  for at in 0..72 {
+    spot = "{at / 12 + 1} {["ann", "bo"][at / 6 % 2]} {at % 6 + 1}"
+    requests += [
+      "OPEN 7 g{at + 1} dee ann bo",
+      "CORRECT 7 g{at + 1} 1 {nine_nines},9,0",
+      "PLACE 7 m {at + 1} {spot} 7/g{at + 1}+0",
+    ]
+  }
+
+  with_server(() => {
+    confirm_all("lane", requests + ["CORRECT 7 g1 2 {strikes_then(10)}"])
+    connect_captain("ann")
+    expect send("ann", "SIGNMATCH 7 m 73") == "OK"
+
+    lines = send("board", "FOLLOW 7").lines().map(line => copy line)
+    expect subjects(lines[1..]) == List.filled_by(50, at => "GAME 7 g{at + 23}")
+    game = send("board", "SHOW 7 g1")
+    expect game.contains(" revision=2 status=finished signed=ann ") and game.ends_with(",300")
+  })
+}
+
 fn expect_match_has(fields: Str) {
   expect send("viewer", "SHOWMATCH 7 m1").contains(" {fields} ")
 }
