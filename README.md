@@ -181,6 +181,9 @@ Of a connection, in src/talk.stet and src/access.stet:
 - The code that answers a request for a change never refuses it without asking the store, which alone knows whether it's a repeat.
 - The code that serves a connection can't read the environment, which holds the tokens.
 
+Of the list of who's signed in, in src/sign_ins.stet:
+- It never has more than 8 connections for one lane or captain. A sign-in leaves its owner the latest 8, and takes none from anyone else.
+
 ### Where the proofs stop
 - They assume that Stet's store and its check of a token work as documented.
 - Only the scoring of a game is proved never to panic. Elsewhere, a request that the rules accept could still be cut short by a bug.
@@ -193,6 +196,7 @@ Of a connection, in src/talk.stet and src/access.stet:
 - Reading requests, which `ERR` is given, and that a `GAME` or `MATCH` line shows the right game or match with its proved bowler, totals, scores and points. Generated requests are compared with a plain model of the server, in src/model.tests.
 - That the limit on corrections and renamings is 1,000, and that the check made at each save catches what's listed above.
 - That a right token is accepted, and that a refused `AUTH` gets its `ERR` and closes the connection.
+- That a connection is on the list of who's signed in from its latest `AUTH` until it ends, and that one which a sign-in displaces finishes its request, runs no later line and is closed.
 - That scoreboards are sent the changes, even when they fall behind.
 - That what's confirmed or shown survives crashes, power cuts and disk faults, that a match and its games are then signed together or not at all, and that requests which race each other end well.
 - Loading the tokens, refusing to start if a name is listed twice or a token is shared, is short or couldn't sign in, closing silent connections, and keeping room for terminals and captains.

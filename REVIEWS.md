@@ -1,4 +1,5 @@
 # Reviews
+The owner has settled questions 1 to 9 below. README.md and NOTES.md have the rules as they now stand.
 
 ## 2027-01-06, of e272acb
 **No bug found.** This was tried on the built server:

@@ -852,6 +852,19 @@ test "a game holds one place at a time, in any match, and can be placed again on
   })
 }
 
+test "a lane and a captain that are dropped from the settings can still be named in a placing" {
+  with_server(() => {
+    connect_terminal("neighbor", "8")
+    expect send("neighbor", "OPEN 8 g1 dee ann bo") == "OK"
+    expect send("lane", "OPENMATCH 7 m1 ann bo 1 1") == "OK"
+
+    start(["LANES=7:{token_of("7")}", "CAPTAINS=ann:{token_of("ann")}"])
+    connect_terminal("again")
+    expect send("again", "PLACE 7 m1 1 1 bo 1 8/g2+0") == "ERR no_such_game"
+    expect send("again", "PLACE 7 m1 1 1 bo 1 8/g1+0") == "OK"
+  })
+}
+
 test "when two lanes place a game at once, exactly one of them gets it" {
   with_server(() => {
     expect send("lane", "OPEN 7 g1 dee ann bo") == "OK"
