@@ -3,14 +3,18 @@ import json
 import tasks
 import server/scenarios {
   checkpoint, close, count_writes_containing, main_host, power_loss, send_sigterm, set_disk_fault,
-  start, wait, write_bytes, write_bytes_until,
+  start, wait, write_bytes,
 }
 import ./model
 import ./scoring { Pins }
+import ./scenes/helpers {
+  clients, confirm_all, connect_captain, connect_everyone, connect_terminal, cut_power,
+  expect_game_has, expect_hang_up, expect_match_has, expect_replies, field, finish_game,
+  finish_match, leave_board_behind, match_shown, nine_nines, receive, send, shown, signatures,
+  strikes_then, subjects, token_of,
+}
 
 with scenarios
-
-fn token_of(name: Str) -> Text { "the-secret-token-of-{name}" }
 
 fn server_settings() -> List<Text> {
   lanes = "LANES=7:{token_of("7")},8:{token_of("8")}"
@@ -19,45 +23,23 @@ fn server_settings() -> List<Text> {
 }
 
 // Starts the server, with lane 7's terminal signed in on the connection named "lane".
-fn with_server(scenario: fn()) {
+pub fn with_server(scenario: fn()) {
   scenarios.run(main, settings: server_settings().map(setting => setting[..]), () => {
     connect_terminal("lane")
     scenario()
   })
 }
 
-fn connect_terminal(connection: Str, lane: Str = "7") {
-  expect send(connection, "AUTH lane {token_of(lane)}") == "OK"
+pub const small_size = 40
+
+fn small_main() -> u8 {
+  run(listener.Options { ..talk.options, max_connections: small_size }) catch _ { return 1 }
+  0
 }
 
-// The connection has the captain's name.
-fn connect_captain(name: Str) { expect send(name, "AUTH captain {token_of(name)}") == "OK" }
-
-// Sends a line on the named connection, which stays open. Returns what arrives, if anything does.
-fn send(connection: Str, line: Str) -> Text {
-  write_bytes(connection, "{line}\n", 10s).bytes().utf8_lossy().trim_end()
+pub fn with_small_server(scenario: fn()) {
+  scenarios.run(small_main, settings: server_settings().map(setting => setting[..]), scenario)
 }
-
-fn receive(connection: Str) -> List<Text> {
-  write_bytes(connection, "", 1s).bytes().utf8_lossy().lines().map(line => copy line)
-}
-
-// Returns a field of a GAME or MATCH line.
-fn field(line: Str, name: Str) -> Text {
-  word = line.words().first_where(word => word.starts_with("{name}=")) else panic("no such field")
-  word.trim_prefix("{name}=")
-}
-
-// Returns a field of lane 7's game g1, as anyone can see it.
-fn shown(name: Str) -> Text { field(send("viewer", "SHOW 7 g1"), name) }
-
-// Leaves lane 7's game g1 finished at revision 1, and both of its captains connected.
-fn finish_game() {
-  expect send("lane", "OPEN 7 g1 dee ann bo\nCORRECT 7 g1 1 {strikes_then(10)}") == "OK\nOK"
-  for name in ["ann", "bo"] { connect_captain(name) }
-}
-
-fn strikes_then(last_roll: Int) -> Text { "{"10,".repeat(11)}{last_roll}" }
 
 test "a game is opened once, and outlasts a power cut" {
   with_server(() => {
@@ -221,13 +203,6 @@ test "once a captain's name has a new token, only that token signs their games" 
     expect send("successor", "AUTH captain {token_of("successor")}\nSIGN 7 g1 1") == "OK\nOK"
     expect shown("signed") == "ann"
   })
-}
-
-// Sends the lines in one write. The first has to be refused, and the connection then closed.
-fn expect_hang_up(connection: Str, lines: Str, refusal: Str = "bad_arguments") {
-  reply = write_bytes(connection, "{lines}\n", 1s)
-  expect reply.bytes().utf8_lossy() == "ERR {refusal}\n"
-  expect reply.is_closed()
 }
 
 test "a mistyped sign-in closes a captain's connection, so nothing is signed under their name" {
@@ -406,17 +381,6 @@ test "a scoreboard gets all of a lane's latest games before its next line is act
     lines = send("board", "FOLLOW 7\nFOLLOW 8\n{next_line}").lines()
     expect lines.map(line => copy line.cut_text(" bowler=").0) == expected + [reply]
   })
-}
-
-// Changes lane 7's game g1 until the scoreboard "board", which isn't reading, is far behind. That
-// leaves the game at revision 900.
-fn leave_board_behind() {
-  expect send("board", "FOLLOW 7") == "OK"
-  expect send("lane", "OPEN 7 g1 {"d".repeat(64)} ann bo") == "OK"
-  for batch in 0..30 {
-    lines = List.filled_by(30, i => "CORRECT 7 g1 {batch * 30 + i + 1} {strikes_then(10)}")
-    expect send("lane", lines.join("\n")).lines() == ["OK"; 30]
-  }
 }
 
 test "a scoreboard that falls behind holds nobody up, and skips to each game's latest state" {
@@ -793,11 +757,6 @@ test "the server won't start if a token is shared, or a lane or a captain couldn
 
 // ## Matches
 
-// Sends each request from its client, and checks the reply.
-fn expect_replies(requests: [(Str, Str, Str)]) {
-  for (client, request, reply) in requests { expect send(client, request) == reply }
-}
-
 test "a match is opened once, under an id of its own, and outlasts a power cut" {
   with_server(() => {
     expect_replies([
@@ -822,9 +781,6 @@ test "a match is opened once, under an id of its own, and outlasts a power cut" 
     expect field(send("again", "SHOWMATCH 7 g1"), "captains") == "ann,cy"
   })
 }
-
-// Returns a field of lane 7's match m1, as anyone can see it.
-fn match_shown(name: Str) -> Text { field(send("viewer", "SHOWMATCH 7 m1"), name) }
 
 test "a game holds one place at a time, in any match, and can be placed again once it's replaced" {
   with_server(() => {
@@ -953,26 +909,6 @@ test "a match's revision counts its placings, and the new entries of the games t
   })
 }
 
-// Leaves lane 7's match m1 finished at revision 2, and both of its captains connected. It holds
-// lane 7's g1 and lane 8's g1, which has the captains the other way round. Lane 8 is "neighbor".
-fn finish_match() {
-  finish_game()
-  connect_terminal("neighbor", "8")
-  expect send("neighbor", "OPEN 8 g1 eli bo ann\nCORRECT 8 g1 1 {strikes_then(9)}") == "OK\nOK"
-  expect_replies([
-    ("lane", "OPENMATCH 7 m1 ann bo 1 1", "OK"),
-    ("lane", "PLACE 7 m1 1 1 ann 1 7/g1+0", "OK"),
-    ("lane", "PLACE 7 m1 2 1 bo 1 8/g1+0", "OK"),
-  ])
-}
-
-// Who has signed that match, lane 7's game and lane 8's.
-fn signatures() -> List<Text> {
-  ["SHOWMATCH 7 m1", "SHOW 7 g1", "SHOW 8 g1"].map(
-    request => field(send("viewer", request), "signed")
-  )
-}
-
 test "signing a match signs its games, and both signatures lock them all" {
   with_server(() => {
     finish_match()
@@ -1047,9 +983,6 @@ test "a game that has been taken out of a match isn't signed with it, and can't 
   })
 }
 
-// What each line is about, as in "GAME 7 g1".
-fn subjects(lines: [Text]) -> List<Text> { lines.map(line => line.words().list()[..3].join(" ")) }
-
 test "a scoreboard is sent just the games and the matches that it follows, when they change" {
   with_server(() => {
     finish_match()
@@ -1102,9 +1035,6 @@ test "a scoreboard that falls behind misses no match, even if it follows them ag
   })
 }
 
-// Nine frames of nine pins each.
-const nine_nines = "9,0,9,0,9,0,9,0,9,0,9,0,9,0,9,0,9,0"
-
 test "a scoreboard that reconnects can miss a correction, and gets it from SHOW" {
   var requests: List<Text> = ["OPENMATCH 7 m ann bo 6 6"]
   for at in 0..72 {
@@ -1126,14 +1056,6 @@ test "a scoreboard that reconnects can miss a correction, and gets it from SHOW"
     game = send("board", "SHOW 7 g1")
     expect game.contains(" revision=2 status=finished signed=ann ") and game.ends_with(",300")
   })
-}
-
-fn expect_match_has(fields: Str) {
-  expect send("viewer", "SHOWMATCH 7 m1").contains(" {fields} ")
-}
-
-fn expect_game_has(name: Str, fields: Str) {
-  expect send("viewer", "SHOW {name}").contains(" {fields} ")
 }
 
 test "a league match is placed, bowled, corrected and signed" {
@@ -1306,18 +1228,6 @@ test "whatever fails, a placing is saved together with the freeing of the game t
     expect ending == ("7/g1+0:none", "OK")
       or (ending == ("7/g1+0:8/g1+0", "ERR already_placed") and reply != "OK")
   })
-}
-
-// Sends the requests in one write, and waits through any pauses until each has its OK.
-fn confirm_all(connection: Str, requests: [Text]) {
-  expected = "OK\n".repeat(requests.size)
-  reply = write_bytes_until(
-    connection,
-    requests.join("\n") + "\n",
-    60s,
-    it => it.bytes().size >= expected.size,
-  )
-  expect reply.bytes().utf8_lossy() == expected
 }
 
 // Leaves lane 7's game h at 90 in lane 8's match x, which has 1,000 placings and ann's signature.
@@ -1724,17 +1634,6 @@ test "however its names are written, the server starts only if each has exactly 
 
 // ## A full server
 
-const small_size = 40
-
-fn small_main() -> u8 {
-  run(listener.Options { ..talk.options, max_connections: small_size }) catch _ { return 1 }
-  0
-}
-
-fn with_small_server(scenario: fn()) {
-  scenarios.run(small_main, settings: server_settings().map(setting => setting[..]), scenario)
-}
-
 // What a client without a token can do.
 table Intrusion | sent: Str {
   silence       | ""
@@ -2073,26 +1972,10 @@ type Step =
   | replay(which: u8, by: u8)
   | cut_power
 
-const clients: List<Text> = ["7", "8", "ann", "bo", "cy", "stranger"]
-
 // The real server and the model, which are sent the same requests. `sent` has each one's client.
 type Pair { model: model.Server, sent: List<(Text, Text)> = [] }
 
 fn TestGame.text(self) -> Text { "{@lane} {@id}" }
-
-fn connect_everyone() {
-  for lane in ["7", "8"] { connect_terminal(lane, lane) }
-  for captain in Captain.all { connect_captain(captain.name) }
-  _ = send("board", "FOLLOW 7\nFOLLOW 8\nFOLLOWMATCH 7\nFOLLOWMATCH 8")
-  for name in ["stranger", "viewer"] { expect send(name, "SHOW 7 g0") == "ERR no_such_game" }
-}
-
-fn cut_power() {
-  power_loss()
-  start([])
-  for name in clients + ["board", "viewer"] { close(name) }
-  connect_everyone()
-}
 
 fn Pair.ask(edit self, client: Str, request: Str) {
   @sent.push((copy client, copy request))
