@@ -8,9 +8,9 @@ import server/scenarios {
 import ./model
 import ./scoring { Pins }
 import ./scenes/helpers {
-  clients, confirm_all, connect_captain, connect_everyone, connect_terminal, cut_power,
-  expect_game_has, expect_hang_up, expect_match_has, expect_replies, field, finish_game,
-  finish_match, leave_board_behind, match_shown, nine_nines, receive, send, shown, signatures,
+  clients, confirm_all, connect_as_lane, connect_captain, connect_everyone, connect_terminal,
+  cut_power, expect_hang_up, expect_replies, field, finish_game, finish_match, g1,
+  leave_board_behind, m1, nine_nines, receive, reconnect_terminal, send, show, shown, signatures,
   strikes_then, subjects, token_of,
 }
 
@@ -22,10 +22,10 @@ fn server_settings() -> List<Text> {
   ["--listen", "127.0.0.1:8090", lanes, captains]
 }
 
-// Starts the server, with lane 7's terminal signed in on the connection named "lane".
+// Starts the server, with lane 7's terminal signed in.
 pub fn with_server(scenario: fn()) {
   scenarios.run(main, settings: server_settings().map(setting => setting[..]), () => {
-    connect_terminal("lane")
+    connect_terminal("7")
     scenario()
   })
 }
@@ -43,31 +43,31 @@ pub fn with_small_server(scenario: fn()) {
 
 test "a game is opened once, and outlasts a power cut" {
   with_server(() => {
-    expect send("lane", "OPEN 7 g1 dee ann ann") == "ERR same_captain"
+    expect send("7", "OPEN 7 g1 dee ann ann") == "ERR same_captain"
     for captains in ["ann bob", "anne bo", "7 bo"] {
-      expect send("lane", "OPEN 7 g1 dee {captains}") == "ERR no_such_captain"
+      expect send("7", "OPEN 7 g1 dee {captains}") == "ERR no_such_captain"
     }
 
-    expect send("lane", "OPEN 7 g1 dee ann bo") == "OK"
+    expect send("7", "OPEN 7 g1 dee ann bo") == "OK"
 
     power_loss()
     start([])
-    connect_terminal("again")
-    expect send("again", "OPEN 7 g1 dee ann bo") == "OK repeat"
+    reconnect_terminal("7")
+    expect send("7", "OPEN 7 g1 dee ann bo") == "OK repeat"
     for lineup in ["eli ann bo", "dee cy bo", "dee ann cy", "dee bo ann"] {
-      expect send("again", "OPEN 7 g1 {lineup}") == "ERR id_in_use"
+      expect send("7", "OPEN 7 g1 {lineup}") == "ERR id_in_use"
     }
   })
 }
 
 test "an OPEN that has counted is still a repeat once one of its captains has left the league" {
   with_server(() => {
-    expect send("lane", "OPEN 7 g1 dee ann cy") == "OK"
+    expect send("7", "OPEN 7 g1 dee ann cy") == "OK"
 
     start(["CAPTAINS=ann:{token_of("ann")},bo:{token_of("bo")}"])
-    connect_terminal("again")
-    expect send("again", "OPEN 7 g1 dee ann cy") == "OK repeat"
-    expect send("again", "OPEN 7 g2 dee ann cy") == "ERR no_such_captain"
+    reconnect_terminal("7")
+    expect send("7", "OPEN 7 g1 dee ann cy") == "OK repeat"
+    expect send("7", "OPEN 7 g2 dee ann cy") == "ERR no_such_captain"
   })
 }
 
@@ -75,57 +75,56 @@ test "an OPEN that's sent again leaves the game's rolls and its signature as the
   with_server(() => {
     finish_game()
     expect send("ann", "SIGN 7 g1 1") == "OK"
-    expect send("lane", "OPEN 7 g1 dee ann bo") == "OK repeat"
-    expect shown("rolls") == strikes_then(10) and shown("signed") == "ann"
+    expect send("7", "OPEN 7 g1 dee ann bo") == "OK repeat"
+    expect shown(g1, "rolls") == strikes_then(10) and shown(g1, "signed") == "ann"
   })
 }
 
 test "a strike's total is shown once its two bonus rolls are in" {
   with_server(() => {
-    expect send("lane", "ROLL 7 g1 1 10") == "ERR no_such_game"
-    expect send("viewer", "SHOW 7 g1") == "ERR no_such_game"
-    expect send("lane", "OPEN 7 g1 dee ann bo\nROLL 7 g1 1 10\nROLL 7 g1 2 7") == "OK\nOK\nOK"
-    expect shown("totals") == ""
-    expect send("lane", "ROLL 7 g1 3 3") == "OK"
-    expect shown("totals") == "20"
+    expect send("7", "ROLL 7 g1 1 10") == "ERR no_such_game"
+    expect show(g1) == "ERR no_such_game"
+    expect send("7", "OPEN 7 g1 dee ann bo\nROLL 7 g1 1 10\nROLL 7 g1 2 7") == "OK\nOK\nOK"
+    expect shown(g1, "totals") == ""
+    expect send("7", "ROLL 7 g1 3 3") == "OK"
+    expect shown(g1, "totals") == "20"
   })
 }
 
 test "a correction updates the totals before and after it, and withdraws any that it unsettles" {
   with_server(() => {
-    expect send("lane", "OPEN 7 g1 dee ann bo\nCORRECT 7 g1 1 10,10,4,2,3,3") == "OK\nOK"
-    expect shown("totals") == "24,40,46,52"
-    expect send("lane", "CORRECT 7 g1 2 10,10,5,2,3,3") == "OK"
-    expect shown("totals") == "25,42,49,55"
-    expect send("lane", "CORRECT 7 g1 3 10,10,5,2,3,7") == "OK"
-    expect shown("totals") == "25,42,49"
-    expect send("lane", "CORRECT 7 g1 4 none") == "OK"
-    expect shown("totals") == ""
+    expect send("7", "OPEN 7 g1 dee ann bo\nCORRECT 7 g1 1 10,10,4,2,3,3") == "OK\nOK"
+    expect shown(g1, "totals") == "24,40,46,52"
+    expect send("7", "CORRECT 7 g1 2 10,10,5,2,3,3") == "OK"
+    expect shown(g1, "totals") == "25,42,49,55"
+    expect send("7", "CORRECT 7 g1 3 10,10,5,2,3,7") == "OK"
+    expect shown(g1, "totals") == "25,42,49"
+    expect send("7", "CORRECT 7 g1 4 none") == "OK"
+    expect shown(g1, "totals") == ""
   })
 }
 
 test "a roll that's resent after a dropped connection counts once" {
   with_server(() => {
-    expect send("lane", "OPEN 7 g1 dee ann bo") == "OK"
+    expect send("7", "OPEN 7 g1 dee ann bo") == "OK"
 
     // The line may have arrived whole, or been cut where it looks like a roll of one pin.
     sent = each("ROLL 7 g1 1 10\n", "ROLL 7 g1 1 1")
-    _ = write_bytes("lane", sent, 1ms)
-    close("lane")
-    connect_terminal("lane")
-    expect send("lane", "ROLL 7 g1 1 10") == if sent.ends_with("\n") { "OK repeat" } else { "OK" }
-    expect shown("rolls") == "10"
+    _ = write_bytes("7", sent, 1ms)
+    reconnect_terminal("7")
+    expect send("7", "ROLL 7 g1 1 10") == if sent.ends_with("\n") { "OK repeat" } else { "OK" }
+    expect shown(g1, "rolls") == "10"
   })
 }
 
 test "a roll that arrives on two connections at once counts once" {
   with_server(() => {
-    expect send("lane", "OPEN 7 g1 dee ann bo") == "OK"
-    connect_terminal("new")
+    expect send("7", "OPEN 7 g1 dee ann bo") == "OK"
+    connect_as_lane("second", "7")
     replies =
-      simulate(only: [], () => tasks.map(["lane", "new"], name => send(name, "ROLL 7 g1 1 4")))
+      simulate(only: [], () => tasks.map(["7", "second"], name => send(name, "ROLL 7 g1 1 4")))
     expect replies.sorted() == ["OK", "OK repeat"]
-    expect shown("rolls") == "4"
+    expect shown(g1, "rolls") == "4"
   })
 }
 
@@ -133,16 +132,16 @@ test "a correction voids a signature, and two signatures lock the game" {
   with_server(() => {
     finish_game()
     expect send("ann", "SIGN 7 g1 1") == "OK"
-    expect shown("signed") == "ann" and shown("status") == "finished"
-    expect send("lane", "CORRECT 7 g1 2 {strikes_then(9)}") == "OK"
+    expect shown(g1, "signed") == "ann" and shown(g1, "status") == "finished"
+    expect send("7", "CORRECT 7 g1 2 {strikes_then(9)}") == "OK"
     expect send("ann", "SIGN 7 g1 1") == "ERR stale"
-    expect shown("signed") == ""
+    expect shown(g1, "signed") == ""
 
     for name in ["bo", "ann"] { expect send(name, "SIGN 7 g1 2") == "OK" }
-    expect send("lane", "CORRECT 7 g1 3 {strikes_then(10)}") == "ERR locked"
-    expect send("lane", "CORRECT 7 g1 2 {strikes_then(9)}") == "OK repeat"
-    expect send("lane", "OPEN 7 g1 dee ann bo") == "OK repeat"
-    expect send("viewer", "SHOW 7 g1")
+    expect send("7", "CORRECT 7 g1 3 {strikes_then(10)}") == "ERR locked"
+    expect send("7", "CORRECT 7 g1 2 {strikes_then(9)}") == "OK repeat"
+    expect send("7", "OPEN 7 g1 dee ann bo") == "OK repeat"
+    expect show(g1)
       == "OK GAME 7 g1 bowler=dee captains=ann,bo revision=2 status=locked signed=ann,bo "
         + "rolls={strikes_then(9)} totals=30,60,90,120,150,180,210,240,270,299"
   })
@@ -155,12 +154,12 @@ test "when a correction races the second signature, exactly one of them wins" {
     replies = simulate(
       only: [],
       () => tasks.all(
-        () => send("lane", "CORRECT 7 g1 2 {strikes_then(9)}"),
+        () => send("7", "CORRECT 7 g1 2 {strikes_then(9)}"),
         () => send("bo", "SIGN 7 g1 1"),
       ),
     )
 
-    ending = (replies.0, replies.1, shown("signed"), shown("rolls"))
+    ending = (replies.0, replies.1, shown(g1, "signed"), shown(g1, "rolls"))
     expect ending == ("OK", "ERR stale", "", strikes_then(9))
       or ending == ("ERR locked", "OK", "ann,bo", strikes_then(10))
   })
@@ -170,7 +169,7 @@ test "captains who sign at once lock the game" {
   with_server(() => {
     finish_game()
     replies = simulate(only: [], () => tasks.map(["ann", "bo"], name => send(name, "SIGN 7 g1 1")))
-    expect replies == ["OK", "OK"] and shown("status") == "locked"
+    expect replies == ["OK", "OK"] and shown(g1, "status") == "locked"
   })
 }
 
@@ -178,20 +177,18 @@ test "only the game's own captains can sign it" {
   with_server(() => {
     finish_game()
     connect_captain("cy")
-    for client in ["stranger", "lane", "cy"] {
-      expect send(client, "SIGN 7 g1 1") == "ERR forbidden"
-    }
+    for client in ["stranger", "7", "cy"] { expect send(client, "SIGN 7 g1 1") == "ERR forbidden" }
 
-    expect shown("signed") == ""
+    expect shown(g1, "signed") == ""
   })
 }
 
 test "a connection that signs in again acts only as the new token's owner" {
   with_server(() => {
     finish_game()
-    expect send("lane", "AUTH captain {token_of("bo")}\nSIGN 7 g1 1") == "OK\nOK"
-    expect send("lane", "CORRECT 7 g1 2 none") == "ERR forbidden"
-    expect shown("signed") == "bo"
+    expect send("7", "AUTH captain {token_of("bo")}\nSIGN 7 g1 1") == "OK\nOK"
+    expect send("7", "CORRECT 7 g1 2 none") == "ERR forbidden"
+    expect shown(g1, "signed") == "bo"
   })
 }
 
@@ -201,7 +198,7 @@ test "once a captain's name has a new token, only that token signs their games" 
     start(["CAPTAINS=ann:{token_of("successor")},bo:{token_of("bo")}"])
     expect send("leaver", "AUTH captain {token_of("ann")}\nSIGN 7 g1 1") == "ERR bad_token"
     expect send("successor", "AUTH captain {token_of("successor")}\nSIGN 7 g1 1") == "OK\nOK"
-    expect shown("signed") == "ann"
+    expect shown(g1, "signed") == "ann"
   })
 }
 
@@ -211,15 +208,15 @@ test "a mistyped sign-in closes a captain's connection, so nothing is signed und
   with_server(() => {
     finish_game()
     expect_hang_up("ann", "{line}\nSIGN 7 g1 1")
-    expect shown("signed") == ""
+    expect shown(g1, "signed") == ""
   })
 }
 
 test "a mistyped sign-in closes a terminal's connection, and one that hadn't signed in" {
   with_server(() => {
     finish_game()
-    expect_hang_up("lane", "AUTH lane\nCORRECT 7 g1 2 none")
-    expect shown("revision") == "1" and shown("totals").ends_with(",300")
+    expect_hang_up("7", "AUTH lane\nCORRECT 7 g1 2 none")
+    expect shown(g1, "revision") == "1" and shown(g1, "totals").ends_with(",300")
     expect_hang_up("new", "AUTH captain")
   })
 }
@@ -244,13 +241,13 @@ test "whatever follows AUTH, the connection is then its token's owner's, or else
   gap = if is_padded { " \t" } else { " " }
   var line = concat([if is_padded { gap } else { "" }, "AUTH"])
   for word in words { line += concat([gap, word.sent]) }
-  client = each("ann", "lane", "new")
+  client = each("ann", "7", "new")
   with_server(() => {
     finish_game()
     reply = write_bytes(client, concat([line, "\nSIGN 7 g1 1\nCORRECT 7 g1 2 none\n"]), 1s)
     replies = reply.bytes().utf8_lossy()
     if words == [:captain, :token] {
-      expect replies == "OK\nOK\nERR forbidden\n" and shown("signed") == "bo"
+      expect replies == "OK\nOK\nERR forbidden\n" and shown(g1, "signed") == "bo"
     } else {
       refusal = match words {
         _ if words.has(:overlong) => "too_long"
@@ -258,10 +255,10 @@ test "whatever follows AUTH, the connection is then its token's owner's, or else
         else => "bad_arguments"
       }
 
-      expect replies == "ERR {refusal}\n" and reply.is_closed() and shown("signed") == ""
+      expect replies == "ERR {refusal}\n" and reply.is_closed() and shown(g1, "signed") == ""
     }
 
-    expect shown("revision") == "1"
+    expect shown(g1, "revision") == "1"
   })
 }
 
@@ -272,7 +269,7 @@ test "bytes that aren't UTF-8 don't pass for a token's replacement characters" {
     start(["CAPTAINS=ann:{token}"])
     reply = write_bytes("stranger", concat(["AUTH captain ", [0xff; 6], "\nSIGN 7 g1 1\n"]), 1s)
     expect reply.bytes().utf8_lossy() == "ERR bad_token\n" and reply.is_closed()
-    expect shown("signed") == ""
+    expect shown(g1, "signed") == ""
     expect send("owner", "AUTH captain {token}\nSIGN 7 g1 1") == "OK\nOK"
   })
 }
@@ -285,7 +282,7 @@ test "any other malformed request leaves the connection signed in, and captains 
       expect send("ann", line) == "OK"
     }
 
-    expect shown("status") == "locked" and shown("signed") == "ann,bo"
+    expect shown(g1, "status") == "locked" and shown(g1, "signed") == "ann,bo"
   })
 }
 
@@ -297,19 +294,19 @@ test "a request that's wrong in several ways gets the first ERR in README.md's t
       ("stranger", "ROLL 7 g1 2 11", "ERR bad_arguments"),
       ("stranger", "ROLL 7 g2 1 4", "ERR forbidden"),
       ("cy", "SIGN 7 g1 9", "ERR forbidden"),
-      ("lane", "OPEN 7 g1 dee nobody nobody", "ERR id_in_use"),
-      ("lane", "OPEN 7 g2 dee nobody nobody", "ERR no_such_captain"),
-      ("lane", "CORRECT 7 g1 1 9,9", "ERR conflict"),
-      ("lane", "ROLL 7 g1 9 4", "ERR out_of_order"),
-      ("lane", "CORRECT 7 g1 9 9,9", "ERR out_of_order"),
-      ("lane", "ROLL 7 g1 2 4", "ERR game_over"),
+      ("7", "OPEN 7 g1 dee nobody nobody", "ERR id_in_use"),
+      ("7", "OPEN 7 g2 dee nobody nobody", "ERR no_such_captain"),
+      ("7", "CORRECT 7 g1 1 9,9", "ERR conflict"),
+      ("7", "ROLL 7 g1 9 4", "ERR out_of_order"),
+      ("7", "CORRECT 7 g1 9 9,9", "ERR out_of_order"),
+      ("7", "ROLL 7 g1 2 4", "ERR game_over"),
       ("ann", "SIGN 7 g1 1", "OK"),
       ("bo", "SIGN 7 g1 1", "OK"),
-      ("lane", "ROLL 7 g1 1 4", "ERR conflict"),
-      ("lane", "ROLL 7 g1 9 4", "ERR locked"),
-      ("lane", "ROLL 7 g1 2 4", "ERR locked"),
-      ("lane", "CORRECT 7 g1 2 9,9", "ERR locked"),
-      ("lane", "OPEN 7 g2 dee ann bo", "OK"),
+      ("7", "ROLL 7 g1 1 4", "ERR conflict"),
+      ("7", "ROLL 7 g1 9 4", "ERR locked"),
+      ("7", "ROLL 7 g1 2 4", "ERR locked"),
+      ("7", "CORRECT 7 g1 2 9,9", "ERR locked"),
+      ("7", "OPEN 7 g2 dee ann bo", "OK"),
       ("ann", "SIGN 7 g2 9", "ERR stale"),
     ]
     for (client, request, reply) in requests { expect send(client, request) == reply }
@@ -327,22 +324,22 @@ test "a scoreboard is sent each change, with only the totals that are settled" {
       ("CORRECT 7 g1 4 10,7,3", "20"),
     ]
     for (request, totals) in steps {
-      expect send("lane", request) == "OK"
+      expect send("7", request) == "OK"
       expect receive("board").map(line => field(line, "totals")) == [totals]
     }
 
-    expect send("lane", "ROLL 7 g1 3 2\nROLL 7 g1 9 2") == "OK repeat\nERR out_of_order"
+    expect send("7", "ROLL 7 g1 3 2\nROLL 7 g1 9 2") == "OK repeat\nERR out_of_order"
     expect receive("board") == []
   })
 }
 
 test "a scoreboard hears of just the lanes that it follows" {
   with_server(() => {
-    connect_terminal("neighbor", "8")
+    connect_terminal("8")
     expect send("one", "FOLLOW 8") == "OK"
     expect send("both", "FOLLOW 7\nFOLLOW 8") == "OK\nOK"
-    expect send("lane", "OPEN 7 g1 dee ann bo") == "OK"
-    expect send("neighbor", "OPEN 8 g1 eli ann bo") == "OK"
+    expect send("7", "OPEN 7 g1 dee ann bo") == "OK"
+    expect send("8", "OPEN 8 g1 eli ann bo") == "OK"
     expect receive("one").map(line => field(line, "bowler")) == ["eli"]
     expect receive("both").map(line => field(line, "bowler")) == ["dee", "eli"]
   })
@@ -351,13 +348,13 @@ test "a scoreboard hears of just the lanes that it follows" {
 test "a late scoreboard gets the latest fifty games, and an older one when it's corrected" {
   with_server(() => {
     for number in 1..=52 {
-      expect send("lane", "OPEN 7 g{number} b{number} ann bo") == "OK"
+      expect send("7", "OPEN 7 g{number} b{number} ann bo") == "OK"
     }
 
     reply = send("board", "FOLLOW 7")
     expect reply.lines()[1..].map(line => field(line, "bowler"))
       == List.filled_by(50, i => "b{i + 3}")
-    expect send("lane", "CORRECT 7 g1 1 4,5") == "OK"
+    expect send("7", "CORRECT 7 g1 1 4,5") == "OK"
     expect receive("board").map(line => field(line, "totals")) == ["9"]
   })
 }
@@ -372,9 +369,9 @@ test "a scoreboard gets all of a lane's latest games before its next line is act
   with_server(() => {
     var expected = List<Text>()
     for at, lane in ["7", "8"] {
-      connect_terminal("lane", lane)
+      connect_terminal(lane)
       ids = List.filled_by(counts[at], i => "g{i + 1}")
-      for id in ids { expect send("lane", "OPEN {lane} {id} dee ann bo") == "OK" }
+      for id in ids { expect send(lane, "OPEN {lane} {id} dee ann bo") == "OK" }
       expected += ["OK"] + ids.last_items(50).map(id => "GAME {lane} {id}")
     }
 
@@ -386,9 +383,9 @@ test "a scoreboard gets all of a lane's latest games before its next line is act
 test "a scoreboard that falls behind holds nobody up, and skips to each game's latest state" {
   with_server(() => {
     leave_board_behind()
-    expect send("lane", "OPEN 7 g2 eli ann bo\nROLL 7 g2 1 4\nROLL 7 g2 2 5") == "OK\nOK\nOK"
-    expect send("lane", "CORRECT 7 g1 901 {strikes_then(9)}") == "OK"
-    latest = ["g2", "g1"].map(id => copy send("viewer", "SHOW 7 {id}").trim_prefix("OK "))
+    expect send("7", "OPEN 7 g2 eli ann bo\nROLL 7 g2 1 4\nROLL 7 g2 2 5") == "OK\nOK\nOK"
+    expect send("7", "CORRECT 7 g1 901 {strikes_then(9)}") == "OK"
+    latest = ["g2", "g1"].map(id => copy show("GAME 7 {id}").trim_prefix("OK "))
 
     // It gets what was already on its way, in order, and then one line for each game.
     lines = receive("board")
@@ -402,7 +399,7 @@ test "a scoreboard that follows a lane again while it's behind misses no game" {
   with_server(() => {
     leave_board_behind()
     for number in 2..=100 {
-      expect send("lane", "OPEN 7 g{number} b{number} ann bo") == "OK"
+      expect send("7", "OPEN 7 g{number} b{number} ann bo") == "OK"
     }
 
     reply = send("board", "FOLLOW 7")
@@ -418,7 +415,7 @@ test "a FOLLOW that was waiting to be read while a scoreboard fell behind makes 
   with_server(() => {
     // The slow OPEN keeps the replies from being read yet, so the server stops partway through
     // them.
-    connect_terminal("board")
+    connect_as_lane("board", "7")
     set_disk_fault(:slow(1s))
     requests = "OPEN 7 g1 {"d".repeat(64)} ann bo\n" + "FOLLOW 7\n".repeat(2_000)
     expect write_bytes("board", requests, 200ms).bytes() == ""
@@ -426,7 +423,7 @@ test "a FOLLOW that was waiting to be read while a scoreboard fell behind makes 
     wait(5s)
 
     for number in 2..=100 {
-      expect send("lane", "OPEN 7 g{number} b{number} ann bo") == "OK"
+      expect send("7", "OPEN 7 g{number} b{number} ann bo") == "OK"
     }
 
     bowlers = receive("board").filter(line => line != "OK").map(line => field(line, "bowler"))
@@ -444,10 +441,10 @@ test "a scoreboard that leaves its lines unread for a minute is disconnected" {
 
 test "a scoreboard that joins as a roll arrives doesn't miss it" {
   with_server(() => {
-    expect send("lane", "OPEN 7 g1 dee ann bo") == "OK"
+    expect send("7", "OPEN 7 g1 dee ann bo") == "OK"
     (joined, _) = simulate(
       only: [],
-      () => tasks.all(() => send("board", "FOLLOW 7"), () => send("lane", "ROLL 7 g1 1 4")),
+      () => tasks.all(() => send("board", "FOLLOW 7"), () => send("7", "ROLL 7 g1 1 4")),
     )
 
     later = receive("board")
@@ -458,10 +455,10 @@ test "a scoreboard that joins as a roll arrives doesn't miss it" {
 
 test "only a lane's own terminal can score its games" {
   with_server(() => {
-    expect send("lane", "OPEN 7 g1 dee ann bo") == "OK"
-    connect_terminal("neighbor", "8")
+    expect send("7", "OPEN 7 g1 dee ann bo") == "OK"
+    connect_terminal("8")
     connect_captain("ann")
-    for client in ["stranger", "neighbor", "ann"] {
+    for client in ["stranger", "8", "ann"] {
       for line in ["OPEN 7 g2 dee ann bo", "ROLL 7 g1 1 0", "CORRECT 7 g1 1 0"] {
         expect send(client, line) == "ERR forbidden"
       }
@@ -471,9 +468,9 @@ test "only a lane's own terminal can score its games" {
 
 test "only a lane's own terminal can learn from OPEN whether a captain exists" {
   with_server(() => {
-    connect_terminal("neighbor", "8")
+    connect_terminal("8")
     connect_captain("ann")
-    for client in ["stranger", "neighbor", "ann"] {
+    for client in ["stranger", "8", "ann"] {
       for captain in ["cy", "nobody"] {
         expect send(client, "OPEN 7 g1 dee ann {captain}") == "ERR forbidden"
       }
@@ -558,7 +555,7 @@ test "a quiet terminal and a quiet scoreboard stay connected" {
   with_server(() => {
     expect send("board", "FOLLOW 7") == "OK"
     wait(2h)
-    expect send("lane", "OPEN 7 g1 dee ann bo") == "OK"
+    expect send("7", "OPEN 7 g1 dee ann bo") == "OK"
     expect receive("board").size == 1
   })
 }
@@ -586,9 +583,9 @@ test "a connection that never sends anything is closed after a minute" {
 
 test "a line that's left unfinished for 30 seconds closes the connection, and isn't run" {
   with_server(() => {
-    expect not write_bytes("lane", "OPEN 7 g1 dee ann bo", 29s).is_closed()
-    expect write_bytes("lane", "", 2s).is_closed()
-    expect send("viewer", "SHOW 7 g1") == "ERR no_such_game"
+    expect not write_bytes("7", "OPEN 7 g1 dee ann bo", 29s).is_closed()
+    expect write_bytes("7", "", 2s).is_closed()
+    expect show(g1) == "ERR no_such_game"
   })
 }
 
@@ -603,7 +600,7 @@ test "a line that isn't a command closes the connection, and the lines after it 
 
 test "a shutdown doesn't wait for an idle client" {
   with_server(() => {
-    expect send("lane", "OPEN 7 g1 dee ann bo") == "OK"
+    expect send("7", "OPEN 7 g1 dee ann bo") == "OK"
     expect send("board", "FOLLOW 8") == "OK"
     since = checkpoint()
     send_sigterm()
@@ -616,19 +613,19 @@ test "a shutdown doesn't wait for an idle client" {
 // This runs many times, with a crash, a power cut or a disk fault at each write in turn.
 test "whatever fails, a roll that was confirmed or shown is kept, and a resent one counts once" {
   with_server(() => {
-    expect send("lane", "OPEN 7 g1 dee ann bo") == "OK"
+    expect send("7", "OPEN 7 g1 dee ann bo") == "OK"
     _ = send("board", "FOLLOW 7")
     (reply, pushed) =
-      simulate(() => tasks.all(() => send("lane", "ROLL 7 g1 1 4"), () => receive("board")))
+      simulate(() => tasks.all(() => send("7", "ROLL 7 g1 1 4"), () => receive("board")))
 
-    connect_terminal("again")
-    second_reply = send("again", "ROLL 7 g1 1 4")
+    reconnect_terminal("7")
+    second_reply = send("7", "ROLL 7 g1 1 4")
     was_known = reply == "OK" or pushed.any(line => line.contains("rolls=4"))
     expect second_reply == "OK repeat" or (second_reply == "OK" and not was_known)
 
     power_loss()
     start([])
-    expect shown("rolls") == "4"
+    expect shown(g1, "rolls") == "4"
   })
 }
 
@@ -636,9 +633,9 @@ test "whatever fails, a correction and the voiding of a signature are saved toge
   with_server(() => {
     finish_game()
     expect send("ann", "SIGN 7 g1 1") == "OK"
-    reply = simulate(() => send("lane", "CORRECT 7 g1 2 {strikes_then(9)}"))
+    reply = simulate(() => send("7", "CORRECT 7 g1 2 {strikes_then(9)}"))
 
-    ending = (shown("rolls"), shown("signed"))
+    ending = (shown(g1, "rolls"), shown(g1, "signed"))
     expect ending == (strikes_then(9), "")
       or (ending == (strikes_then(10), "ann") and reply != "OK")
   })
@@ -646,12 +643,12 @@ test "whatever fails, a correction and the voiding of a signature are saved toge
 
 test "whatever fails, an OPEN that was confirmed is kept, and a resent one counts once" {
   with_server(() => {
-    reply = simulate(() => send("lane", "OPEN 7 g1 dee ann bo"))
+    reply = simulate(() => send("7", "OPEN 7 g1 dee ann bo"))
 
     power_loss()
     start([])
-    connect_terminal("again")
-    second_reply = send("again", "OPEN 7 g1 dee ann bo")
+    reconnect_terminal("7")
+    second_reply = send("7", "OPEN 7 g1 dee ann bo")
     expect second_reply == "OK repeat" or (second_reply == "OK" and reply != "OK")
     expect send("board", "FOLLOW 7").lines()[1..].map(line => field(line, "bowler")) == ["dee"]
   })
@@ -668,62 +665,62 @@ test "whatever fails, a game whose second signature was confirmed or shown stays
 
     power_loss()
     start([])
-    connect_terminal("again")
-    ending = (shown("signed"), send("again", "CORRECT 7 g1 2 none"))
+    reconnect_terminal("7")
+    ending = (shown(g1, "signed"), send("7", "CORRECT 7 g1 2 none"))
     expect ending == ("ann,bo", "ERR locked") or (ending == ("ann", "OK") and not was_known)
   })
 }
 
 test "SHOW doesn't tell of a roll until it's on disk" {
   with_server(() => {
-    expect send("lane", "OPEN 7 g1 dee ann bo") == "OK"
+    expect send("7", "OPEN 7 g1 dee ann bo") == "OK"
     set_disk_fault(:slow(3s))
-    expect write_bytes("lane", "ROLL 7 g1 1 4\n", 200ms).bytes() == ""
-    expect shown("rolls") == ""
+    expect write_bytes("7", "ROLL 7 g1 1 4\n", 200ms).bytes() == ""
+    expect shown(g1, "rolls") == ""
 
     wait(20s)
-    expect receive("lane") == ["OK"] and shown("rolls") == "4"
+    expect receive("7") == ["OK"] and shown(g1, "rolls") == "4"
   })
 }
 
 test "neither a resend nor a scoreboard hears of a roll until it's on disk" {
   with_server(() => {
-    expect send("lane", "OPEN 7 g1 dee ann bo") == "OK"
+    expect send("7", "OPEN 7 g1 dee ann bo") == "OK"
     _ = send("board", "FOLLOW 7")
-    connect_terminal("again")
+    connect_as_lane("second", "7")
 
     set_disk_fault(:slow(3s))
-    for name in ["lane", "again"] {
+    for name in ["7", "second"] {
       expect write_bytes(name, "ROLL 7 g1 1 4\n", 200ms).bytes() == ""
     }
 
     expect receive("board") == []
 
     wait(20s)
-    expect receive("lane") == ["OK"] and receive("again") == ["OK repeat"]
+    expect receive("7") == ["OK"] and receive("second") == ["OK repeat"]
     expect receive("board").size == 1
   })
 }
 
 test "a roll that can't be saved isn't confirmed or shown" {
   with_server(() => {
-    expect send("lane", "OPEN 7 g1 dee ann bo") == "OK"
+    expect send("7", "OPEN 7 g1 dee ann bo") == "OK"
     set_disk_fault(:full)
-    expect send("lane", "ROLL 7 g1 1 4") == "ERR unavailable"
-    expect shown("rolls") == ""
+    expect send("7", "ROLL 7 g1 1 4") == "ERR unavailable"
+    expect shown(g1, "rolls") == ""
   })
 }
 
 test "once a backup is restored with new tokens, a resent signature doesn't land on other rolls" {
   with_server(() => {
-    expect send("lane", "OPEN 7 g1 dee ann bo") == "OK"
+    expect send("7", "OPEN 7 g1 dee ann bo") == "OK"
     send_sigterm()
     backup = main_host().edit_disk(disk => copy disk.files)
 
     start([])
-    connect_terminal("before")
+    reconnect_terminal("7")
     signing = "AUTH captain {token_of("ann")}\nSIGN 7 g1 1"
-    expect send("before", "CORRECT 7 g1 1 {nine_nines},9,0") == "OK"
+    expect send("7", "CORRECT 7 g1 1 {nine_nines},9,0") == "OK"
     expect send("ann", signing) == "OK\nOK"
 
     send_sigterm()
@@ -732,10 +729,10 @@ test "once a backup is restored with new tokens, a resent signature doesn't land
       "LANES=7:{token_of("new-7")},8:{token_of("new-8")}",
       "CAPTAINS=ann:{token_of("new-ann")},bo:{token_of("new-bo")}",
     ])
-    connect_terminal("after", "new-7")
+    connect_as_lane("after", "new-7")
     expect send("after", "CORRECT 7 g1 1 {strikes_then(10)}") == "OK"
     expect_hang_up("resender", signing, "bad_token")
-    expect shown("signed") == ""
+    expect shown(g1, "signed") == ""
   })
 }
 
@@ -760,72 +757,72 @@ test "the server won't start if a token is shared, or a lane or a captain couldn
 test "a match is opened once, under an id of its own, and outlasts a power cut" {
   with_server(() => {
     expect_replies([
-      ("lane", "OPENMATCH 7 g1 ann ann 3 5", "ERR same_captain"),
-      ("lane", "OPENMATCH 7 g1 ann bob 3 5", "ERR no_such_captain"),
-      ("lane", "OPENMATCH 7 g1 anne bo 3 5", "ERR no_such_captain"),
-      ("lane", "OPENMATCH 8 g1 ann bo 3 5", "ERR forbidden"),
-      ("lane", "OPEN 7 g1 dee ann bo", "OK"),
-      ("viewer", "SHOWMATCH 7 g1", "ERR no_such_match"),
-      ("lane", "OPENMATCH 7 g1 ann cy 3 5", "OK"),
+      ("7", "OPENMATCH 7 g1 ann ann 3 5", "ERR same_captain"),
+      ("7", "OPENMATCH 7 g1 ann bob 3 5", "ERR no_such_captain"),
+      ("7", "OPENMATCH 7 g1 anne bo 3 5", "ERR no_such_captain"),
+      ("7", "OPENMATCH 8 g1 ann bo 3 5", "ERR forbidden"),
+      ("7", "OPEN 7 g1 dee ann bo", "OK"),
+      ("stranger", "SHOWMATCH 7 g1", "ERR no_such_match"),
+      ("7", "OPENMATCH 7 g1 ann cy 3 5", "OK"),
     ])
 
     // It's a repeat even though cy has left the league.
     power_loss()
     start(["CAPTAINS=ann:{token_of("ann")},bo:{token_of("bo")}"])
-    connect_terminal("again")
-    expect send("again", "OPENMATCH 7 g1 ann cy 3 5") == "OK repeat"
+    reconnect_terminal("7")
+    expect send("7", "OPENMATCH 7 g1 ann cy 3 5") == "OK repeat"
     for terms in ["ann bo 3 5", "cy ann 3 5", "ann cy 2 5", "ann cy 3 4", "nobody nobody 3 5"] {
-      expect send("again", "OPENMATCH 7 g1 {terms}") == "ERR id_in_use"
+      expect send("7", "OPENMATCH 7 g1 {terms}") == "ERR id_in_use"
     }
 
-    expect field(send("again", "SHOWMATCH 7 g1"), "captains") == "ann,cy"
+    expect shown("MATCH 7 g1", "captains") == "ann,cy"
   })
 }
 
 test "a game holds one place at a time, in any match, and can be placed again once it's replaced" {
   with_server(() => {
-    connect_terminal("neighbor", "8")
+    connect_terminal("8")
     expect_replies([
-      ("lane", "OPEN 7 g1 dee bo ann", "OK"),
-      ("lane", "OPENMATCH 7 m1 ann bo 2 2", "OK"),
-      ("neighbor", "OPENMATCH 8 m1 ann bo 1 1", "OK"),
-      ("lane", "PLACE 7 m1 1 1 ann 1 7/g1+0", "OK"),
-      ("lane", "PLACE 7 m1 2 1 ann 1 7/g1+5", "OK"),
-      ("lane", "PLACE 7 m1 3 2 ann 1 7/g1+5", "ERR already_placed"),
-      ("lane", "PLACE 7 m1 3 1 bo 1 7/g1+5", "ERR already_placed"),
-      ("lane", "PLACE 7 m1 3 1 ann 2 7/g1+5", "ERR already_placed"),
-      ("neighbor", "PLACE 8 m1 1 1 ann 1 7/g1+5", "ERR already_placed"),
-      ("lane", "PLACE 7 m1 3 1 ann 1 {each("none", "absent+0")}", "OK"),
-      ("neighbor", "PLACE 8 m1 1 1 ann 1 7/g1+5", "OK"),
+      ("7", "OPEN 7 g1 dee bo ann", "OK"),
+      ("7", "OPENMATCH 7 m1 ann bo 2 2", "OK"),
+      ("8", "OPENMATCH 8 m1 ann bo 1 1", "OK"),
+      ("7", "PLACE 7 m1 1 1 ann 1 7/g1+0", "OK"),
+      ("7", "PLACE 7 m1 2 1 ann 1 7/g1+5", "OK"),
+      ("7", "PLACE 7 m1 3 2 ann 1 7/g1+5", "ERR already_placed"),
+      ("7", "PLACE 7 m1 3 1 bo 1 7/g1+5", "ERR already_placed"),
+      ("7", "PLACE 7 m1 3 1 ann 2 7/g1+5", "ERR already_placed"),
+      ("8", "PLACE 8 m1 1 1 ann 1 7/g1+5", "ERR already_placed"),
+      ("7", "PLACE 7 m1 3 1 ann 1 {each("none", "absent+0")}", "OK"),
+      ("8", "PLACE 8 m1 1 1 ann 1 7/g1+5", "OK"),
       // A resend neither takes the game back nor frees it.
-      ("lane", "PLACE 7 m1 2 1 ann 1 7/g1+5", "OK repeat"),
-      ("lane", "PLACE 7 m1 4 2 bo 1 7/g1+9", "ERR already_placed"),
-      ("neighbor", "PLACE 8 m1 2 1 ann 1 none", "OK"),
-      ("lane", "PLACE 7 m1 4 2 bo 1 7/g1+9", "OK"),
-      ("lane", "PLACE 7 m1 5 1 ann 1 absent+150", "OK"),
+      ("7", "PLACE 7 m1 2 1 ann 1 7/g1+5", "OK repeat"),
+      ("7", "PLACE 7 m1 4 2 bo 1 7/g1+9", "ERR already_placed"),
+      ("8", "PLACE 8 m1 2 1 ann 1 none", "OK"),
+      ("7", "PLACE 7 m1 4 2 bo 1 7/g1+9", "OK"),
+      ("7", "PLACE 7 m1 5 1 ann 1 absent+150", "OK"),
     ])
-    expect match_shown("places") == "absent+150,none:none,none;none,none:7/g1+9,none"
+    expect shown(m1, "places") == "absent+150,none:none,none;none,none:7/g1+9,none"
   })
 }
 
 test "a lane and a captain that are dropped from the settings can still be named in a placing" {
   with_server(() => {
-    connect_terminal("neighbor", "8")
-    expect send("neighbor", "OPEN 8 g1 dee ann bo") == "OK"
-    expect send("lane", "OPENMATCH 7 m1 ann bo 1 1") == "OK"
+    connect_terminal("8")
+    expect send("8", "OPEN 8 g1 dee ann bo") == "OK"
+    expect send("7", "OPENMATCH 7 m1 ann bo 1 1") == "OK"
 
     start(["LANES=7:{token_of("7")}", "CAPTAINS=ann:{token_of("ann")}"])
-    connect_terminal("again")
-    expect send("again", "PLACE 7 m1 1 1 bo 1 8/g2+0") == "ERR no_such_game"
-    expect send("again", "PLACE 7 m1 1 1 bo 1 8/g1+0") == "OK"
+    reconnect_terminal("7")
+    expect send("7", "PLACE 7 m1 1 1 bo 1 8/g2+0") == "ERR no_such_game"
+    expect send("7", "PLACE 7 m1 1 1 bo 1 8/g1+0") == "OK"
   })
 }
 
 test "when two lanes place a game at once, exactly one of them gets it" {
   with_server(() => {
-    expect send("lane", "OPEN 7 g1 dee ann bo") == "OK"
+    expect send("7", "OPEN 7 g1 dee ann bo") == "OK"
     for lane in ["7", "8"] {
-      connect_terminal(lane, lane)
+      connect_terminal(lane)
       expect send(lane, "OPENMATCH {lane} m1 ann bo 1 1") == "OK"
     }
 
@@ -841,31 +838,31 @@ test "a PLACE that's wrong in several ways gets the first ERR in README.md's tab
   with_server(() => {
     connect_captain("ann")
     expect_replies([
-      ("lane", "OPEN 7 g1 dee ann bo", "OK"),
-      ("lane", "OPEN 7 g2 eli ann cy", "OK"),
-      ("lane", "OPENMATCH 7 m1 ann bo 1 1", "OK"),
-      ("lane", "OPENMATCH 7 m2 ann cy 1 1", "OK"),
-      ("lane", "PLACE 7 m1 1 1 ann 1 7/g1+0", "OK"),
-      ("lane", "PLACE 7 m2 1 1 ann 1 7/g2+0", "OK"),
+      ("7", "OPEN 7 g1 dee ann bo", "OK"),
+      ("7", "OPEN 7 g2 eli ann cy", "OK"),
+      ("7", "OPENMATCH 7 m1 ann bo 1 1", "OK"),
+      ("7", "OPENMATCH 7 m2 ann cy 1 1", "OK"),
+      ("7", "PLACE 7 m1 1 1 ann 1 7/g1+0", "OK"),
+      ("7", "PLACE 7 m2 1 1 ann 1 7/g2+0", "OK"),
       ("stranger", "PLACE 7 m9 1 1 ann 1 7/g9+301", "ERR bad_arguments"),
       ("stranger", "PLACE 7 m9 1 1 ann 1 7/g9+0", "ERR forbidden"),
       ("ann", "PLACE 7 m1 1 1 ann 1 7/g1+0", "ERR forbidden"),
-      ("lane", "PLACE 7 m9 1 1 ann 1 7/g9+0", "ERR no_such_match"),
-      ("lane", "PLACE 7 m1 1 1 ann 1 7/g9+0", "ERR no_such_game"),
-      ("lane", "PLACE 7 m1 9 9 ann 1 9/g1+0", "ERR no_such_game"),
-      ("lane", "PLACE 7 m1 1 9 ann 1 7/g2+0", "ERR conflict"),
-      ("lane", "PLACE 7 m1 9 9 ann 1 7/g2+0", "ERR out_of_order"),
-      ("lane", "PLACE 7 m1 2 9 ann 1 7/g2+0", "ERR no_such_place"),
-      ("lane", "PLACE 7 m1 2 1 nobody 1 7/g2+0", "ERR no_such_place"),
-      ("lane", "PLACE 7 m1 2 1 bo 1 7/g2+0", "ERR wrong_captains"),
+      ("7", "PLACE 7 m9 1 1 ann 1 7/g9+0", "ERR no_such_match"),
+      ("7", "PLACE 7 m1 1 1 ann 1 7/g9+0", "ERR no_such_game"),
+      ("7", "PLACE 7 m1 9 9 ann 1 9/g1+0", "ERR no_such_game"),
+      ("7", "PLACE 7 m1 1 9 ann 1 7/g2+0", "ERR conflict"),
+      ("7", "PLACE 7 m1 9 9 ann 1 7/g2+0", "ERR out_of_order"),
+      ("7", "PLACE 7 m1 2 9 ann 1 7/g2+0", "ERR no_such_place"),
+      ("7", "PLACE 7 m1 2 1 nobody 1 7/g2+0", "ERR no_such_place"),
+      ("7", "PLACE 7 m1 2 1 bo 1 7/g2+0", "ERR wrong_captains"),
     ])
-    expect match_shown("placed") == "1" and match_shown("revision") == "1"
+    expect shown(m1, "placed") == "1" and shown(m1, "revision") == "1"
   })
 }
 
 test "a match's scores and points follow its games and its places, and can be withdrawn" {
   with_server(() => {
-    expect send("lane", "OPEN 7 g1 dee bo ann\nOPENMATCH 7 m1 ann bo 2 1") == "OK\nOK"
+    expect send("7", "OPEN 7 g1 dee bo ann\nOPENMATCH 7 m1 ann bo 2 1") == "OK\nOK"
     steps = [
       ("PLACE 7 m1 1 1 ann 1 7/g1+20", "playing 20-0,0-0 0-0"),
       ("PLACE 7 m1 2 1 bo 1 absent+300", "playing 20-300,0-0 0-0"),
@@ -880,31 +877,31 @@ test "a match's scores and points follow its games and its places, and can be wi
       ("PLACE 7 m1 6 2 ann 1 none", "playing 10-300,0-20 0-0"),
     ]
     for (request, expected) in steps {
-      expect send("lane", request) == "OK"
-      expect ["status", "scores", "points"].map(name => match_shown(name)).join(" ") == expected
+      expect send("7", request) == "OK"
+      expect shown(m1, "status scores points") == expected
     }
   })
 }
 
 test "a match's revision counts its placings, and the new entries of the games that it then holds" {
   with_server(() => {
-    connect_terminal("neighbor", "8")
-    expect send("lane", "OPENMATCH 7 m1 ann bo 1 1") == "OK"
+    connect_terminal("8")
+    expect send("7", "OPENMATCH 7 m1 ann bo 1 1") == "OK"
     steps = [
-      ("neighbor", "OPEN 8 g1 dee ann bo", "OK", 0),
-      ("neighbor", "ROLL 8 g1 1 4", "OK", 0),
-      ("lane", "PLACE 7 m1 1 1 ann 1 8/g1+0", "OK", 1),
-      ("neighbor", "ROLL 8 g1 2 4", "OK", 2),
-      ("neighbor", "ROLL 8 g1 2 4", "OK repeat", 2),
-      ("neighbor", "CORRECT 8 g1 3 9,9", "ERR impossible", 2),
-      ("neighbor", "CORRECT 8 g1 3 4,4", "OK", 3),
-      ("lane", "PLACE 7 m1 2 1 ann 1 8/g1+0", "OK", 4),
-      ("neighbor", "ROLL 8 g1 4 4", "OK", 5),
-      ("lane", "PLACE 7 m1 3 1 ann 1 none", "OK", 6),
-      ("neighbor", "ROLL 8 g1 5 4", "OK", 6),
+      ("8", "OPEN 8 g1 dee ann bo", "OK", 0),
+      ("8", "ROLL 8 g1 1 4", "OK", 0),
+      ("7", "PLACE 7 m1 1 1 ann 1 8/g1+0", "OK", 1),
+      ("8", "ROLL 8 g1 2 4", "OK", 2),
+      ("8", "ROLL 8 g1 2 4", "OK repeat", 2),
+      ("8", "CORRECT 8 g1 3 9,9", "ERR impossible", 2),
+      ("8", "CORRECT 8 g1 3 4,4", "OK", 3),
+      ("7", "PLACE 7 m1 2 1 ann 1 8/g1+0", "OK", 4),
+      ("8", "ROLL 8 g1 4 4", "OK", 5),
+      ("7", "PLACE 7 m1 3 1 ann 1 none", "OK", 6),
+      ("8", "ROLL 8 g1 5 4", "OK", 6),
     ]
     for (client, request, reply, revision) in steps {
-      expect send(client, request) == reply and match_shown("revision") == "{revision}"
+      expect send(client, request) == reply and shown(m1, "revision") == "{revision}"
     }
   })
 }
@@ -913,7 +910,7 @@ test "signing a match signs its games, and both signatures lock them all" {
   with_server(() => {
     finish_match()
     connect_captain("cy")
-    for client in ["stranger", "lane", "cy"] {
+    for client in ["stranger", "7", "cy"] {
       expect send(client, "SIGNMATCH 7 m1 {each(1, 2)}") == "ERR forbidden"
     }
 
@@ -926,21 +923,20 @@ test "signing a match signs its games, and both signatures lock them all" {
       ("bo", "SIGNMATCH 7 m1 2", "OK"),
       ("bo", "SIGN 8 g1 1", "OK repeat"),
       ("ann", "SIGNMATCH 7 m1 2", "OK repeat"),
-      ("neighbor", "CORRECT 8 g1 2 none", "ERR locked"),
-      ("lane", "PLACE 7 m1 3 1 ann 1 none", "ERR locked"),
-      ("lane", "PLACE 7 m1 9 9 ann 1 none", "ERR locked"),
-      ("lane", "PLACE 7 m1 2 1 bo 1 none", "ERR conflict"),
-      ("lane", "PLACE 7 m1 2 1 bo 1 8/g1+0", "OK repeat"),
+      ("8", "CORRECT 8 g1 2 none", "ERR locked"),
+      ("7", "PLACE 7 m1 3 1 ann 1 none", "ERR locked"),
+      ("7", "PLACE 7 m1 9 9 ann 1 none", "ERR locked"),
+      ("7", "PLACE 7 m1 2 1 bo 1 none", "ERR conflict"),
+      ("7", "PLACE 7 m1 2 1 bo 1 8/g1+0", "OK repeat"),
     ])
-    expect signatures() == ["ann,bo", "ann,bo", "bo,ann"] and match_shown("status") == "locked"
+    expect signatures() == ["ann,bo", "ann,bo", "bo,ann"] and shown(m1, "status") == "locked"
   })
 }
 
 test "a match that isn't finished can't be signed, and none of its games is" {
   with_server(() => {
     finish_match()
-    (client, request) =
-      each(("neighbor", "CORRECT 8 g1 2 10"), ("lane", "PLACE 7 m1 3 1 bo 1 none"))
+    (client, request) = each(("8", "CORRECT 8 g1 2 10"), ("7", "PLACE 7 m1 3 1 bo 1 none"))
     expect send(client, request) == "OK"
     expect send("ann", "SIGNMATCH 7 m1 2\nSIGNMATCH 7 m1 3") == "ERR stale\nERR unfinished"
     expect signatures() == ["", "", ""]
@@ -949,9 +945,9 @@ test "a match that isn't finished can't be signed, and none of its games is" {
 
 test "any change voids a match's signature, but only a game's own correction voids the game's" {
   (client, request, expected) = each(
-    ("neighbor", "CORRECT 8 g1 2 {strikes_then(9)}", ["", "bo", ""]),
-    ("lane", "PLACE 7 m1 3 1 bo 1 8/g1+0", ["", "bo", "bo"]),
-    ("lane", "PLACE 7 m1 3 1 bo 1 absent+0", ["", "bo", "bo"]),
+    ("8", "CORRECT 8 g1 2 {strikes_then(9)}", ["", "bo", ""]),
+    ("7", "PLACE 7 m1 3 1 bo 1 8/g1+0", ["", "bo", "bo"]),
+    ("7", "PLACE 7 m1 3 1 bo 1 absent+0", ["", "bo", "bo"]),
   )
   with_server(() => {
     finish_match()
@@ -966,19 +962,19 @@ test "signing its games singly never signs a match, which can still be signed on
   with_server(() => {
     finish_match()
     for name in ["ann", "bo"] { expect send(name, "SIGN 7 g1 1\nSIGN 8 g1 1") == "OK\nOK" }
-    expect match_shown("signed") == "" and match_shown("status") == "finished"
+    expect shown(m1, "signed") == "" and shown(m1, "status") == "finished"
     for name in ["ann", "bo"] { expect send(name, "SIGNMATCH 7 m1 2") == "OK" }
-    expect match_shown("status") == "locked"
+    expect shown(m1, "status") == "locked"
   })
 }
 
 test "a game that has been taken out of a match isn't signed with it, and can't void its signature" {
   with_server(() => {
     finish_match()
-    expect send("lane", "PLACE 7 m1 3 1 bo 1 absent+150") == "OK"
+    expect send("7", "PLACE 7 m1 3 1 bo 1 absent+150") == "OK"
     expect send("ann", "SIGNMATCH 7 m1 3") == "OK"
     expect signatures() == ["ann", "ann", ""]
-    expect send("neighbor", "CORRECT 8 g1 2 none") == "OK"
+    expect send("8", "CORRECT 8 g1 2 none") == "OK"
     expect signatures() == ["ann", "ann", ""]
   })
 }
@@ -987,18 +983,17 @@ test "a scoreboard is sent just the games and the matches that it follows, when 
   with_server(() => {
     finish_match()
     expect send("board", "FOLLOWMATCH 9\nFOLLOWMATCH 8") == "ERR no_such_lane\nOK"
-    expect send("board", "FOLLOWMATCH 7")
-      == "OK\n" + send("viewer", "SHOWMATCH 7 m1").trim_prefix("OK ")
+    expect send("board", "FOLLOWMATCH 7") == "OK\n" + show(m1).trim_prefix("OK ")
     _ = send("board", "FOLLOW 7")
     steps: List<(Text, Text, List<Text>)> = [
-      ("neighbor", "CORRECT 8 g1 2 {strikes_then(8)}", ["MATCH 7 m1"]),
-      ("lane", "CORRECT 7 g1 2 {strikes_then(8)}", ["MATCH 7 m1", "GAME 7 g1"]),
-      ("lane", "PLACE 7 m1 3 1 ann 1 7/g1+5", ["MATCH 7 m1"]),
-      ("lane", "PLACE 7 m1 3 1 ann 1 7/g1+5", []),
+      ("8", "CORRECT 8 g1 2 {strikes_then(8)}", ["MATCH 7 m1"]),
+      ("7", "CORRECT 7 g1 2 {strikes_then(8)}", ["MATCH 7 m1", "GAME 7 g1"]),
+      ("7", "PLACE 7 m1 3 1 ann 1 7/g1+5", ["MATCH 7 m1"]),
+      ("7", "PLACE 7 m1 3 1 ann 1 7/g1+5", []),
       ("ann", "SIGN 7 g1 2", ["GAME 7 g1"]),
       ("ann", "SIGNMATCH 7 m1 5", ["MATCH 7 m1"]),
       ("bo", "SIGNMATCH 7 m1 5", ["MATCH 7 m1", "GAME 7 g1"]),
-      ("neighbor", "OPENMATCH 8 m1 ann bo 1 1", ["MATCH 8 m1"]),
+      ("8", "OPENMATCH 8 m1 ann bo 1 1", ["MATCH 8 m1"]),
     ]
     for (client, request, expected) in steps {
       expect send(client, request).starts_with("OK")
@@ -1010,14 +1005,12 @@ test "a scoreboard is sent just the games and the matches that it follows, when 
 test "a late scoreboard gets the latest fifty matches, and an older one when its game changes" {
   with_server(() => {
     finish_match()
-    for number in 2..=52 {
-      expect send("lane", "OPENMATCH 7 m{number} ann bo 1 1") == "OK"
-    }
+    for number in 2..=52 { expect send("7", "OPENMATCH 7 m{number} ann bo 1 1") == "OK" }
 
     lines = send("board", "FOLLOWMATCH 7").lines().map(line => copy line)
     expect subjects(lines[1..]) == List.filled_by(50, i => "MATCH 7 m{i + 3}")
     wait(2h)
-    expect send("neighbor", "CORRECT 8 g1 2 4,5") == "OK"
+    expect send("8", "CORRECT 8 g1 2 4,5") == "OK"
     expect receive("board").map(line => field(line, "scores")) == ["300-9"]
   })
 }
@@ -1026,9 +1019,7 @@ test "a scoreboard that falls behind misses no match, even if it follows them ag
   with_server(() => {
     expect send("board", "FOLLOWMATCH 7") == "OK"
     leave_board_behind()
-    for number in 1..=100 {
-      expect send("lane", "OPENMATCH 7 m{number} ann bo 1 1") == "OK"
-    }
+    for number in 1..=100 { expect send("7", "OPENMATCH 7 m{number} ann bo 1 1") == "OK" }
 
     lines = send("board", "FOLLOWMATCH 7").lines().filter(line => line.starts_with("MATCH"))
     expect Set.of(subjects(lines.map(line => copy line))).size == 100
@@ -1047,7 +1038,7 @@ test "a scoreboard that reconnects can miss a correction, and gets it from SHOW"
   }
 
   with_server(() => {
-    confirm_all("lane", requests + ["CORRECT 7 g1 2 {strikes_then(10)}"])
+    confirm_all("7", requests + ["CORRECT 7 g1 2 {strikes_then(10)}"])
     connect_captain("ann")
     expect send("ann", "SIGNMATCH 7 m 73") == "OK"
 
@@ -1061,10 +1052,8 @@ test "a scoreboard that reconnects can miss a correction, and gets it from SHOW"
 test "a league match is placed, bowled, corrected and signed" {
   with_server(() => {
     finish_game()
-    for name in ["ann", "bo"] {
-      expect send(name, "SIGN 7 g1 1") == "OK"
-      close(name)
-    }
+    for name in ["ann", "bo"] { expect send(name, "SIGN 7 g1 1") == "OK" }
+    for name in ["7", "ann", "bo"] { close(name) }
 
     start([])
     connect_everyone()
@@ -1114,35 +1103,36 @@ test "a league match is placed, bowled, corrected and signed" {
       and pushed.contains(" scores=450-320,210-120 points=2-0 ")
     expect send("ann", "SIGNMATCH 7 m1 9") == "ERR unfinished"
     expect send("8", "CORRECT 8 g3 2 {nine_nines},9,0") == "OK"
-    expect_match_has("revision=10 status=finished signed= scores=450-320,210-210 points=5-1")
+    expect shown(m1, "revision status scores points") == "10 finished 450-320,210-210 5-1"
+    expect shown(m1, "signed") == ""
 
     _ = receive("board")
     expect send("cy", "SIGNMATCH 7 m1 10") == "ERR forbidden"
     for reply in ["OK", "OK repeat"] { expect send("ann", "SIGNMATCH 7 m1 10") == reply }
-    expect_match_has("signed=ann")
-    for name in ["8 g2", "8 g3"] { expect_game_has(name, "signed=ann") }
+    expect shown(m1, "signed") == "ann"
+    for game in ["GAME 8 g2", "GAME 8 g3"] { expect shown(game, "signed") == "ann" }
     expect subjects(receive("board")) == ["GAME 8 g2", "GAME 8 g3", "MATCH 7 m1"]
 
     expect send("8", "CORRECT 8 g3 3 {nine_nines}") == "OK"
-    expect_match_has("revision=11 status=playing signed= scores=450-320,210-201 points=2-0")
-    expect_game_has("8 g3", "signed=")
-    expect_game_has("8 g2", "signed=ann")
+    expect shown(m1, "revision status scores points") == "11 playing 450-320,210-201 2-0"
+    expect shown(m1, "signed") == ""
+    expect shown("GAME 8 g3", "signed") == ""
+    expect shown("GAME 8 g2", "signed") == "ann"
 
     expect send("8", "ROLL 8 g3 4 9\nROLL 8 g3 5 0") == "OK\nOK"
     expect send("bo", "SIGNMATCH 7 m1 10\nSIGNMATCH 7 m1 13") == "ERR stale\nOK"
-    expect_game_has("8 g2", "status=locked")
-    expect_game_has("8 g3", "status=finished signed=bo")
-    expect_match_has("status=finished signed=bo")
+    expect shown("GAME 8 g2", "status") == "locked"
+    expect shown("GAME 8 g3", "status signed") == "finished bo"
+    expect shown(m1, "status signed") == "finished bo"
 
     expect send("7", "PLACE 7 m1 9 1 bo 1 8/g2+151") == "OK"
-    expect_match_has(
-      "placed=9 revision=14 status=finished signed= scores=450-451,210-210 points=1-5"
-    )
+    expect shown(m1, "placed revision status scores points") == "9 14 finished 450-451,210-210 1-5"
+    expect shown(m1, "signed") == ""
     expect send("ann", "SIGNMATCH 7 m1 14") == "OK"
-    expect_game_has("8 g3", "status=locked")
-    expect_match_has("status=finished signed=ann")
+    expect shown("GAME 8 g3", "status") == "locked"
+    expect shown(m1, "status signed") == "finished ann"
     expect send("bo", "SIGNMATCH 7 m1 14") == "OK"
-    expect_match_has("status=locked signed=ann,bo")
+    expect shown(m1, "status signed") == "locked ann,bo"
 
     cut_power()
     expect_replies([
@@ -1158,10 +1148,8 @@ test "a league match is placed, bowled, corrected and signed" {
 }
 
 test "when a change races a match's second signature, exactly one of them wins" {
-  (client, request, voided) = each(
-    ("neighbor", "CORRECT 8 g1 2 {strikes_then(8)}", ""),
-    ("lane", "PLACE 7 m1 3 1 bo 1 8/g1+50", "ann"),
-  )
+  (client, request, voided) =
+    each(("8", "CORRECT 8 g1 2 {strikes_then(8)}", ""), ("7", "PLACE 7 m1 3 1 bo 1 8/g1+50", "ann"))
   with_server(() => {
     finish_match()
     expect send("ann", "SIGNMATCH 7 m1 2") == "OK"
@@ -1174,7 +1162,7 @@ test "when a change races a match's second signature, exactly one of them wins" 
       expect replies.1 == "ERR stale" and signatures() == ["", "ann", voided]
     } else {
       expect replies == ("ERR locked", "OK") and signatures() == ["ann,bo", "ann,bo", "bo,ann"]
-      expect match_shown("scores") == "300-299"
+      expect shown(m1, "scores") == "300-299"
     }
   })
 }
@@ -1206,11 +1194,11 @@ test "whatever fails, a correction and the voiding of its match's signature are 
   with_server(() => {
     finish_match()
     expect send("ann", "SIGNMATCH 7 m1 2") == "OK"
-    reply = simulate(() => send("neighbor", "CORRECT 8 g1 2 {strikes_then(8)}"))
+    reply = simulate(() => send("8", "CORRECT 8 g1 2 {strikes_then(8)}"))
 
     power_loss()
     start([])
-    ending = ([match_shown("revision"), match_shown("scores")] + signatures()).join(" ")
+    ending = ([shown(m1, "revision scores")] + signatures()).join(" ")
     expect ending == "3 300-298  ann " or (ending == "2 300-299 ann ann ann" and reply != "OK")
   })
 }
@@ -1218,13 +1206,13 @@ test "whatever fails, a correction and the voiding of its match's signature are 
 test "whatever fails, a placing is saved together with the freeing of the game that it replaces" {
   with_server(() => {
     finish_match()
-    expect send("neighbor", "OPENMATCH 8 m1 ann bo 1 1") == "OK"
-    reply = simulate(() => send("lane", "PLACE 7 m1 3 1 bo 1 none"))
+    expect send("8", "OPENMATCH 8 m1 ann bo 1 1") == "OK"
+    reply = simulate(() => send("7", "PLACE 7 m1 3 1 bo 1 none"))
 
     power_loss()
     start([])
-    connect_terminal("again", "8")
-    ending = (match_shown("places"), send("again", "PLACE 8 m1 1 1 bo 1 8/g1+0"))
+    reconnect_terminal("8")
+    ending = (shown(m1, "places"), send("8", "PLACE 8 m1 1 1 bo 1 8/g1+0"))
     expect ending == ("7/g1+0:none", "OK")
       or (ending == ("7/g1+0:8/g1+0", "ERR already_placed") and reply != "OK")
   })
@@ -1268,7 +1256,7 @@ test "a game can be taken out of a match that has 1,000 placings, and placed in 
       ("7", "OPENMATCH 7 m ann bo 1 1", "OK"),
       ("7", "PLACE 7 m 1 1 ann 1 7/h+0", "OK"),
     ])
-    expect_game_has("7 h", "signed=ann")
+    expect shown("GAME 7 h", "signed") == "ann"
   })
 }
 
@@ -1322,7 +1310,7 @@ test "a bowler's name is put right, during the game and after it" {
       ("8", "SHOW 8 g4", "OK {playing}"),
       ("8", "CORRECT 8 g4 5 {nine_nines},9,0", "OK"),
     ])
-    expect_game_has("8 g4", "bowler=gus captains=ann,cy revision=5 status=finished")
+    expect shown("GAME 8 g4", "bowler captains revision status") == "gus ann,cy 5 finished"
 
     finished = "OK GAME 8 g4 bowler=hal captains=ann,cy revision=7 status=finished signed= "
       + "rolls={nine_nines},9,0 totals=9,18,27,36,45,54,63,72,81,90"
@@ -1341,21 +1329,21 @@ test "a renaming voids a signature, even with the same name, and a locked game k
     finish_game()
     expect_replies([
       ("ann", "SIGN 7 g1 1", "OK"),
-      ("lane", "RENAME 7 g1 2 {name}", "OK"),
+      ("7", "RENAME 7 g1 2 {name}", "OK"),
       ("bo", "SIGN 7 g1 1", "ERR stale"),
     ])
-    expect shown("signed") == ""
+    expect shown(g1, "signed") == ""
 
     expect_replies([
       ("ann", "SIGN 7 g1 2", "OK"),
-      ("lane", "RENAME 7 g1 2 {name}", "OK repeat"),
+      ("7", "RENAME 7 g1 2 {name}", "OK repeat"),
       ("bo", "SIGN 7 g1 2", "OK"),
-      ("lane", "RENAME 7 g1 3 fay", "ERR locked"),
-      ("lane", "RENAME 7 g1 9 fay", "ERR locked"),
-      ("lane", "RENAME 7 g1 2 fay", "ERR conflict"),
-      ("lane", "RENAME 7 g1 2 {name}", "OK repeat"),
+      ("7", "RENAME 7 g1 3 fay", "ERR locked"),
+      ("7", "RENAME 7 g1 9 fay", "ERR locked"),
+      ("7", "RENAME 7 g1 2 fay", "ERR conflict"),
+      ("7", "RENAME 7 g1 2 {name}", "OK repeat"),
     ])
-    expect_game_has("7 g1", "bowler={name} captains=ann,bo revision=2 status=locked")
+    expect shown(g1, "bowler captains revision status") == "{name} ann,bo 2 locked"
   })
 }
 
@@ -1364,7 +1352,7 @@ test "a renamed game keeps its place and its match the points, but the captains 
     finish_match()
     expect send("ann", "SIGNMATCH 7 m1 2") == "OK"
     _ = send("board", "FOLLOWMATCH 7")
-    expect send("neighbor", "RENAME 8 g1 2 fay\nRENAME 8 g1 2 fay") == "OK\nOK repeat"
+    expect send("8", "RENAME 8 g1 2 fay\nRENAME 8 g1 2 fay") == "OK\nOK repeat"
     expect receive("board") == [
       "MATCH 7 m1 captains=ann,bo placed=2 revision=3 status=finished signed= "
         + "scores=300-299 points=4-0 places=7/g1+0:8/g1+0",
@@ -1372,14 +1360,14 @@ test "a renamed game keeps its place and its match the points, but the captains 
     expect signatures() == ["", "ann", ""]
 
     expect_replies([
-      ("lane", "PLACE 7 m1 3 1 ann 1 8/g1+0", "ERR already_placed"),
+      ("7", "PLACE 7 m1 3 1 ann 1 8/g1+0", "ERR already_placed"),
       ("bo", "SIGNMATCH 7 m1 2", "ERR stale"),
       ("bo", "SIGNMATCH 7 m1 3", "OK"),
       ("ann", "SIGNMATCH 7 m1 3", "OK"),
-      ("neighbor", "RENAME 8 g1 3 gus", "ERR locked"),
+      ("8", "RENAME 8 g1 3 gus", "ERR locked"),
     ])
-    expect_game_has("8 g1", "bowler=fay captains=bo,ann revision=2 status=locked")
-    expect_match_has("revision=3 status=locked")
+    expect shown("GAME 8 g1", "bowler captains revision status") == "fay bo,ann 2 locked"
+    expect shown(m1, "revision status") == "3 locked"
   })
 }
 
@@ -1387,9 +1375,9 @@ test "when two renamings take one number at once, the game has the name that was
   with_server(() => {
     finish_game()
     names = ["eli", "fay"]
-    for name in names { connect_terminal(name) }
+    for name in names { connect_as_lane(name, "7") }
     replies = simulate(only: [], () => tasks.map(names, name => send(name, "RENAME 7 g1 2 {name}")))
-    ending = replies + [shown("bowler")]
+    ending = replies + [shown(g1, "bowler")]
     expect ending == ["OK", "ERR conflict", "eli"] or ending == ["ERR conflict", "OK", "fay"]
   })
 }
@@ -1401,10 +1389,10 @@ test "when a renaming races the second signature, exactly one of them wins" {
     expect send("ann", signing) == "OK"
     replies = simulate(
       only: [],
-      () => tasks.all(() => send("lane", "RENAME 7 g1 2 fay"), () => send("bo", signing)),
+      () => tasks.all(() => send("7", "RENAME 7 g1 2 fay"), () => send("bo", signing)),
     )
 
-    ending = (replies.0, replies.1, shown("signed"), shown("bowler"))
+    ending = (replies.0, replies.1, shown(g1, "signed"), shown(g1, "bowler"))
     expect ending == ("OK", "ERR stale", "", "fay")
       or ending == ("ERR locked", "OK", "ann,bo", "dee")
   })
@@ -1416,13 +1404,13 @@ test "whatever fails, a renaming that was confirmed or shown is kept, with all t
     expect send("ann", "SIGNMATCH 7 m1 2") == "OK"
     _ = send("board", "FOLLOW 7")
     (reply, pushed) =
-      simulate(() => tasks.all(() => send("lane", "RENAME 7 g1 2 fay"), () => receive("board")))
+      simulate(() => tasks.all(() => send("7", "RENAME 7 g1 2 fay"), () => receive("board")))
     was_known = reply == "OK" or pushed.any(line => line.contains("bowler=fay"))
 
     power_loss()
     start([])
-    connect_terminal("again")
-    ending = [shown("bowler")] + signatures() + [send("again", "RENAME 7 g1 2 fay")]
+    reconnect_terminal("7")
+    ending = [shown(g1, "bowler")] + signatures() + [send("7", "RENAME 7 g1 2 fay")]
     expect ending == ["fay", "", "", "ann", "OK repeat"]
       or (ending == ["dee", "ann", "ann", "ann", "OK"] and not was_known)
   })
@@ -1469,8 +1457,8 @@ test "once its tokens are put right, the server starts with its games as they we
 
     (shortest, longest) = ("x".repeat(16), "x".repeat(1_000))
     start(["LANES=7:{shortest}", "CAPTAINS=ann:{longest}"])
-    expect send("again", "AUTH lane {shortest}\nAUTH captain {longest}") == "OK\nOK"
-    expect shown("status") == "locked" and shown("signed") == "ann,bo"
+    expect send("owner", "AUTH lane {shortest}\nAUTH captain {longest}") == "OK\nOK"
+    expect shown(g1, "status") == "locked" and shown(g1, "signed") == "ann,bo"
   })
 }
 
@@ -1491,14 +1479,14 @@ test "the server won't start with a name's old token left in beside its new one"
 test "names that differ in case are different, and a lane and a captain can share one" {
   with_server(() => {
     start(["CAPTAINS=ann:{token_of("ann")},Ann:{token_of("Ann")},7:{token_of("captain-7")}"])
-    connect_terminal("again")
-    expect send("again", "OPEN 7 g1 dee Ann 7\nCORRECT 7 g1 1 {strikes_then(10)}") == "OK\nOK"
+    reconnect_terminal("7")
+    expect send("7", "OPEN 7 g1 dee Ann 7\nCORRECT 7 g1 1 {strikes_then(10)}") == "OK\nOK"
     for (name, reply) in [("ann", "ERR forbidden"), ("Ann", "OK"), ("captain-7", "OK")] {
       connect_captain(name)
       expect send(name, "SIGN 7 g1 1") == reply
     }
 
-    expect shown("signed") == "Ann,7"
+    expect shown(g1, "signed") == "Ann,7"
   })
 }
 
@@ -1655,7 +1643,7 @@ test "however many strangers connect, and whatever they send, a game can be scor
       _ = write_bytes("stranger{number}", intrusions[number % 3].sent, 100ms)
     }
 
-    connect_terminal("lane")
+    connect_terminal("7")
     finish_game()
     for name in ["ann", "bo"] { expect send(name, "SIGN 7 g1 1") == "OK" }
   })
@@ -1680,7 +1668,7 @@ test "a visitor makes room for one other when it signs in or its connection ends
 
     match each("leave", "sign in", "misspeak", "stall") {
       "leave" => close("board0")
-      "sign in" => connect_terminal("board0")
+      "sign in" => connect_as_lane("board0", "7")
       "misspeak" => expect send("board0", "HELLO") == "ERR unknown_command"
       else => expect write_bytes("board0", "SHOW", 31s).is_closed()
     }
@@ -1724,63 +1712,62 @@ fn expect_served(connections: [Text]) {
   for name in connections { expect send(name, "SHOW 7 g") == "ERR no_such_game" }
 }
 
+// Names for a run of connections, such as "c1" to "c8".
 fn numbered(first: Int, last: Int) -> List<Text> {
-  List.filled_by(last - first + 1, at => "{first + at}")
+  List.filled_by(last - first + 1, at => "c{first + at}")
 }
 
 test "a ninth sign-in closes its owner's earliest, and a connection counts from its latest AUTH" {
   with_small_server(() => {
-    connect_terminal("neighbor", "8")
+    connect_terminal("8")
     connect_captain("ann")
-    for name in numbered(1, 8) { connect_terminal(name) }
-    expect send("2", "FOLLOW 7") == "OK"
-    connect_terminal("9")
-    expect_displaced("1")
-    connect_terminal("10")
-    expect_displaced("2")
-    expect_served(numbered(3, 10) + ["neighbor", "ann"])
+    for name in numbered(1, 8) { connect_as_lane(name, "7") }
+    expect send("c2", "FOLLOW 7") == "OK"
+    connect_as_lane("c9", "7")
+    expect_displaced("c1")
+    connect_as_lane("c10", "7")
+    expect_displaced("c2")
+    expect_served(numbered(3, 10) + ["8", "ann"])
 
-    connect_terminal("3")
+    connect_as_lane("c3", "7")
     expect_hang_up("guesser", "AUTH lane guess", "bad_token")
     expect_served(numbered(3, 10))
-    connect_terminal("11")
-    expect_displaced("4")
+    connect_as_lane("c11", "7")
+    expect_displaced("c4")
 
-    expect send("5", "AUTH captain {token_of("bo")}") == "OK"
-    close("6")
+    expect send("c5", "AUTH captain {token_of("bo")}") == "OK"
+    close("c6")
     wait(1s)
-    for name in ["12", "13"] { connect_terminal(name) }
-    expect_served(numbered(7, 13) + ["3", "5", "neighbor", "ann"])
+    for name in ["c12", "c13"] { connect_as_lane(name, "7") }
+    expect_served(numbered(7, 13) + ["c3", "c5", "8", "ann"])
   })
 }
 
 test "a terminal that never closes a connection shuts nobody out" {
   with_small_server(() => {
-    for name in numbered(1, small_size * 3) { connect_terminal(name) }
-    connect_terminal("neighbor", "8")
+    for name in numbered(1, small_size * 3) { connect_as_lane(name, "7") }
+    connect_terminal("8")
     connect_captain("ann")
-    expect send("{small_size * 3}", "OPEN 7 g dee ann bo") == "OK"
+    expect send("c{small_size * 3}", "OPEN 7 g dee ann bo") == "OK"
   })
 }
 
 test "a terminal that never reads or closes its connections shuts nobody out" {
   with_small_server(() => {
-    connect_terminal("lane")
-    for number in 1..=50 {
-      expect send("lane", "OPENMATCH 7 m{number} ann bo 6 6") == "OK"
-    }
+    connect_terminal("7")
+    for number in 1..=50 { expect send("7", "OPENMATCH 7 m{number} ann bo 6 6") == "OK" }
 
     for name in numbered(1, small_size * 2) {
-      connect_terminal(name)
+      connect_as_lane(name, "7")
 
       // The slow OPEN keeps the replies from being read, so the server stops partway through them.
       set_disk_fault(:slow(100ms))
-      requests = "OPEN 7 g{name} dee ann bo\n" + "FOLLOWMATCH 7\n".repeat(20)
+      requests = "OPEN 7 {name} dee ann bo\n" + "FOLLOWMATCH 7\n".repeat(20)
       expect write_bytes(name, requests, 10ms).bytes() == ""
       wait(500ms)
     }
 
-    connect_terminal("neighbor", "8")
+    connect_terminal("8")
     connect_captain("ann")
   })
 }
@@ -1825,8 +1812,8 @@ fn SignedIn.take_step(edit self, step: SignInStep) {
   match step {
     :join(owner, pastime) => {
       @joined += 1
-      @sign_in("{@joined}", owner)
-      expect write_bytes("{@joined}", pastime.sent, 100ms).bytes().utf8_lossy() == pastime.reply
+      @sign_in("c{@joined}", owner)
+      expect write_bytes("c{@joined}", pastime.sent, 100ms).bytes().utf8_lossy() == pastime.reply
     }
     :sign_in_again(which, owner) => @sign_in(@pick(which), owner)
     :mistype(which) => expect_hang_up(@pick(which), "AUTH lane guess", "bad_token")
@@ -1871,33 +1858,33 @@ test "when many sign in at once, each gets OK and their owner keeps eight" {
 test "a connection that has to go finishes its request, and runs no later line" {
   later = each("", "ROLL 7 g1 2 5", "ROLL 7 g1 2 5\n", "AUTH lane {token_of("7")}\nROLL 7 g1 2 5\n")
   with_server(() => {
-    expect send("lane", "OPEN 7 g1 dee ann bo") == "OK"
-    for name in numbered(2, 8) { connect_terminal(name) }
+    expect send("7", "OPEN 7 g1 dee ann bo") == "OK"
+    for name in numbered(2, 8) { connect_as_lane(name, "7") }
     set_disk_fault(:slow(each(3s, 8s)))
-    expect write_bytes("lane", "ROLL 7 g1 1 4\n{later}", 200ms).bytes() == ""
-    connect_terminal("9")
+    expect write_bytes("7", "ROLL 7 g1 1 4\n{later}", 200ms).bytes() == ""
+    connect_as_lane("c9", "7")
 
     wait(20s)
-    ending = write_bytes("lane", "", 1s)
+    ending = write_bytes("7", "", 1s)
     expect ending.bytes().utf8_lossy() == "OK\nERR unavailable\n" and ending.is_closed()
-    expect shown("rolls") == "4"
+    expect shown(g1, "rolls") == "4"
     expect_served(numbered(2, 9))
   })
 }
 
 test "a connection that has to go is first sent all the games that its FOLLOW asked for" {
   with_server(() => {
-    for number in 1..=50 { expect send("lane", "OPEN 7 g{number} dee ann bo") == "OK" }
+    for number in 1..=50 { expect send("7", "OPEN 7 g{number} dee ann bo") == "OK" }
 
     // As above, the slow OPEN leaves the replies unread, so the server stops partway through them.
     set_disk_fault(:slow(1s))
     requests = "OPEN 7 g0 dee ann bo\n" + "FOLLOW 7\n".repeat(100)
-    expect write_bytes("lane", requests, 200ms).bytes() == ""
+    expect write_bytes("7", requests, 200ms).bytes() == ""
     set_disk_fault(:ok)
     wait(5s)
-    for name in numbered(2, 9) { connect_terminal(name) }
+    for name in numbered(2, 9) { connect_as_lane(name, "7") }
 
-    lines = receive("lane")
+    lines = receive("7")
     follows = lines.count(line => line == "OK") - 1
     expect 0 < follows < 100 and lines.count(line => line.starts_with("GAME")) == follows * 50
     expect lines.last() == "ERR unavailable"
@@ -1906,10 +1893,10 @@ test "a connection that has to go is first sent all the games that its FOLLOW as
 
 test "a connection that has to go can't stay on by being far behind" {
   with_server(() => {
-    connect_terminal("board", "8")
+    connect_as_lane("board", "8")
     leave_board_behind()
-    for number in 2..=200 { expect send("lane", "OPEN 7 g{number} eli ann bo") == "OK" }
-    for name in numbered(2, 9) { connect_terminal(name, "8") }
+    for number in 2..=200 { expect send("7", "OPEN 7 g{number} eli ann bo") == "OK" }
+    for name in numbered(2, 9) { connect_as_lane(name, "8") }
 
     lines = receive("board")
     expect lines.count(line => line.contains("bowler=eli")) < 100
@@ -1920,10 +1907,10 @@ test "a connection that has to go can't stay on by being far behind" {
 test "a connection that has to go has 5 seconds to read its lines, and anyone else has a minute" {
   (is_displaced, pause) = each((true, 4s), (true, 6s), (false, 50s))
   with_server(() => {
-    connect_terminal("board", "8")
+    connect_as_lane("board", "8")
     leave_board_behind()
     for name in numbered(2, 9) {
-      connect_terminal(name, if is_displaced { "8" } else { "7" })
+      connect_as_lane(name, if is_displaced { "8" } else { "7" })
     }
 
     wait(pause)
@@ -2027,7 +2014,7 @@ test "every reply, every push and every saved game agrees with the model" (steps
       pair.take_step(step)
       for game in TestGame.all {
         expected = pair.model.line(game.text()).map(line => "OK {line}") else "ERR no_such_game"
-        expect send("viewer", "SHOW {game.text()}") == expected
+        expect show("GAME {game.text()}") == expected
       }
     }
   })
@@ -2116,11 +2103,8 @@ test "matches agree with the model too" (rounds: OneOrTwo, size: OneOrTwo, steps
     connect_everyone()
     var pair = Pair { model: model.Server { captains: ["ann", "bo", "cy"] } }
     for step in opening + filling + steps + [:game(:cut_power)] { pair.take_match_step(step) }
-    for line in pair.model.lines() {
-      words = line.words().list()
-      verb = if words[0] == "GAME" { "SHOW" } else { "SHOWMATCH" }
-      expect send("viewer", "{verb} {words[1]} {words[2]}") == "OK {line}"
-    }
+    lines = pair.model.lines()
+    for at, subject in subjects(lines) { expect show(subject) == "OK {lines[at]}" }
   })
 }
 

@@ -42,18 +42,26 @@ pub fn expect_hang_up(connection: Str, lines: Str, refusal: Str = "bad_arguments
 
 pub fn token_of(name: Str) -> Text { "the-secret-token-of-{name}" }
 
-pub fn connect_terminal(connection: Str, lane: Str = "7") {
-  expect send(connection, "AUTH lane {token_of(lane)}") == "OK"
+// A terminal's connection has its lane's name, such as "7", and a captain's has the captain's.
+pub fn connect_terminal(lane: Str) { connect_as_lane(lane, lane) }
+
+pub fn connect_captain(name: Str) { expect send(name, "AUTH captain {token_of(name)}") == "OK" }
+
+pub fn reconnect_terminal(lane: Str) {
+  close(lane)
+  connect_terminal(lane)
 }
 
-// The connection has the captain's name.
-pub fn connect_captain(name: Str) { expect send(name, "AUTH captain {token_of(name)}") == "OK" }
+// Signs in any other connection with a lane's token.
+pub fn connect_as_lane(connection: Str, lane: Str) {
+  expect send(connection, "AUTH lane {token_of(lane)}") == "OK"
+}
 
 pub const clients: List<Text> = ["7", "8", "ann", "bo", "cy", "stranger"]
 
 // Signs in both terminals and all three captains, and connects "board", which follows everything.
 pub fn connect_everyone() {
-  for lane in ["7", "8"] { connect_terminal(lane, lane) }
+  for lane in ["7", "8"] { connect_terminal(lane) }
   for name in ["ann", "bo", "cy"] { connect_captain(name) }
   _ = send("board", "FOLLOW 7\nFOLLOW 8\nFOLLOWMATCH 7\nFOLLOWMATCH 8")
   for name in ["stranger", "viewer"] { expect send(name, "SHOW 7 g0") == "ERR no_such_game" }
@@ -80,18 +88,20 @@ pub fn subjects(lines: [Text]) -> List<Text> {
   lines.map(line => line.words().list()[..3].join(" "))
 }
 
-// Returns a field of lane 7's game g1, as anyone can see it.
-pub fn shown(name: Str) -> Text { field(send("viewer", "SHOW 7 g1"), name) }
+// The subjects of most scenes.
+pub const g1 = "GAME 7 g1"
+pub const m1 = "MATCH 7 m1"
 
-// Returns a field of lane 7's match m1, as anyone can see it.
-pub fn match_shown(name: Str) -> Text { field(send("viewer", "SHOWMATCH 7 m1"), name) }
-
-pub fn expect_game_has(name: Str, fields: Str) {
-  expect send("viewer", "SHOW {name}").contains(" {fields} ")
+// Returns the reply that anyone gets to a SHOW or a SHOWMATCH of that subject.
+pub fn show(subject: Str) -> Text {
+  send("viewer", subject.replace("GAME", "SHOW").replace("MATCH", "SHOWMATCH"))
 }
 
-pub fn expect_match_has(fields: Str) {
-  expect send("viewer", "SHOWMATCH 7 m1").contains(" {fields} ")
+// Returns the values of one or more of a subject's fields. For "revision status" that might be
+// "2 locked".
+pub fn shown(subject: Str, names: Str) -> Text {
+  line = show(subject)
+  names.words().map(name => field(line, name)).join(" ")
 }
 
 // ## Games and matches to start from
@@ -103,37 +113,35 @@ pub fn strikes_then(last_roll: Int) -> Text { "{"10,".repeat(11)}{last_roll}" }
 
 // Leaves lane 7's game g1 finished at revision 1, and both of its captains connected.
 pub fn finish_game() {
-  expect send("lane", "OPEN 7 g1 dee ann bo\nCORRECT 7 g1 1 {strikes_then(10)}") == "OK\nOK"
+  expect send("7", "OPEN 7 g1 dee ann bo\nCORRECT 7 g1 1 {strikes_then(10)}") == "OK\nOK"
   for name in ["ann", "bo"] { connect_captain(name) }
 }
 
 // Leaves lane 7's match m1 finished at revision 2, and both of its captains connected. It holds
-// lane 7's g1 and lane 8's g1, which has the captains the other way round. Lane 8 is "neighbor".
+// lane 7's g1 and lane 8's g1, which has the captains the other way round.
 pub fn finish_match() {
   finish_game()
-  connect_terminal("neighbor", "8")
-  expect send("neighbor", "OPEN 8 g1 eli bo ann\nCORRECT 8 g1 1 {strikes_then(9)}") == "OK\nOK"
+  connect_terminal("8")
+  expect send("8", "OPEN 8 g1 eli bo ann\nCORRECT 8 g1 1 {strikes_then(9)}") == "OK\nOK"
   expect_replies([
-    ("lane", "OPENMATCH 7 m1 ann bo 1 1", "OK"),
-    ("lane", "PLACE 7 m1 1 1 ann 1 7/g1+0", "OK"),
-    ("lane", "PLACE 7 m1 2 1 bo 1 8/g1+0", "OK"),
+    ("7", "OPENMATCH 7 m1 ann bo 1 1", "OK"),
+    ("7", "PLACE 7 m1 1 1 ann 1 7/g1+0", "OK"),
+    ("7", "PLACE 7 m1 2 1 bo 1 8/g1+0", "OK"),
   ])
 }
 
 // Who has signed that match, lane 7's game and lane 8's.
 pub fn signatures() -> List<Text> {
-  ["SHOWMATCH 7 m1", "SHOW 7 g1", "SHOW 8 g1"].map(
-    request => field(send("viewer", request), "signed")
-  )
+  [m1, g1, "GAME 8 g1"].map(subject => shown(subject, "signed"))
 }
 
 // Changes lane 7's game g1 until the scoreboard "board", which isn't reading, is far behind. That
 // leaves the game at revision 900.
 pub fn leave_board_behind() {
   expect send("board", "FOLLOW 7") == "OK"
-  expect send("lane", "OPEN 7 g1 {"d".repeat(64)} ann bo") == "OK"
+  expect send("7", "OPEN 7 g1 {"d".repeat(64)} ann bo") == "OK"
   for batch in 0..30 {
     lines = List.filled_by(30, i => "CORRECT 7 g1 {batch * 30 + i + 1} {strikes_then(10)}")
-    expect send("lane", lines.join("\n")).lines() == ["OK"; 30]
+    expect send("7", lines.join("\n")).lines() == ["OK"; 30]
   }
 }
