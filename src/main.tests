@@ -137,10 +137,13 @@ test "a correction voids a signature, and two signatures lock the game" {
     expect send("ann", "SIGN 7 g1 1") == "ERR stale"
     expect shown(g1, "signed") == ""
 
-    for name in ["bo", "ann"] { expect send(name, "SIGN 7 g1 2") == "OK" }
-    expect send("7", "CORRECT 7 g1 3 {strikes_then(10)}") == "ERR locked"
-    expect send("7", "CORRECT 7 g1 2 {strikes_then(9)}") == "OK repeat"
-    expect send("7", "OPEN 7 g1 dee ann bo") == "OK repeat"
+    expect_replies([
+      ("bo", "SIGN 7 g1 2", "OK"),
+      ("ann", "SIGN 7 g1 2", "OK"),
+      ("7", "CORRECT 7 g1 3 {strikes_then(10)}", "ERR locked"),
+      ("7", "CORRECT 7 g1 2 {strikes_then(9)}", "OK repeat"),
+      ("7", "OPEN 7 g1 dee ann bo", "OK repeat"),
+    ])
     expect show(g1)
       == "OK GAME 7 g1 bowler=dee captains=ann,bo revision=2 status=locked signed=ann,bo "
         + "rolls={strikes_then(9)} totals=30,60,90,120,150,180,210,240,270,299"
@@ -207,7 +210,7 @@ test "a mistyped sign-in closes a captain's connection, so nothing is signed und
   line = each("AUTH captian {token}", "AUTH", "AUTH {token}", "AUTH captain bo {token}")
   with_server(() => {
     finish_game()
-    expect_hang_up("ann", "{line}\nSIGN 7 g1 1")
+    expect_hang_up("ann", "{line}\nSIGN 7 g1 1\n", "ERR bad_arguments")
     expect shown(g1, "signed") == ""
   })
 }
@@ -215,9 +218,9 @@ test "a mistyped sign-in closes a captain's connection, so nothing is signed und
 test "a mistyped sign-in closes a terminal's connection, and one that hadn't signed in" {
   with_server(() => {
     finish_game()
-    expect_hang_up("7", "AUTH lane\nCORRECT 7 g1 2 none")
+    expect_hang_up("7", "AUTH lane\nCORRECT 7 g1 2 none\n", "ERR bad_arguments")
     expect shown(g1, "revision") == "1" and shown(g1, "totals").ends_with(",300")
-    expect_hang_up("new", "AUTH captain")
+    expect_hang_up("new", "AUTH captain\n", "ERR bad_arguments")
   })
 }
 
@@ -244,10 +247,10 @@ test "whatever follows AUTH, the connection is then its token's owner's, or else
   client = each("ann", "7", "new")
   with_server(() => {
     finish_game()
-    reply = write_bytes(client, concat([line, "\nSIGN 7 g1 1\nCORRECT 7 g1 2 none\n"]), 1s)
-    replies = reply.bytes().utf8_lossy()
+    lines = concat([line, "\nSIGN 7 g1 1\nCORRECT 7 g1 2 none\n"])
     if words == [:captain, :token] {
-      expect replies == "OK\nOK\nERR forbidden\n" and shown(g1, "signed") == "bo"
+      expect write_bytes(client, lines, 1s).bytes().utf8_lossy() == "OK\nOK\nERR forbidden\n"
+      expect shown(g1, "signed") == "bo"
     } else {
       refusal = match words {
         _ if words.has(:overlong) => "too_long"
@@ -255,7 +258,8 @@ test "whatever follows AUTH, the connection is then its token's owner's, or else
         else => "bad_arguments"
       }
 
-      expect replies == "ERR {refusal}\n" and reply.is_closed() and shown(g1, "signed") == ""
+      expect_hang_up(client, lines, "ERR {refusal}")
+      expect shown(g1, "signed") == ""
     }
 
     expect shown(g1, "revision") == "1"
@@ -267,8 +271,8 @@ test "bytes that aren't UTF-8 don't pass for a token's replacement characters" {
   with_server(() => {
     finish_game()
     start(["CAPTAINS=ann:{token}"])
-    reply = write_bytes("stranger", concat(["AUTH captain ", [0xff; 6], "\nSIGN 7 g1 1\n"]), 1s)
-    expect reply.bytes().utf8_lossy() == "ERR bad_token\n" and reply.is_closed()
+    lines = concat(["AUTH captain ", [0xff; 6], "\nSIGN 7 g1 1\n"])
+    expect_hang_up("stranger", lines, "ERR bad_token")
     expect shown(g1, "signed") == ""
     expect send("owner", "AUTH captain {token}\nSIGN 7 g1 1") == "OK\nOK"
   })
@@ -290,7 +294,7 @@ test "a request that's wrong in several ways gets the first ERR in README.md's t
   with_server(() => {
     finish_game()
     connect_captain("cy")
-    requests = [
+    expect_replies([
       ("stranger", "ROLL 7 g1 2 11", "ERR bad_arguments"),
       ("stranger", "ROLL 7 g2 1 4", "ERR forbidden"),
       ("cy", "SIGN 7 g1 9", "ERR forbidden"),
@@ -308,8 +312,7 @@ test "a request that's wrong in several ways gets the first ERR in README.md's t
       ("7", "CORRECT 7 g1 2 9,9", "ERR locked"),
       ("7", "OPEN 7 g2 dee ann bo", "OK"),
       ("ann", "SIGN 7 g2 9", "ERR stale"),
-    ]
-    for (client, request, reply) in requests { expect send(client, request) == reply }
+    ])
   })
 }
 
@@ -481,8 +484,7 @@ test "only a lane's own terminal can learn from OPEN whether a captain exists" {
 test "a wrong token, or one for another role, closes the connection" {
   with_server(() => {
     for token in ["guess", token_of("7")] {
-      reply = write_bytes(token, "AUTH captain {token}\nSHOW 7 g1\n", 1s)
-      expect reply.bytes() == "ERR bad_token\n" and reply.is_closed()
+      expect_hang_up(token, "AUTH captain {token}\nSHOW 7 g1\n", "ERR bad_token")
     }
   })
 }
@@ -536,10 +538,12 @@ test "a token is never sent back, logged, printed or saved, even from a line tha
   with_server(() => {
     finish_game()
     token = token_of("ann")
-    expect send("ann", "SIGN 7 g1 1") == "OK"
-    expect send("role", "AUTH lane {token}") == "ERR bad_token"
-    expect send("extra", "AUTH captain ann {token}") == "ERR bad_arguments"
-    expect send("typo", "auth captain {token}") == "ERR unknown_command"
+    expect_replies([
+      ("ann", "SIGN 7 g1 1", "OK"),
+      ("role", "AUTH lane {token}", "ERR bad_token"),
+      ("extra", "AUTH captain ann {token}", "ERR bad_arguments"),
+      ("typo", "auth captain {token}", "ERR unknown_command"),
+    ])
 
     // Nor does the server name a token that it refuses to start with.
     start(["CAPTAINS=ann:{token},bo:{each(token, token_of("7"))}"])
@@ -591,9 +595,7 @@ test "a line that's left unfinished for 30 seconds closes the connection, and is
 
 test "a line that isn't a command closes the connection, and the lines after it aren't run" {
   with_server(() => {
-    reply = write_bytes("stranger", "OPEN\r\nHELLO\nOPEN\n", 1s)
-    expect reply.bytes() == "ERR bad_arguments\nERR unknown_command\n"
-    expect reply.is_closed()
+    expect_hang_up("stranger", "OPEN\r\nHELLO\nOPEN\n", "ERR bad_arguments\nERR unknown_command")
     expect send("long", "x".repeat(1_025)) == "ERR too_long"
   })
 }
@@ -731,7 +733,7 @@ test "once a backup is restored with new tokens, a resent signature doesn't land
     ])
     connect_as_lane("after", "new-7")
     expect send("after", "CORRECT 7 g1 1 {strikes_then(10)}") == "OK"
-    expect_hang_up("resender", signing, "bad_token")
+    expect_hang_up("resender", "{signing}\n", "ERR bad_token")
     expect shown(g1, "signed") == ""
   })
 }
@@ -1241,9 +1243,11 @@ test "a game can be taken out of a match that has 1,000 placings, and placed in 
       expect send("8", "PLACE 8 x 1001 {placing}") == "ERR too_many_corrections"
     }
 
-    expect send("7", "PLACE 8 x 1001 1 ann 1 none") == "ERR forbidden"
-    expect send("8", "PLACE 8 x 1002 1 ann 1 none") == "ERR out_of_order"
-    expect send("8", "PLACE 8 x 1001 1 ann 1 none") == "OK"
+    expect_replies([
+      ("7", "PLACE 8 x 1001 1 ann 1 none", "ERR forbidden"),
+      ("8", "PLACE 8 x 1002 1 ann 1 none", "ERR out_of_order"),
+      ("8", "PLACE 8 x 1001 1 ann 1 none", "OK"),
+    ])
     expect send("8", "SHOWMATCH 8 x")
       == "OK MATCH 8 x captains=ann,bo placed=1001 revision=1001 status=playing signed= "
         + "scores=0-1 points=0-0 places=none:absent+1"
@@ -1420,7 +1424,7 @@ test "whatever fails, a renaming that was confirmed or shown is kept, with all t
 
 // Starts the server with this value for a setting, which it has to refuse before it listens. Its
 // one message names the setting and the rule, and has none of `hidden`.
-fn expect_refusal(setting: Str, value: Str, hidden: [Text], rule: Str = "a token has to be") {
+fn expect_failed_start(setting: Str, value: Str, hidden: [Text], rule: Str = "a token has to be") {
   send_sigterm()
   since = checkpoint()
   start(["{setting}={value}"])
@@ -1434,10 +1438,10 @@ fn expect_refusal(setting: Str, value: Str, hidden: [Text], rule: Str = "a token
 test "the server won't start with a token that can be guessed" {
   with_server(() => {
     match each("pin", "json", "swapped", "lane") {
-      "pin" => expect_refusal("CAPTAINS", "ann:4821,bo:{token_of("bo")}", ["4821", "ann"])
-      "json" => expect_refusal("CAPTAINS", `{"4821":"ann"}`, ["4821", "ann"])
-      "swapped" => expect_refusal("CAPTAINS", "{token_of("ann")}:ann", ["secret", "ann"])
-      else => expect_refusal("LANES", "7:{"x".repeat(15)}", ["xx", "7"])
+      "pin" => expect_failed_start("CAPTAINS", "ann:4821,bo:{token_of("bo")}", ["4821", "ann"])
+      "json" => expect_failed_start("CAPTAINS", `{"4821":"ann"}`, ["4821", "ann"])
+      "swapped" => expect_failed_start("CAPTAINS", "{token_of("ann")}:ann", ["secret", "ann"])
+      else => expect_failed_start("LANES", "7:{"x".repeat(15)}", ["xx", "7"])
     }
   })
 }
@@ -1445,7 +1449,7 @@ test "the server won't start with a token that can be guessed" {
 test "the server won't start with a token that can never sign in" {
   token = each("two words that are long enough", "x".repeat(1_001), "x".repeat(1_012))
   hidden = token.words().map(word => copy word.first_bytes(8)) + ["ann"]
-  with_server(() => expect_refusal("CAPTAINS", "ann:{token}", hidden))
+  with_server(() => expect_failed_start("CAPTAINS", "ann:{token}", hidden))
 }
 
 test "once its tokens are put right, the server starts with its games as they were" {
@@ -1453,7 +1457,7 @@ test "once its tokens are put right, the server starts with its games as they we
   with_server(() => {
     finish_game()
     for name in ["ann", "bo"] { expect send(name, "SIGN 7 g1 1") == "OK" }
-    expect_refusal("CAPTAINS", "ann:{token}", [token])
+    expect_failed_start("CAPTAINS", "ann:{token}", [token])
 
     (shortest, longest) = ("x".repeat(16), "x".repeat(1_000))
     start(["LANES=7:{shortest}", "CAPTAINS=ann:{longest}"])
@@ -1472,7 +1476,7 @@ test "the server won't start with a name's old token left in beside its new one"
     ("LANES", "7:{former},8:{other},7:{new}"),
   )
   with_server(
-    () => expect_refusal(setting, value, ["secret", "ann", "bo", "7", "8"], one_token_rule)
+    () => expect_failed_start(setting, value, ["secret", "ann", "bo", "7", "8"], one_token_rule)
   )
 }
 
@@ -1532,7 +1536,11 @@ fn try_token(listing: Listing, token: Str, is_usable: Bool) {
   setting = listing.setting
   with_server(() => {
     if not is_usable {
-      return expect_refusal(setting.variable, listing.value(token), ["zz", "secret", setting.owner])
+      return expect_failed_start(setting.variable, listing.value(token), [
+        "zz",
+        "secret",
+        setting.owner,
+      ])
     }
 
     finish_game()
@@ -1612,7 +1620,7 @@ test "however its names are written, the server starts only if each has exactly 
   with_server(() => {
     if names.any(name => names.count(other => other == name) > 1) {
       hidden = names.map(name => copy name.text) + ["secret"]
-      return expect_refusal(setting.variable, spelling.write(entries), hidden, one_token_rule)
+      return expect_failed_start(setting.variable, spelling.write(entries), hidden, one_token_rule)
     }
 
     start(["{setting.variable}={spelling.write(entries)}"])
@@ -1660,8 +1668,7 @@ test "scoreboards that arrive at once get three quarters of the connections, and
 test "a visitor makes room for one other when it signs in or its connection ends" {
   with_small_server(() => {
     for number in 0..30 { expect send("board{number}", "FOLLOW 7") == "OK" }
-    refused = write_bytes("early", "FOLLOW 7\n", 1s)
-    expect refused.bytes() == "ERR unavailable\n" and refused.is_closed()
+    expect_hang_up("early", "FOLLOW 7\n", "ERR unavailable")
 
     // A visitor that's already there needs no more room.
     expect send("board0", "SHOW 7 g1") == "ERR no_such_game"
@@ -1682,7 +1689,7 @@ test "a visitor makes room for one other when it signs in or its connection ends
 test "a mistyped sign-in is told so even when there's no room for another visitor" {
   with_small_server(() => {
     for number in 0..30 { expect send("board{number}", "FOLLOW 7") == "OK" }
-    expect_hang_up("new", "AUTH captain")
+    expect_hang_up("new", "AUTH captain\n", "ERR bad_arguments")
   })
 }
 
@@ -1702,12 +1709,6 @@ test "clients that have signed in can use every connection, even to follow a lan
 
 // ## Too many sign-ins
 
-// The connection has to have been sent ERR unavailable and nothing else, and then closed.
-fn expect_displaced(connection: Str) {
-  ending = write_bytes(connection, "", 1s)
-  expect ending.bytes().utf8_lossy() == "ERR unavailable\n" and ending.is_closed()
-}
-
 fn expect_served(connections: [Text]) {
   for name in connections { expect send(name, "SHOW 7 g") == "ERR no_such_game" }
 }
@@ -1724,16 +1725,16 @@ test "a ninth sign-in closes its owner's earliest, and a connection counts from 
     for name in numbered(1, 8) { connect_as_lane(name, "7") }
     expect send("c2", "FOLLOW 7") == "OK"
     connect_as_lane("c9", "7")
-    expect_displaced("c1")
+    expect_hang_up("c1", "", "ERR unavailable")
     connect_as_lane("c10", "7")
-    expect_displaced("c2")
+    expect_hang_up("c2", "", "ERR unavailable")
     expect_served(numbered(3, 10) + ["8", "ann"])
 
     connect_as_lane("c3", "7")
-    expect_hang_up("guesser", "AUTH lane guess", "bad_token")
+    expect_hang_up("guesser", "AUTH lane guess\n", "ERR bad_token")
     expect_served(numbered(3, 10))
     connect_as_lane("c11", "7")
-    expect_displaced("c4")
+    expect_hang_up("c4", "", "ERR unavailable")
 
     expect send("c5", "AUTH captain {token_of("bo")}") == "OK"
     close("c6")
@@ -1802,7 +1803,7 @@ fn SignedIn.sign_in(edit self, connection: Str, owner: TestOwner) {
   @open.push((copy connection, owner))
   if @open.count(entry => entry.1 == owner) > 8 {
     earliest = @open.find_where(entry => entry.1 == owner) else panic("there are nine")
-    expect_displaced(@open.remove(earliest).0)
+    expect_hang_up(@open.remove(earliest).0, "", "ERR unavailable")
   }
 }
 
@@ -1816,7 +1817,7 @@ fn SignedIn.take_step(edit self, step: SignInStep) {
       expect write_bytes("c{@joined}", pastime.sent, 100ms).bytes().utf8_lossy() == pastime.reply
     }
     :sign_in_again(which, owner) => @sign_in(@pick(which), owner)
-    :mistype(which) => expect_hang_up(@pick(which), "AUTH lane guess", "bad_token")
+    :mistype(which) => expect_hang_up(@pick(which), "AUTH lane guess\n", "ERR bad_token")
     :hang_up(which) => {
       close(@pick(which))
       wait(1s)
@@ -1865,8 +1866,7 @@ test "a connection that has to go finishes its request, and runs no later line" 
     connect_as_lane("c9", "7")
 
     wait(20s)
-    ending = write_bytes("7", "", 1s)
-    expect ending.bytes().utf8_lossy() == "OK\nERR unavailable\n" and ending.is_closed()
+    expect_hang_up("7", "", "OK\nERR unavailable")
     expect shown(g1, "rolls") == "4"
     expect_served(numbered(2, 9))
   })

@@ -31,11 +31,11 @@ pub fn confirm_all(connection: Str, requests: [Text]) {
   expect reply.bytes().utf8_lossy() == expected
 }
 
-// Sends the lines in one write. The first has to be refused, and the connection then closed.
-pub fn expect_hang_up(connection: Str, lines: Str, refusal: Str = "bad_arguments") {
-  reply = write_bytes(connection, "{lines}\n", 1s)
-  expect reply.bytes().utf8_lossy() == "ERR {refusal}\n"
-  expect reply.is_closed()
+// Sends `sent` in one write. The server has to send just `last_lines`, and close the connection.
+pub fn expect_hang_up(connection: Str, sent: [u8], last_lines: Str) {
+  ending = write_bytes(connection, sent, 1s)
+  expect ending.bytes().utf8_lossy() == "{last_lines}\n"
+  expect ending.is_closed()
 }
 
 // ## Connecting
