@@ -3,8 +3,8 @@ import tasks
 import server/scenarios { checkpoint, close, send_sigterm, wait, write_bytes }
 import /src/main { small_size, with_server, with_small_server }
 import ./helpers {
-  connect_as_lane, connect_captain, connect_terminal, expect_hang_up, finish_game, g1, receive,
-  send, show, token_of,
+  connect_as_lane, connect_captain, connect_terminal, expect_hang_up, expect_replies, finish_game,
+  g1, receive, send, show, token_of,
 }
 
 with scenarios
@@ -55,6 +55,34 @@ test "a line that isn't a command closes the connection, and the lines after it 
   with_server(() => {
     expect_hang_up("stranger", "OPEN\r\nHELLO\nOPEN\n", "ERR bad_arguments\nERR unknown_command")
     expect send("long", "x".repeat(1_025)) == "ERR too_long"
+  })
+}
+
+test "spaces and tabs only separate words, but an empty line or a lowercase verb isn't a command" {
+  line = each("", "show 7 g")
+  with_server(() => {
+    expect send("viewer", " SHOW\t7  g \r") == "ERR no_such_game"
+    expect_hang_up("viewer", "{line}\nSHOW 7 g\n", "ERR unknown_command")
+  })
+}
+
+test "leading zeros don't change a number, but they do change a name" {
+  with_server(() => {
+    expect_replies([
+      ("7", "OPEN 7 g dee ann bo", "OK"),
+      ("7", "ROLL 7 g 01 07", "OK"),
+      ("7", "OPENMATCH 7 m ann bo 01 01", "OK"),
+      ("7", "PLACE 7 m 01 01 ann 01 absent+007", "OK"),
+      ("7", "ROLL 7 g 1 7", "OK repeat"),
+      ("7", "OPENMATCH 7 m ann bo 1 1", "OK repeat"),
+      ("7", "PLACE 7 m 1 1 ann 1 absent+7", "OK repeat"),
+      ("7", "SHOW 07 g", "ERR no_such_game"),
+      ("7", "ROLL 7 g 00 1", "ERR bad_arguments"),
+      ("7", "PLACE 7 m 00 1 ann 1 none", "ERR bad_arguments"),
+    ])
+    expect show("MATCH 7 m")
+      == "OK MATCH 7 m captains=ann,bo placed=1 revision=1 status=playing signed= "
+        + "scores=7-0 points=0-0 places=absent+7:none"
   })
 }
 

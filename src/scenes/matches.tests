@@ -3,8 +3,8 @@ import tasks
 import server/scenarios { power_loss, start }
 import /src/main { with_server }
 import ./helpers {
-  confirm_all, connect_captain, connect_everyone, connect_terminal, cut_power, expect_replies, g1,
-  m1, nine_nines, reconnect_terminal, send, shown, strikes_then, token_of,
+  confirm_all, connect_captain, connect_everyone, connect_terminal, cut_power, expect_replies,
+  field, g1, m1, nine_nines, reconnect_terminal, send, show, shown, strikes_then, token_of,
 }
 
 with scenarios
@@ -61,6 +61,33 @@ test "a game holds one place at a time, in any match, and can be placed again on
       ("7", "PLACE 7 m1 5 1 ann 1 absent+150", "OK"),
     ])
     expect shown(m1, "places") == "absent+150,none:none,none;none,none:7/g1+9,none"
+  })
+}
+
+test "a locked game can be moved to another lane's match, and stays as it was" {
+  with_server(() => {
+    connect_everyone()
+    expect_replies([
+      ("7", "OPEN 7 g dee ann bo", "OK"),
+      ("7", "CORRECT 7 g 1 {nine_nines},9,0", "OK"),
+      ("ann", "SIGN 7 g 1", "OK"),
+      ("bo", "SIGN 7 g 1", "OK"),
+    ])
+    locked = show("GAME 7 g")
+    expect field(locked, "status") == "locked"
+
+    expect_replies([
+      ("7", "OPENMATCH 7 m ann bo 1 1", "OK"),
+      ("7", "PLACE 7 m 1 1 ann 1 7/g+0", "OK"),
+      ("7", "PLACE 7 m 2 1 ann 1 none", "OK"),
+      ("8", "OPENMATCH 8 m bo ann 1 1", "OK"),
+      ("8", "PLACE 8 m 1 1 ann 1 7/g+10", "OK"),
+      ("8", "PLACE 8 m 2 1 bo 1 absent+100", "OK"),
+    ])
+    expect show("MATCH 8 m")
+      == "OK MATCH 8 m captains=bo,ann placed=2 revision=2 status=finished signed= "
+        + "scores=100-100 points=2-2 places=absent+100:7/g+10"
+    expect show("GAME 7 g") == locked
   })
 }
 

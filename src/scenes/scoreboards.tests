@@ -1,10 +1,11 @@
 // Following the games and the matches of a lane.
 import tasks
-import server/scenarios { set_disk_fault, wait, write_bytes }
+import server/scenarios { kill, set_disk_fault, start, wait, write_bytes }
 import /src/main { with_server }
 import ./helpers {
   confirm_all, connect_as_lane, connect_captain, connect_terminal, field, finish_match, g1,
-  leave_board_behind, m1, nine_nines, receive, send, show, strikes_then, subjects,
+  leave_board_behind, m1, nine_nines, receive, reconnect_terminal, send, show, strikes_then,
+  subjects,
 }
 
 with scenarios
@@ -92,6 +93,26 @@ test "a late scoreboard gets the latest fifty matches, and an older one when its
     wait(2h)
     expect send("8", "CORRECT 8 g1 2 4,5") == "OK"
     expect receive("board").map(line => field(line, "scores")) == ["300-9"]
+  })
+}
+
+test "a late scoreboard gets games and matches in the order of their changes, even after a kill" {
+  with_server(() => {
+    for id in ["a", "b", "c"] {
+      confirm_all("7", ["OPEN 7 {id} dee ann bo", "OPENMATCH 7 {id} ann bo 1 1"])
+    }
+
+    confirm_all("7", ["PLACE 7 b 1 1 ann 1 7/a+0", "PLACE 7 a 1 1 ann 1 none", "ROLL 7 a 1 4"])
+    kill()
+    start([])
+    reconnect_terminal("7")
+    expect send("7", "RENAME 7 b 1 eli") == "OK"
+
+    for (request, kind) in [("FOLLOW 7", "GAME"), ("FOLLOWMATCH 7", "MATCH")] {
+      lines = send("board", request).lines().map(line => copy line)
+      expect lines[0] == "OK"
+      expect subjects(lines[1..]) == ["{kind} 7 c", "{kind} 7 a", "{kind} 7 b"]
+    }
   })
 }
 

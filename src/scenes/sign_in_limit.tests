@@ -3,8 +3,8 @@ import tasks
 import server/scenarios { close, set_disk_fault, start, wait, write_bytes }
 import /src/main { small_size, with_server, with_small_server }
 import ./helpers {
-  connect_as_lane, connect_captain, connect_terminal, expect_hang_up, g1, leave_board_behind,
-  receive, send, shown, token_of,
+  connect_as_lane, connect_captain, connect_terminal, expect_hang_up, expect_replies, g1,
+  leave_board_behind, receive, send, show, shown, token_of,
 }
 
 with scenarios
@@ -159,6 +159,33 @@ test "when many sign in at once, each gets OK and their owner keeps eight" {
 }
 
 // ## How a connection goes
+
+test "a scoreboard that signs in goes on following, until it has to go" {
+  sign_in = "AUTH captain {token_of("ann")}"
+  with_server(() => {
+    expect_replies([
+      ("board", "FOLLOW 7", "OK"),
+      ("board", sign_in, "OK"),
+      ("7", "OPEN 7 g dee ann bo", "OK"),
+    ])
+    expect receive("board")
+      == ["GAME 7 g bowler=dee captains=ann,bo revision=0 status=playing signed= rolls= totals="]
+
+    for name in numbered(2, 8) { expect send(name, sign_in) == "OK" }
+    expect receive("board") == []
+    expect send("c9", sign_in) == "OK"
+    expect_hang_up("board", "", "ERR unavailable")
+  })
+}
+
+test "a connection that has to go isn't left to finish its line" {
+  with_server(() => {
+    expect write_bytes("7", "OPEN 7 g dee ann bo", 100ms).bytes() == ""
+    for name in numbered(2, 9) { connect_as_lane(name, "7") }
+    expect_hang_up("7", "", "ERR unavailable")
+    expect show("GAME 7 g") == "ERR no_such_game"
+  })
+}
 
 test "a connection that has to go finishes its request, and runs no later line" {
   later = each("", "ROLL 7 g1 2 5", "ROLL 7 g1 2 5\n", "AUTH lane {token_of("7")}\nROLL 7 g1 2 5\n")
