@@ -2,17 +2,12 @@
 // that now stands, so a slow one skips ahead and holds nobody up.
 import server/listener
 import server/store
-import ./names { Name }
 import ./protocol
 import ./sign_ins { Pass }
-import ./state { State, database }
+import ./state { Feed, State, Subject, database }
 
 const recent_count = 50  // How many of a lane's games or matches a new follower is sent.
 const batch_size = 20    // How many are read from the store at a time.
-
-pub type Topic = games | matches
-
-pub data Feed { topic: Topic, lane: Name }
 
 // For each feed that a client follows, the latest of its updates that the client has been sent.
 pub type Follower { last_sent: Map<Feed, Int> = Map() }
@@ -20,7 +15,7 @@ pub type Follower { last_sent: Map<Feed, Int> = Map() }
 pub fn Follower.new() -> Follower { Follower {} }
 
 pub fn Follower.follow(edit self, feed: Feed) {
-  recent = store.read_state(database.state(), state => feed.update_before_recent(state))
+  recent = store.read_state(database.state(), state => update_before_recent(state, feed))
 
   // A client that follows the feed already may be further behind, and is still owed those lines.
   @last_sent[feed] = min(recent, @last_sent.get(feed) else recent)
@@ -53,7 +48,7 @@ pub fn Follower.next_line(
     if may_have_more and not must_go { continue }
 
     last_sent = @last_sent
-    news = database.watch(state => last_sent.any((feed, sent) => feed.latest_update(state) > sent))
+    news = database.watch(state => last_sent.any((feed, sent) => has_news(state, feed, sent)))
     connection.mark_idle()
     line = match pass {
       some(held) => held.read_line_or(edit connection, max_size, news.key, () => news.is_due())
@@ -67,7 +62,7 @@ pub fn Follower.next_line(
 // Returns how many lines it sent.
 fn Follower.send_batch(edit self, edit connection: listener.Connection, feed: Feed) -> Size {
   sent = @last_sent[feed]
-  lines = store.read_state(database.state(), state => feed.lines_after(state, sent))
+  lines = store.read_state(database.state(), state => lines_after(state, feed, sent))
   for (update, line) in lines {
     connection.send("{line}\n")
     @last_sent[feed] = update
@@ -76,28 +71,26 @@ fn Follower.send_batch(edit self, edit connection: listener.Connection, feed: Fe
   lines.size
 }
 
-fn Feed.latest_update(self, state: State) -> Int {
-  match @topic {
-    :games => state.latest_update(@lane)
-    :matches => state.latest_match_update(@lane)
-  }
+// Returns the update after which just a feed's recent games or matches have changed.
+fn update_before_recent(state: State, feed: Feed) -> Int {
+  [oldest] = state.updates(feed, :oldest_of_latest(recent_count)) else return 0
+  oldest.number - 1
 }
 
-fn Feed.update_before_recent(self, state: State) -> Int {
-  match @topic {
-    :games => state.update_before_latest(@lane, recent_count)
-    :matches => state.match_update_before_latest(@lane, recent_count)
-  }
+fn has_news(state: State, feed: Feed, sent: Int) -> Bool {
+  not state.updates(feed, :after(sent, 1)).is_empty()
 }
 
 // Returns the next batch of lines, each with its update.
-fn Feed.lines_after(self, state: State, sent: Int) -> List<(Int, Text)> {
-  match @topic {
-    :games => state.updated_after(@lane, sent, batch_size)
-      .map(((key, sheet)) => { (sheet.update, protocol.game_line(key, sheet.game)) })
-    :matches => state.matches_updated_after(@lane, sent, batch_size).map(((key, sheet)) => {
-      rounds = state.rounds(sheet.league_match)
-      (sheet.update, protocol.match_line(key, sheet.league_match, rounds))
-    })
+fn lines_after(state: State, feed: Feed, sent: Int) -> List<(Int, Text)> {
+  state.updates(feed, :after(sent, batch_size))
+    .map(update => (update.number, line_of(state, update.subject)))
+}
+
+fn line_of(state: State, subject: Subject) -> Text {
+  match subject {
+    :game(key, game) => protocol.game_line(key, game)
+    :league_match(key, league_match) =>
+      protocol.match_line(key, league_match, state.rounds(league_match))
   }
 }

@@ -3,10 +3,10 @@ part of state
 
 pub type MatchCommand = open(Terms) | place(Ordinal, Placing) | sign(revision: Int)
 
-// A lane's matches have updates as its games do, and they're numbered apart from those.
+// A saved match, with the number of its latest update.
 pub data MatchSheet { league_match: Match, update: Int }
 
-data MatchIndexes { update: store.Index<(Name, Int)> }
+data MatchIndexes { update: updates.Index }
 
 MatchIndexes is store.Indexes<MatchKey, MatchSheet> {
   fn add_keys(edit self, key: MatchKey, sheet: MatchSheet) { @update.add((key.lane, sheet.update)) }
@@ -39,26 +39,6 @@ pub fn State.league_match(self, key: MatchKey) -> Match {
   claim if succeeds { identical(@matches.row(key)?.league_match, some(result)) }
 
   @matches.get(key)?.league_match else fail Refusal.no_such_match
-}
-
-pub fn State.latest_match_update(self, lane: Name) -> Int { @latest_match_updates.get(lane) else 0 }
-
-// Returns the first `limit` of a lane's matches that changed after `update`, oldest change first.
-pub fn State.matches_updated_after(
-  self,
-  lane: Name,
-  update: Int,
-  limit: Size,
-) -> List<(MatchKey, MatchSheet)> {
-  if update >= @latest_match_update(lane) { return [] }  // A quiet lane costs no read of the disk.
-  @matches.all_by(it => it.update).under(lane).after((lane, update)).limit(limit).to_list()
-}
-
-// Returns the update after which just a lane's latest `count` matches have changed.
-pub fn State.match_update_before_latest(self, lane: Name, count: Size) -> Int {
-  latest = @matches.all_by(it => it.update).under(lane).reversed().limit(count).values()
-  oldest = latest.last() else return 0
-  oldest.update - 1
 }
 
 // ## Scores
@@ -237,7 +217,6 @@ fn State.revise_match_holding(edit self, game_key: GameKey) {
 }
 
 fn State.save_match(edit self, key: MatchKey, take league_match: Match) {
-  update = @latest_match_update(key.lane) + 1
-  @latest_match_updates.put(key.lane, update)
+  update = updates.count(edit @latest_match_updates, key.lane)
   @matches.put(key, MatchSheet { league_match, update })
 }

@@ -1,13 +1,12 @@
 // The text of the messages, which README.md describes.
 import ./access { Role }
-import ./following { Feed }
 import ./game { Entry, EntryNumber, Game, Lineup, Outcome }
 import ./matches { Allowance, Count, Entrant, Match, Ordinal, Place, Placing, Terms }
 import ./names { GameKey, MatchKey, Name }
 import ./refusal { Refusal }
 import ./scoring { Pins }
 import ./standings { Round }
-import ./state { Change }
+import ./state { Change, Feed }
 
 pub type Request =
   | authenticate(Role, token: Text)

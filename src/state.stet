@@ -11,16 +11,26 @@ import ./refusal { Refusal }
 import ./rulebook
 import ./scoring
 import ./standings { Round, Score }
+import ./updates { Query }
 
 pub type Command = open(Lineup) | record(EntryNumber, Entry) | sign(revision: Int)
 
 pub type Change = to_game(GameKey, Command) | to_match(MatchKey, MatchCommand)
 
-// Each change to one of a lane's games is an update, and they're numbered from 1. A game is saved
-// with the number of its latest, which is how a follower finds what it hasn't been sent.
+pub type Topic = games | matches
+
+// What a client can follow.
+pub data Feed { topic: Topic, lane: Name }
+
+// A game or a match as it now stands, with the number of its latest update.
+pub data Update { number: Int, subject: Subject }
+
+pub type Subject = game(GameKey, Game) | league_match(MatchKey, Match)
+
+// A saved game, with the number of its latest update.
 pub data Sheet { game: Game, update: Int }
 
-data SheetIndexes { update: store.Index<(Name, Int)> }
+data SheetIndexes { update: updates.Index }
 
 SheetIndexes is store.Indexes<GameKey, Sheet> {
   fn add_keys(edit self, key: GameKey, sheet: Sheet) { @update.add((key.lane, sheet.update)) }
@@ -29,9 +39,9 @@ SheetIndexes is store.Indexes<GameKey, Sheet> {
 pub type State {
   // Games are never removed, so they're kept on disk and not in memory.
   games: store.Table<GameKey, Sheet, store.OnDisk, SheetIndexes> = store.Table(),
-  latest_updates: store.Table<Name, Int> = store.Table(),
+  latest_updates: updates.Counters = store.Table(),
   matches: store.Table<MatchKey, MatchSheet, store.OnDisk, MatchIndexes> = store.Table(),
-  latest_match_updates: store.Table<Name, Int> = store.Table(),
+  latest_match_updates: updates.Counters = store.Table(),
   // Each game that's in a match. This isn't in the game's own row, as a locked game can be placed.
   holders: store.Table<GameKey, Holder, store.OnDisk> = store.Table(),
 }
@@ -98,19 +108,24 @@ pub fn State.game(self, key: GameKey) -> Game {
   @games.get(key)?.game else fail Refusal.no_such_game
 }
 
-pub fn State.latest_update(self, lane: Name) -> Int { @latest_updates.get(lane) else 0 }
+pub fn State.updates(self, feed: Feed, query: Query) -> List<Update> {
+  var found = List<Update>()
+  match feed.topic {
+    :games => {
+      rows = updates.find(@games, it => it.update, @latest_updates, feed.lane, query)
+      for (key, sheet) in take rows {
+        found.push(Update { number: sheet.update, subject: :game(key, sheet.game) })
+      }
+    }
+    :matches => {
+      rows = updates.find(@matches, it => it.update, @latest_match_updates, feed.lane, query)
+      for (key, sheet) in take rows {
+        found.push(Update { number: sheet.update, subject: :league_match(key, sheet.league_match) })
+      }
+    }
+  }
 
-// Returns the first `limit` of a lane's games that changed after `update`, oldest change first.
-pub fn State.updated_after(self, lane: Name, update: Int, limit: Size) -> List<(GameKey, Sheet)> {
-  if update >= @latest_update(lane) { return [] }  // A quiet lane costs no read of the disk.
-  @games.all_by(it => it.update).under(lane).after((lane, update)).limit(limit).to_list()
-}
-
-// Returns the update after which just a lane's latest `count` games have changed.
-pub fn State.update_before_latest(self, lane: Name, count: Size) -> Int {
-  latest = @games.all_by(it => it.update).under(lane).reversed().limit(count).values()
-  oldest = latest.last() else return 0
-  oldest.update - 1
+  found
 }
 
 // ## Changing
@@ -202,7 +217,6 @@ fn State.edit_game(
 }
 
 fn State.save(edit self, key: GameKey, take game: Game) {
-  update = @latest_update(key.lane) + 1
-  @latest_updates.put(key.lane, update)
+  update = updates.count(edit @latest_updates, key.lane)
   @games.put(key, Sheet { game, update })
 }
