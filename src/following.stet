@@ -2,8 +2,8 @@
 // that now stands, so a slow one skips ahead and holds nobody up.
 import server/listener
 import server/store
+import ./admission { Admission }
 import ./protocol
-import ./sign_ins { Pass }
 import ./state { Feed, State, Subject, database }
 
 const recent_count = 50  // How many of a lane's games or matches a new follower is sent.
@@ -27,10 +27,10 @@ pub fn Follower.next_line(
   edit self,
   edit connection: listener.Connection,
   max_size: Int,
-  pass: Pass?,
+  admission: Admission,
 ) -> List<u8> {
   if @last_sent.is_empty() {
-    held = pass else return connection.read_line(max_size)
+    :signed_in(held) = admission else return connection.read_line(max_size)
     return held.read_line(edit connection, max_size)
   }
 
@@ -44,15 +44,16 @@ pub fn Follower.next_line(
     }
 
     batches += 1
-    must_go = batches * batch_size >= recent_count and pass is some(held) and held.is_displaced()
+    must_go = batches * batch_size >= recent_count and admission.is_displaced()
     if may_have_more and not must_go { continue }
 
     last_sent = @last_sent
     news = database.watch(state => last_sent.any((feed, sent) => has_news(state, feed, sent)))
     connection.mark_idle()
-    line = match pass {
-      some(held) => held.read_line_or(edit connection, max_size, news.key, () => news.is_due())
-      none => connection.read_line_or(max_size, news.key, () => news.is_due())
+    line = match admission {
+      :signed_in(held) =>
+        held.read_line_or(edit connection, max_size, news.key, () => news.is_due())
+      :newcomer | :seated(_) => connection.read_line_or(max_size, news.key, () => news.is_due())
     }
 
     return line else continue

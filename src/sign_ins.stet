@@ -31,7 +31,8 @@ spec fn Register.sign_ins_of(self, owner: Caller) -> List<SignIn> { @current.get
 pub fn Register.new() -> Register { Register {} }
 
 // However a connection ends, its pass is dropped, and then it no longer counts.
-pub unique type Pass { owner: Caller, id: tasks.Notify } cleanup SignIns.release(owner, id)
+pub unique type Pass { pub readonly owner: Caller, id: tasks.Notify }
+  cleanup SignIns.release(owner, id)
 
 fn Register.admit(edit self, owner: Caller, id: tasks.Notify, socket: net.ConnId) {
   // The owner keeps its latest eight, and nobody else loses one.
@@ -78,6 +79,8 @@ fn Register.set_alarm(edit self, owner: Caller, id: tasks.Notify, alarm: tasks.N
 }
 
 pub fn Pass.new(owner: Caller, socket: net.ConnId) -> Pass {
+  claim result.owner == owner
+
   pass = Pass { owner, id: tasks.Notify.new() }
   SignIns.admit(pass.owner, pass.id, socket)
   pass

@@ -6,12 +6,12 @@ import server/rules
 import server/saved_state
 import server/store
 import ./access { Caller, Roster }
+import ./admission { Admission }
 import ./following { Follower }
 import ./game { Outcome }
 import ./protocol { Request }
 import ./refusal { Refusal }
-import ./seats { Seat }
-import ./sign_ins { Pass }
+import ./seats
 import ./state { Change, State, database }
 
 const max_line_size = 1_024
@@ -22,12 +22,7 @@ pub const options: listener.Options = listener.Options {
   shutdown_timeout: 4s,
 }
 
-type Session {
-  caller: Caller = :visitor,
-  seat: Seat? = none,
-  pass: Pass? = none,
-  follower: Follower = Follower(),
-}
+type Session { admission: Admission = :newcomer, follower: Follower = Follower() }
 
 pub fn handle_connection(edit connection: listener.Connection, roster: Roster) {
   // A change is made in the name of a token that this connection gave, or else as a visitor.
@@ -46,7 +41,7 @@ pub fn handle_connection(edit connection: listener.Connection, roster: Roster) {
 
   var session = Session {}
   loop {
-    invariant has_signed_in_since_each_auth(session.caller)
+    invariant has_signed_in_since_each_auth(session.admission.caller())
 
     session.take_turn(edit connection, roster) catch e {
       refusal = match e {
@@ -82,11 +77,11 @@ spec fn words_of(line: [u8]) -> List<Str> {
 // Reads a line and answers it. A failure ends the connection.
 fn Session.take_turn(edit self, edit connection: listener.Connection, roster: Roster) {
   connection.mark_idle()  // A shutdown doesn't wait for a connection that is between requests.
-  line = @follower.next_line(edit connection, max_line_size, @pass)
+  line = @follower.next_line(edit connection, max_line_size, @admission)
 
   // A visitor needs a seat for any line but an AUTH, which signs it in or ends the connection.
-  if @caller is :visitor and @seat is none and not protocol.is_sign_in(line) {
-    @seat = seats.find_seat()
+  if @admission is :newcomer and not protocol.is_sign_in(line) {
+    @admission = :seated(seats.find_seat())
   }
 
   reply = @respond(edit connection, roster, protocol.parse(line)) catch Refusal(reason) {
@@ -116,14 +111,11 @@ fn Session.respond(
 
   match request {
     :authenticate(role, token) => {
-      @caller = roster.identify(connection.socket, role, token)
-      @seat = none
-      @pass = none  // This comes first, or the connection would count twice and displace another.
-      @pass = Pass(@caller, connection.socket)
+      @admission.sign_in(roster.identify(connection.socket, role, token), connection.socket)
       connection.idle_timeout = forever  // A lane can be quiet for hours.
       "OK"
     }
-    :change(asked) => change(roster, @caller, asked)
+    :change(asked) => change(roster, @admission.caller(), asked)
     :show(key) => {
       game = store.read_state(database.state(), state => state.game(key))
       "OK {protocol.game_line(key, game)}"
