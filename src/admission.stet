@@ -1,5 +1,6 @@
 // Who a connection acts as, and what room it holds on the server.
 import net
+import tasks
 import ./access { Caller }
 import ./seats { Seat }
 import ./sign_ins { Pass }
@@ -23,3 +24,8 @@ pub fn Admission.sign_in(edit self, owner: Caller, socket: net.ConnId) {
 }
 
 pub fn Admission.is_displaced(self) -> Bool { self is :signed_in(pass) and pass.is_displaced() }
+
+// Has `key` woken if the connection is displaced, as only one that has signed in can be.
+pub fn Admission.set_alarm(self, key: tasks.Notify) {
+  if self is :signed_in(pass) { pass.set_alarm(key) }
+}

@@ -1,13 +1,16 @@
 // Keeps a scoreboard up to date. Nothing is queued for it: it's sent each changed game or match as
 // that now stands, so a slow one skips ahead and holds nobody up.
 import server/listener
+import server/saved_state
 import server/store
-import ./admission { Admission }
 import ./protocol
 import ./state { Feed, State, Subject, database }
 
 const recent_count = 50  // How many of a lane's games or matches a new follower is sent.
 const batch_size = 20    // How many are read from the store at a time.
+
+// How many calls of `send_batches` it takes to be sure that a FOLLOW has had all of its lines.
+pub const batches_per_follow = recent_count.ceil_div(batch_size)
 
 // For each feed that a client follows, the latest of its updates that the client has been sent.
 pub type Follower { last_sent: Map<Feed, Int> = Map() }
@@ -21,43 +24,22 @@ pub fn Follower.follow(edit self, feed: Feed) {
   @last_sent[feed] = min(recent, @last_sent.get(feed) else recent)
 }
 
-// Returns the client's next line, and sends it the games and matches that change meanwhile. A
-// client that has signed in has a pass, and this fails once that has been displaced.
-pub fn Follower.next_line(
-  edit self,
-  edit connection: listener.Connection,
-  max_size: Int,
-  admission: Admission,
-) -> List<u8> {
-  if @last_sent.is_empty() {
-    :signed_in(held) = admission else return connection.read_line(max_size)
-    return held.read_line(edit connection, max_size)
+pub fn Follower.follows_nothing(self) -> Bool { @last_sent.is_empty() }
+
+// Sends the next batch of each feed, and returns whether the client may still be behind.
+pub fn Follower.send_batches(edit self, edit connection: listener.Connection) -> Bool {
+  var may_be_behind = false
+  for feed in @last_sent.keys() {
+    if @send_batch(edit connection, feed) == batch_size { may_be_behind = true }
   }
 
-  var batches = 0
-  loop {
-    // A read may end the connection, so it comes only once the client has all that it's owed. One
-    // that has been displaced is owed just the rest of its FOLLOW, or it might never catch up.
-    var may_have_more = false
-    for feed in @last_sent.keys() {
-      if @send_batch(edit connection, feed) == batch_size { may_have_more = true }
-    }
+  may_be_behind
+}
 
-    batches += 1
-    must_go = batches * batch_size >= recent_count and admission.is_displaced()
-    if may_have_more and not must_go { continue }
-
-    last_sent = @last_sent
-    news = database.watch(state => last_sent.any((feed, sent) => has_news(state, feed, sent)))
-    connection.mark_idle()
-    line = match admission {
-      :signed_in(held) =>
-        held.read_line_or(edit connection, max_size, news.key, () => news.is_due())
-      :newcomer | :seated(_) => connection.read_line_or(max_size, news.key, () => news.is_due())
-    }
-
-    return line else continue
-  }
+// The watch is due once a feed has an update that the client hasn't been sent.
+pub fn Follower.watch(self) -> saved_state.Watch {
+  last_sent = @last_sent
+  database.watch(state => last_sent.any((feed, sent) => has_news(state, feed, sent)))
 }
 
 // Returns how many lines it sent.

@@ -4,9 +4,7 @@ must only panic explicitly
 
 import net
 import tasks
-import server/listener
 import ./access { Caller }
-import ./refusal { Refusal }
 
 const max_passes = 8
 const time_to_leave = 5s  // How long a displaced client has to read what it's still being sent.
@@ -15,7 +13,7 @@ const displacement = tasks.Notify.new()
 pub shared port SignIns = Register { admit, release, is_current, set_alarm, next_displaced }
 
 // Waking `alarm` ends the connection's wait for its next line.
-data SignIn { id: tasks.Notify, alarm: tasks.Notify, socket: net.ConnId }
+data SignIn { id: Int, socket: net.ConnId, alarm: tasks.Notify? = none }
 
 data Displaced { socket: net.ConnId, deadline: MonotonicTime }
 
@@ -23,6 +21,8 @@ pub type Register {
   // Each owner's sign-ins, earliest first.
   current: Map<Caller, List<SignIn>> = Map(),
   displaced: Deque<Displaced> = Deque(),
+  // Sign-ins are numbered, so that no two have the same id.
+  latest_id: Int = 0,
 }
   claim every _, sign_ins in @current { sign_ins.size <= 8 }
 
@@ -31,14 +31,14 @@ spec fn Register.sign_ins_of(self, owner: Caller) -> List<SignIn> { @current.get
 pub fn Register.new() -> Register { Register {} }
 
 // However a connection ends, its pass is dropped, and then it no longer counts.
-pub unique type Pass { pub readonly owner: Caller, id: tasks.Notify }
-  cleanup SignIns.release(owner, id)
+pub unique type Pass { pub readonly owner: Caller, id: Int } cleanup SignIns.release(owner, id)
 
-fn Register.admit(edit self, owner: Caller, id: tasks.Notify, socket: net.ConnId) {
+// Returns the new sign-in's id.
+fn Register.admit(edit self, owner: Caller, socket: net.ConnId) -> Int {
   // The owner keeps its latest eight, and nobody else loses one.
   spec was = (old self).sign_ins_of(owner)
   claim @sign_ins_of(owner).size == min(was.size + 1, 8)
-  claim @sign_ins_of(owner).last()?.id == id
+  claim @sign_ins_of(owner).last()?.id == result
   claim identical(@sign_ins_of(owner).first_items(min(was.size, 7)), was.last_items(7))
   claim every other: Caller {
     if other != owner {
@@ -49,7 +49,7 @@ fn Register.admit(edit self, owner: Caller, id: tasks.Notify, socket: net.ConnId
   edit sign_ins = @current.get_or_insert(owner, [])
   if sign_ins.size >= max_passes {
     earliest = sign_ins.remove(0)
-    earliest.alarm.wake_all()
+    if earliest.alarm is some(alarm) { alarm.wake_all() }
     @displaced.push_back(Displaced {
       socket: earliest.socket,
       deadline: Clock.monotonic() + time_to_leave,
@@ -58,21 +58,23 @@ fn Register.admit(edit self, owner: Caller, id: tasks.Notify, socket: net.ConnId
     displacement.wake_all()
   }
 
-  sign_ins.push(SignIn { id, alarm: id, socket })
+  @latest_id += 1
+  sign_ins.push(SignIn { id: @latest_id, socket })
+  @latest_id
 }
 
 fn Register.next_displaced(edit self) -> Displaced? { @displaced.pop_front() }
 
-fn Register.release(edit self, owner: Caller, id: tasks.Notify) {
+fn Register.release(edit self, owner: Caller, id: Int) {
   edit sign_ins = @current.get(owner) else return
   sign_ins.retain(sign_in => sign_in.id != id)
 }
 
-fn Register.is_current(self, owner: Caller, id: tasks.Notify) -> Bool {
+fn Register.is_current(self, owner: Caller, id: Int) -> Bool {
   @current.get(owner) is some(sign_ins) and sign_ins.any(sign_in => sign_in.id == id)
 }
 
-fn Register.set_alarm(edit self, owner: Caller, id: tasks.Notify, alarm: tasks.Notify) {
+fn Register.set_alarm(edit self, owner: Caller, id: Int, alarm: tasks.Notify) {
   edit sign_ins = @current.get(owner) else return
   edit sign_in = sign_ins.first_where(it => it.id == id) else return
   sign_in.alarm = alarm
@@ -81,33 +83,14 @@ fn Register.set_alarm(edit self, owner: Caller, id: tasks.Notify, alarm: tasks.N
 pub fn Pass.new(owner: Caller, socket: net.ConnId) -> Pass {
   claim result.owner == owner
 
-  pass = Pass { owner, id: tasks.Notify.new() }
-  SignIns.admit(pass.owner, pass.id, socket)
-  pass
+  Pass { owner, id: SignIns.admit(owner, socket) }
 }
 
 pub fn Pass.is_displaced(self) -> Bool { not SignIns.is_current(@owner, @id) }
 
-// These two read as a Connection's own methods do, but fail once the pass has been displaced, even
-// if a line has arrived.
-pub fn Pass.read_line(self, edit connection: listener.Connection, max_size: Int) -> List<u8> {
-  loop {
-    return @read_line_or(edit connection, max_size, @id, () => false) else continue
-  }
-}
-
-pub fn Pass.read_line_or(
-  self,
-  edit connection: listener.Connection,
-  max_size: Int,
-  key: tasks.Notify,
-  test: concurrent nonblocking fn() -> Bool,
-) -> List<u8>? {
-  SignIns.set_alarm(@owner, @id, key)  // A read can wait on only one key.
-  line = connection.read_line_or(max_size, key, () => test() or @is_displaced())
-  if @is_displaced() { fail Refusal.unavailable }
-  line
-}
+// Says which key to wake if the pass is displaced. A read can wait on only one, so the connection
+// gives the key that it's about to wait on.
+pub fn Pass.set_alarm(self, key: tasks.Notify) { SignIns.set_alarm(@owner, @id, key) }
 
 // An alarm can't end a send, so without this a terminal that doesn't read could still fill the
 // server with displaced connections. One that's only waiting for the disk is left to finish.

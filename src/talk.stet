@@ -1,6 +1,7 @@
 // Handles one connection. A change gets its reply only once it's on disk.
 import error
 import net
+import tasks
 import server/listener
 import server/rules
 import server/saved_state
@@ -22,7 +23,11 @@ pub const options: listener.Options = listener.Options {
   shutdown_timeout: 4s,
 }
 
-type Session { admission: Admission = :newcomer, follower: Follower = Follower() }
+type Session {
+  admission: Admission = :newcomer,
+  follower: Follower = Follower(),
+  alarm: tasks.Notify,  // What a read waits on while the client follows nothing.
+}
 
 pub fn handle_connection(edit connection: listener.Connection, roster: Roster) {
   // A change is made in the name of a token that this connection gave, or else as a visitor.
@@ -33,13 +38,13 @@ pub fn handle_connection(edit connection: listener.Connection, roster: Roster) {
 
   // The token that's checked is the one on the AUTH line that was just read.
   claim before Roster.identify(_, _, _, token) {
-    last Follower.next_line returned line and words_of(line) is ["AUTH", _, word] and word == token
+    last Session.next_line returned line and words_of(line) is ["AUTH", _, word] and word == token
   }
 
   // It can't read the tokens, which are in the environment. The roster has only their hashes.
   claim never uses Env
 
-  var session = Session {}
+  var session = Session { alarm: tasks.Notify.new() }
   loop {
     invariant has_signed_in_since_each_auth(session.admission.caller())
 
@@ -64,7 +69,7 @@ spec fn is_signed_in_as(caller: Caller) -> Bool {
 }
 
 spec fn has_signed_in_since_each_auth(caller: Caller) -> Bool {
-  after Follower.next_line(_, _, _, _) returned line {
+  after Session.next_line(_, _) returned line {
     if words_of(line).first() == "AUTH" { last Roster.identify returned owner and owner == caller }
   }
 }
@@ -77,7 +82,7 @@ spec fn words_of(line: [u8]) -> List<Str> {
 // Reads a line and answers it. A failure ends the connection.
 fn Session.take_turn(edit self, edit connection: listener.Connection, roster: Roster) {
   connection.mark_idle()  // A shutdown doesn't wait for a connection that is between requests.
-  line = @follower.next_line(edit connection, max_line_size, @admission)
+  line = @next_line(edit connection)
 
   // A visitor needs a seat for any line but an AUTH, which signs it in or ends the connection.
   if @admission is :newcomer and not protocol.is_sign_in(line) {
@@ -92,6 +97,54 @@ fn Session.take_turn(edit self, edit connection: listener.Connection, roster: Ro
 
   connection.send("{reply}\n")
 }
+
+// ## Reading a request
+
+fn Session.next_line(edit self, edit connection: listener.Connection) -> List<u8> {
+  claim @admission.caller() == (old @admission).caller()
+
+  if not @follower.follows_nothing() { return @follow_until_line(edit connection) }
+  if @admission is not :signed_in(_) { return connection.read_line(max_line_size) }
+  loop {
+    return @read_line_or(edit connection, @alarm, () => false) else continue
+  }
+}
+
+// Sends the client the games and matches that change, until its next line arrives.
+fn Session.follow_until_line(edit self, edit connection: listener.Connection) -> List<u8> {
+  var batches = 0
+  loop {
+    // A read may end the connection, so it comes only once the client has all that it's owed.
+    may_be_behind = @follower.send_batches(edit connection)
+    batches += 1
+    if may_be_behind and @may_catch_up(batches) { continue }
+
+    news = @follower.watch()
+    connection.mark_idle()
+    return @read_line_or(edit connection, news.key, () => news.is_due()) else continue
+  }
+}
+
+// A displaced client is owed just the rest of its FOLLOW, or it could stay on by being far behind.
+fn Session.may_catch_up(self, batches_sent: Int) -> Bool {
+  batches_sent < following.batches_per_follow or not @admission.is_displaced()
+}
+
+// Reads as a Connection's own method does, but fails once the connection has been displaced, even
+// if a line has arrived.
+fn Session.read_line_or(
+  self,
+  edit connection: listener.Connection,
+  key: tasks.Notify,
+  test: concurrent nonblocking fn() -> Bool,
+) -> List<u8>? {
+  @admission.set_alarm(key)
+  line = connection.read_line_or(max_line_size, key, () => test() or @admission.is_displaced())
+  if @admission.is_displaced() { fail Refusal.unavailable }
+  line
+}
+
+// ## Answering it
 
 fn Session.respond(
   edit self,
