@@ -29,8 +29,8 @@ pub fn Follower.follows_nothing(self) -> Bool { @last_sent.is_empty() }
 // Sends the next batch of each feed, and returns whether the client may still be behind.
 pub fn Follower.send_batches(edit self, edit connection: listener.Connection) -> Bool {
   var may_be_behind = false
-  for feed in @last_sent.keys() {
-    if @send_batch(edit connection, feed) == batch_size { may_be_behind = true }
+  for feed, edit sent in @last_sent {
+    if send_batch(edit connection, feed, edit sent) == batch_size { may_be_behind = true }
   }
 
   may_be_behind
@@ -38,17 +38,15 @@ pub fn Follower.send_batches(edit self, edit connection: listener.Connection) ->
 
 // The watch is due once a feed has an update that the client hasn't been sent.
 pub fn Follower.watch(self) -> saved_state.Watch {
-  last_sent = @last_sent
-  database.watch(state => last_sent.any((feed, sent) => has_news(state, feed, sent)))
+  database.watch(state => @last_sent.any((feed, sent) => has_news(state, feed, sent)))
 }
 
 // Returns how many lines it sent.
-fn Follower.send_batch(edit self, edit connection: listener.Connection, feed: Feed) -> Size {
-  sent = @last_sent[feed]
+fn send_batch(edit connection: listener.Connection, feed: Feed, edit sent: Int) -> Size {
   lines = store.read_state(database.state(), state => lines_after(state, feed, sent))
   for (update, line) in lines {
     connection.send("{line}\n")
-    @last_sent[feed] = update
+    sent = update
   }
 
   lines.size

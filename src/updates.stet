@@ -26,7 +26,8 @@ pub fn count(edit counters: Counters, lane: Name) -> Int {
   update
 }
 
-pub fn find<K: store.SavedKey, V: store.DiskRow + Copy + Owned, By: store.Indexes<K, V>>(
+// This is inline because a follower asks it of every quiet feed each time that it wakes.
+pub inline fn find<K: store.SavedKey, V: store.DiskRow + Copy + Owned, By: store.Indexes<K, V>>(
   rows: store.Table<K, V, store.OnDisk, By>,
   index: pure fn(By) -> Index,
   counters: Counters,
