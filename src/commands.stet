@@ -12,8 +12,8 @@ spec fn has_counted(was: Game?, caller: Caller, command: Command) -> Bool {
   saved = was else return false
   match command {
     :open(lineup) => saved.lineup == lineup
-    :record(number, entry) => saved.entries.get(number - 1) == entry
-    :sign(revision) => revision == saved.entries.size
+    :record(number, report) => saved.reports.get(number - 1) == report
+    :sign(revision) => revision == saved.reports.size
       and ((caller == :captain(saved.lineup.home) and saved.has_home_signed)
         or (caller == :captain(saved.lineup.away) and saved.has_away_signed))
   }
@@ -26,7 +26,7 @@ spec fn is_acceptable(was: Game?, roster: Roster, caller: Caller, command: Comma
       and lineup.home != lineup.away
       and roster.has_captain(lineup.home)
       and roster.has_captain(lineup.away)
-    :record(number, entry) => was is some(saved) and saved.accepts_entry(number, entry)
+    :record(number, report) => was is some(saved) and saved.accepts_report(number, report)
     :sign(revision) =>
       was is some(saved) and caller is :captain(name) and saved.accepts_signature(name, revision)
   }
@@ -36,15 +36,15 @@ spec fn is_acceptable(was: Game?, roster: Roster, caller: Caller, command: Comma
 spec fn is_carried_out(was: Game?, now: Game, caller: Caller, command: Command) -> Bool {
   match command {
     :open(lineup) => now.is_new(lineup)
-    :record(_, entry) => was is some(saved)
+    :record(_, report) => was is some(saved)
       and now.lineup == saved.lineup
-      and now.entries == saved.entries + [entry]
-      and now.rolls == game.rolls_after(saved.rolls, entry)
+      and now.reports == saved.reports + [report]
+      and now.rolls == game.rolls_after(saved.rolls, report)
       and not now.has_home_signed
       and not now.has_away_signed
     :sign(_) => was is some(saved)
       and now.lineup == saved.lineup
-      and now.entries == saved.entries
+      and now.reports == saved.reports
       and now.rolls == saved.rolls
       and now.has_home_signed == (saved.has_home_signed or caller == :captain(saved.lineup.home))
       and now.has_away_signed == (saved.has_away_signed or caller == :captain(saved.lineup.away))

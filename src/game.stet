@@ -1,13 +1,13 @@
 // One bowler's game. Other modules can change it only through its methods.
 import server/store
-import ./names { Name }
+import ./names { Name, Ordinal }
 import ./refusal { Refusal }
 import ./rulebook
 import ./scoring { Pins }
 
-// A game with this many entries takes no more corrections or renamings, so that a faulty terminal
+// A game with this many reports takes no more corrections or renamings, so that a faulty terminal
 // can't make it grow without end. It still takes rolls.
-const max_entries = 1_000
+const max_reports = 1_000
 
 // The bowler that a game was opened with, and the two teams' captains.
 pub data Lineup { bowler: Name, home: Name, away: Name }
@@ -15,9 +15,9 @@ pub data Lineup { bowler: Name, home: Name, away: Name }
 // A request that wasn't refused either took effect now, or repeats one that already had.
 pub type Outcome = applied | repeated
 
-// What a terminal reports. It numbers a game's entries from 1, and resends one with the same
+// What a terminal says of a game. It numbers a game's reports from 1, and resends one with the same
 // number.
-pub type Entry =
+pub type Report =
   | roll(Pins)
   // All of the game's rolls, as they should read. Changing a strike moves every later roll into
   // another frame, so the terminal has to say what it means the whole game to be.
@@ -25,15 +25,13 @@ pub type Entry =
   // The bowler's name, as it should read.
   | renaming(Name)
 
-pub type EntryNumber = Int where it >= 1
-
 pub type Status = playing | finished | locked
 
 pub type Game {
   pub readonly lineup: Lineup,
   pub readonly rolls: List<Pins> = [],
-  // Every entry is kept, so that a resend can be told from a number that's used twice.
-  pub readonly entries: List<Entry> = [],
+  // Every report is kept, so that a resend can be told from a number that's used twice.
+  pub readonly reports: List<Report> = [],
   pub readonly has_home_signed: Bool = false,
   pub readonly has_away_signed: Bool = false,
 }
@@ -48,10 +46,11 @@ pub type Game {
   }
   // No signature is carried over to rolls or a name that the captain didn't sign.
   claim every method {
-    if @has_home_signed or @has_away_signed { @rolls == old @rolls and @entries == old @entries }
+    if @has_home_signed or @has_away_signed { @rolls == old @rolls and @reports == old @reports }
   }
 
-pub Game is store.Row
+// The saved data keeps the name that the field first had.
+pub Game is store.Row { reports as "entries" }
 
 pub fn Game.new(lineup: Lineup) -> Game {
   claim succeeds == (lineup.home != lineup.away)
@@ -64,27 +63,27 @@ pub fn Game.new(lineup: Lineup) -> Game {
 pub spec fn Game.is_new(self, lineup: Lineup) -> Bool {
   @lineup == lineup
     and @rolls.size == 0
-    and @entries.size == 0
+    and @reports.size == 0
     and not @has_home_signed
     and not @has_away_signed
 }
 
-// The number of the latest entry.
-pub fn Game.revision(self) -> Size { @entries.size }
+// The number of the latest report.
+pub fn Game.revision(self) -> Size { @reports.size }
 
 // The bowler's name as it now reads. The lineup keeps the first one, which a resent OPEN has.
 pub fn Game.bowler(self) -> Name {
-  claim if has_no_renaming(@entries) { result == @lineup.bowler }
-  claim every at, entry in @entries {
-    if entry is :renaming(name) and has_no_renaming(@entries[at + 1..]) { result == name }
+  claim if has_no_renaming(@reports) { result == @lineup.bowler }
+  claim every at, report in @reports {
+    if report is :renaming(name) and has_no_renaming(@reports[at + 1..]) { result == name }
   }
 
-  latest = @entries.last_where(entry => entry is :renaming(_))
+  latest = @reports.last_where(report => report is :renaming(_))
   if latest is some(:renaming(name)) { name } else { @lineup.bowler }
 }
 
-spec fn has_no_renaming(entries: [Entry]) -> Bool {
-  every entry in entries { entry is not :renaming(_) }
+spec fn has_no_renaming(reports: [Report]) -> Bool {
+  every report in reports { report is not :renaming(_) }
 }
 
 pub fn Game.is_locked(self) -> Bool { @has_home_signed and @has_away_signed }
@@ -98,36 +97,36 @@ pub fn Game.status(self) -> Status {
 
 // ## Rolls, corrections and renamings
 
-pub fn Game.record(edit self, number: EntryNumber, entry: Entry) -> Outcome {
-  // An entry that's sent again is confirmed again, and changes nothing. Nor does a refusal.
-  claim (succeeds and result is :repeated) == ((old @entries).get(number - 1) == entry)
+pub fn Game.record(edit self, number: Ordinal, report: Report) -> Outcome {
+  // A report that's sent again is confirmed again, and changes nothing. Nor does a refusal.
+  claim (succeeds and result is :repeated) == ((old @reports).get(number - 1) == report)
   claim if fails or result is :repeated { identical(self, old self) }
 
-  claim (succeeds and result is :applied) == (old self).accepts_entry(number, entry)
+  claim (succeeds and result is :applied) == (old self).accepts_report(number, report)
   claim if succeeds and result is :applied {
-    @entries == old @entries + [entry] and @rolls == rolls_after(old @rolls, entry)
+    @reports == old @reports + [report] and @rolls == rolls_after(old @rolls, report)
   }
 
   // It voids any signature.
   claim if succeeds and result is :applied { not @has_home_signed and not @has_away_signed }
 
   // A renaming costs nobody a pin, and nothing but a new one changes the name.
-  claim if entry is :renaming(_) { @rolls == old @rolls }
-  claim if succeeds and result is :applied and entry is :renaming(name) {
+  claim if report is :renaming(_) { @rolls == old @rolls }
+  claim if succeeds and result is :applied and report is :renaming(name) {
     @bowler() == name
   } else {
     @bowler() == (old self).bowler()
   }
 
-  if @entries.get(number - 1) is some(recorded) {
-    if recorded != entry { fail Refusal.conflict }
+  if @reports.get(number - 1) is some(recorded) {
+    if recorded != report { fail Refusal.conflict }
     return :repeated
   }
 
   if @is_locked() { fail Refusal.locked }
   if number != @revision() + 1 { fail Refusal.out_of_order }
-  if entry is not :roll(_) and @entries.size >= max_entries { fail Refusal.too_many_corrections }
-  rolls = match entry {
+  if report is not :roll(_) and @reports.size >= max_reports { fail Refusal.too_many_corrections }
+  rolls = match report {
     :roll(pins) => {
       if scoring.is_finished(@rolls) { fail Refusal.game_over }
       @rolls + [pins]
@@ -138,24 +137,24 @@ pub fn Game.record(edit self, number: EntryNumber, entry: Entry) -> Outcome {
 
   if not scoring.is_possible(rolls) { fail Refusal.impossible }
   @rolls = rolls
-  @entries.push(entry)
+  @reports.push(report)
   @has_home_signed = false
   @has_away_signed = false
   :applied
 }
 
-// Until the game is locked, the next entry is accepted exactly when it could have been bowled, and
+// Until the game is locked, the next report is accepted exactly when it could have been bowled, and
 // there's room for it.
-pub spec fn Game.accepts_entry(self, number: Int, entry: Entry) -> Bool {
-  has_room = entry is :roll(_) or @entries.size < max_entries
-  number == @entries.size + 1
+pub spec fn Game.accepts_report(self, number: Int, report: Report) -> Bool {
+  has_room = report is :roll(_) or @reports.size < max_reports
+  number == @reports.size + 1
     and not (@has_home_signed and @has_away_signed)
     and has_room
-    and rulebook.can_be_bowled(rolls_after(@rolls, entry))
+    and rulebook.can_be_bowled(rolls_after(@rolls, report))
 }
 
-pub spec fn rolls_after(rolls: [Pins], entry: Entry) -> [Pins] {
-  match entry {
+pub spec fn rolls_after(rolls: [Pins], report: Report) -> [Pins] {
+  match report {
     :roll(pins) => rolls + [pins]
     :correction(corrected) => corrected
     :renaming(_) => rolls
@@ -189,7 +188,7 @@ pub fn Game.sign(edit self, captain: Name, revision: Int) -> Outcome {
 // The game's captains, and nobody else, can sign its latest revision once the last roll is in.
 pub spec fn Game.accepts_signature(self, captain: Name, revision: Int) -> Bool {
   (captain == @lineup.home or captain == @lineup.away)
-    and revision == @entries.size
+    and revision == @reports.size
     and @rolls.size >= rulebook.rolls_needed(@rolls, 9)
 }
 

@@ -63,7 +63,7 @@ test "a game that's out of corrections can still be bowled" {
 }
 
 test "a game has its latest name, whatever is bowled, corrected or sent again" {
-  entries: List<Entry> = [
+  reports: List<Report> = [
     :renaming("eli"),
     :roll(4),
     :renaming("dee"),
@@ -74,11 +74,11 @@ test "a game has its latest name, whatever is bowled, corrected or sent again" {
   var game = game_with([])
   expect game.bowler() == "dee"
   for at, name in ["eli", "eli", "dee", "fay", "fay", "fay"] {
-    expect game.record(at + 1, entries[at]) == :applied and game.bowler() == name
+    expect game.record(at + 1, reports[at]) == :applied and game.bowler() == name
   }
 
-  for at, entry in entries {
-    expect game.record(at + 1, entry) == :repeated and game.bowler() == "fay"
+  for at, report in reports {
+    expect game.record(at + 1, report) == :repeated and game.bowler() == "fay"
   }
 
   expect game.rolls == [5, 2]
@@ -86,7 +86,7 @@ test "a game has its latest name, whatever is bowled, corrected or sent again" {
 
 test "renamings stop at revision 1,000, whatever took the game there" {
   var game = game_with([4])
-  earlier = each(Entry.correction([4]), Entry.renaming("eli"))
+  earlier = each(Report.correction([4]), Report.renaming("eli"))
   for number in 2..=999 { _ = game.record(number, earlier) }
   expect game.record(1_000, :renaming("fay")) == :applied
   expect game.record(1_000, :renaming("fay")) == :repeated
@@ -119,7 +119,7 @@ test "one captain can't lock a game by signing twice" {
 
 test "only a correction that's accepted voids a signature, even if it leaves the rolls the same" {
   var game = game_with([10; 12])
-  same = Entry.correction(game.rolls)
+  same = Report.correction(game.rolls)
   _ = game.sign("bo", 12)
   expect game.record(13, :correction([9, 9])) fails :impossible
   expect game.signers() == ["bo"]

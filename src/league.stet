@@ -4,12 +4,12 @@ part of state
 pub type MatchCommand = open(Terms) | place(Ordinal, Placing) | sign(revision: Int)
 
 // A saved match, with the number of its latest update.
-pub data MatchSheet { league_match: Match, update: Int }
+pub data MatchRow { league_match: Match, update: Int }
 
 data MatchIndexes { update: updates.Index }
 
-MatchIndexes is store.Indexes<MatchKey, MatchSheet> {
-  fn add_keys(edit self, key: MatchKey, sheet: MatchSheet) { @update.add((key.lane, sheet.update)) }
+MatchIndexes is store.Indexes<MatchKey, MatchRow> {
+  fn add_keys(edit self, key: MatchKey, row: MatchRow) { @update.add((key.lane, row.update)) }
 }
 
 // The one place that a game holds.
@@ -17,7 +17,7 @@ data Holder { match_key: MatchKey, place: Place }
 
 // Whether a saved match stays saved, with its terms and its placings. Its places change only with a
 // new revision, which voids the signatures, and nothing else takes one away.
-fn is_match_continued(saved: MatchSheet?, replacement: MatchSheet?) -> Bool {
+fn is_match_continued(saved: MatchRow?, replacement: MatchRow?) -> Bool {
   was = saved?.league_match else return true
   now = replacement?.league_match else return false
   if now.terms != was.terms or now.placings.first_items(was.placings.size) != was.placings {
@@ -80,7 +80,7 @@ fn State.score(self, league_match: Match, place: Place) -> Score {
   claim result.pins == @pins_at(league_match, place)
   claim result.is_finished == @is_finished_at(league_match, place)
 
-  match league_match.entrant(place) {
+  match league_match.entry(place) {
     :bowled(key, handicap) => {
       rolls = @placed_game(key).rolls
       Score {
@@ -154,22 +154,22 @@ fn State.place(edit self, key: MatchKey, number: Ordinal, placing: Placing) -> O
   var league_match = @league_match(key)
 
   // An unknown game is refused ahead of the match's own refusals, and an unsuitable one after them.
-  lineup: Lineup? = if placing.entrant.game() is some(placed) { @game(placed).lineup } else { none }
-  replaced = league_match.entrant(placing.place)
+  lineup: Lineup? = if placing.entry.game() is some(placed) { @game(placed).lineup } else { none }
+  replaced = league_match.entry(placing.place)
   if league_match.place(number, placing) is :repeated { return :repeated }
   if lineup is some(playing) and not league_match.terms.has_captains_of(playing) {
     fail Refusal.wrong_captains
   }
 
   holder = Holder { match_key: key, place: placing.place }
-  if placing.entrant.game() is some(placed)
+  if placing.entry.game() is some(placed)
       and @holders.get(placed) is some(held)
       and held != holder {
     fail Refusal.already_placed
   }
 
   if replaced.game() is some(freed) { @holders.remove(freed) }
-  if placing.entrant.game() is some(placed) { @holders.put(placed, holder) }
+  if placing.entry.game() is some(placed) { @holders.put(placed, holder) }
   @save_match(key, league_match)
   :applied
 }
@@ -218,5 +218,5 @@ fn State.revise_match_holding(edit self, game_key: GameKey) {
 
 fn State.save_match(edit self, key: MatchKey, take league_match: Match) {
   update = updates.count(edit @latest_match_updates, key.lane)
-  @matches.put(key, MatchSheet { league_match, update })
+  @matches.put(key, MatchRow { league_match, update })
 }

@@ -29,14 +29,14 @@ spec fn State.is_valid(self) -> Bool {
 }
 
 // A game's rolls never change under a match that keeps its revision, as a signed one does, and nor
-// do its entries, which name its bowler. So a captain who looked at that revision has seen them.
+// do its reports, which name its bowler. So a captain who looked at that revision has seen them.
 // Nothing at all changes in a locked match's games.
 spec fn State.keeps_what_was_signed(self, before: State) -> Bool {
   every key: MatchKey, place: Place, game_key: GameKey {
     if before.saved_match(key) is some(was) and was.game_at(place) == game_key {
       (if @saved_match(key)?.revision == was.revision {
         @saved_game(game_key)?.rolls == before.saved_game(game_key)?.rolls
-          and @saved_game(game_key)?.entries == before.saved_game(game_key)?.entries
+          and @saved_game(game_key)?.reports == before.saved_game(game_key)?.reports
       })
         and if was.has_home_signed and was.has_away_signed {
           @games.row(game_key) == before.games.row(game_key)
@@ -76,7 +76,7 @@ spec fn State.is_repeat(self, caller: Caller, key: MatchKey, command: MatchComma
   match command {
     :open(terms) => saved.terms == terms
     :place(number, placing) => saved.placings.get(number - 1) == placing
-      and if placing.entrant is :bowled(game_key, _) { @saved_game(game_key) is not none }
+      and if placing.entry is :bowled(game_key, _) { @saved_game(game_key) is not none }
     :sign(revision) => @accepts_signature(saved, caller, revision)
       and caller is :captain(name)
       and saved.has_signature_of(name)
@@ -98,7 +98,7 @@ spec fn State.accepts(
       and roster.has_captain(terms.away)
     :place(number, placing) => @saved_match(key) is some(saved)
       and saved.accepts_placing(number, placing)
-      and if placing.entrant is :bowled(game_key, _) {
+      and if placing.entry is :bowled(game_key, _) {
         @saved_game(game_key) is some(game)
           and suits(game, saved.terms)
           and every other: MatchKey, place: Place {
@@ -121,7 +121,7 @@ spec fn State.game_to_take_out(
   :place(number, placing) = command else return none
   is_next = caller == :terminal(key.lane) and number == saved.placings.size + 1
   is_locked = saved.has_home_signed and saved.has_away_signed
-  if is_next and not is_locked and placing.entrant is :empty {
+  if is_next and not is_locked and placing.entry is :empty {
     saved.game_at(placing.place)
   } else {
     none
@@ -236,7 +236,7 @@ spec fn State.is_team_score(
 // ## Signing games
 
 spec fn is_signable(saved: Game?, captain: Name) -> Bool {
-  saved is some(game) and game.accepts_signature(captain, game.entries.size)
+  saved is some(game) and game.accepts_signature(captain, game.reports.size)
 }
 
 // Whether these games have the captain's signature, and nothing else differs from `before`'s games.
@@ -251,9 +251,9 @@ spec fn State.has_signed_just(self, before: State, keys: [GameKey], captain: Nam
 }
 
 // A game that had the signature already isn't saved again.
-spec fn is_signed(was: Sheet?, now: Sheet?, captain: Name) -> Bool {
+spec fn is_signed(was: GameRow?, now: GameRow?, captain: Name) -> Bool {
   saved = was?.game else return false
   game = now?.game else return false
-  is_carried_out(saved, game, :captain(captain), :sign(saved.entries.size))
-    and if has_counted(saved, :captain(captain), :sign(saved.entries.size)) { now == was }
+  is_carried_out(saved, game, :captain(captain), :sign(saved.reports.size))
+    and if has_counted(saved, :captain(captain), :sign(saved.reports.size)) { now == was }
 }

@@ -1,7 +1,7 @@
 // One league match. Other modules can change it only through its methods.
 import server/store
 import ./game { Lineup, Outcome, Status }
-import ./names { GameKey, Name }
+import ./names { GameKey, Name, Ordinal }
 import ./refusal { Refusal }
 import ./standings { Round }
 
@@ -16,23 +16,23 @@ pub type Count = Int where 1 <= it <= 6
 // The two teams' captains, and how many places each team has to fill.
 pub data Terms { home: Name, away: Name, rounds: Count, size: Count }
 
-// Rounds, positions and placings count from 1.
-pub type Ordinal = Int where it >= 1
-
 pub data Place { round: Ordinal, captain: Name, position: Ordinal }
 
 // Pins that count without being bowled.
 pub type Allowance = Int where 0 <= it <= 300
 
-// What fills a place. README.md calls it an entry.
-pub type Entrant = bowled(GameKey, handicap: Allowance) | absent(Allowance) | empty
+// What fills a place.
+pub type Entry = bowled(GameKey, handicap: Allowance) | absent(Allowance) | empty
 
-pub data Placing { place: Place, entrant: Entrant }
+pub data Placing { place: Place, entry: Entry }
+
+// The saved data keeps the name that the field first had.
+pub Placing is store.Row { entry as "entrant" }
 
 pub type Match {
   pub readonly terms: Terms,
   // A place that has never been set isn't here.
-  pub readonly places: Map<Place, Entrant> = Map(),
+  pub readonly places: Map<Place, Entry> = Map(),
   // Every placing is kept, so that a resend can be told from a number that's used twice.
   pub readonly placings: List<Placing> = [],
   pub readonly revision: Size = 0,
@@ -47,7 +47,7 @@ pub type Match {
   }
   // No signature is carried over to places or a revision that the captain didn't sign.
   claim every method {
-    if @has_home_signed or @has_away_signed { @has_same_sheet(old self) }
+    if @has_home_signed or @has_away_signed { @differs_only_in_signatures(old self) }
   }
 
 pub Match is store.Row
@@ -70,7 +70,7 @@ pub spec fn Match.is_new(self, terms: Terms) -> Bool {
 }
 
 // Whether two matches differ in nothing but their signatures.
-pub spec fn Match.has_same_sheet(self, other: Match) -> Bool {
+pub spec fn Match.differs_only_in_signatures(self, other: Match) -> Bool {
   @terms == other.terms
     and identical(@places, other.places)
     and @placings == other.placings
@@ -87,11 +87,11 @@ pub fn Terms.has_captains_of(self, lineup: Lineup) -> Bool {
   (lineup.home == @home and lineup.away == @away) or (lineup.home == @away and lineup.away == @home)
 }
 
-pub fn Entrant.game(self) -> GameKey? {
+pub fn Entry.game(self) -> GameKey? {
   if self is :bowled(key, _) { key } else { none }
 }
 
-pub fn Match.entrant(self, place: Place) -> Entrant { @places.get(place) else :empty }
+pub fn Match.entry(self, place: Place) -> Entry { @places.get(place) else :empty }
 
 pub spec fn Match.game_at(self, place: Place) -> GameKey? {
   if @places.get(place) is some(:bowled(key, _)) { key } else { none }
@@ -102,7 +102,7 @@ pub fn Match.games(self) -> List<GameKey> {
     result.has(key) == any place: Place { @game_at(place) == key }
   }
 
-  @places.filter_map((_, entrant) => entrant.game())
+  @places.filter_map((_, entry) => entry.game())
 }
 
 pub fn Match.is_locked(self) -> Bool { @has_home_signed and @has_away_signed }
@@ -120,7 +120,7 @@ pub fn Match.status(self, rounds: [Round]) -> Status {
 
 // ## Placings
 
-// Whether the entrant's game may be placed is for the caller to check, since it has the games.
+// Whether the entry's game may be placed is for the caller to check, since it has the games.
 pub fn Match.place(edit self, number: Ordinal, placing: Placing) -> Outcome {
   // A placing that's sent again is confirmed again, and changes nothing. Nor does a refusal.
   claim (succeeds and result is :repeated) == ((old @placings).get(number - 1) == placing)
@@ -136,11 +136,11 @@ pub fn Match.place(edit self, number: Ordinal, placing: Placing) -> Outcome {
 
   if @is_locked() { fail Refusal.locked }
   if number != @placings.size + 1 { fail Refusal.out_of_order }
-  frees_game = placing.entrant is :empty and @entrant(placing.place) is :bowled(_, _)
+  frees_game = placing.entry is :empty and @entry(placing.place) is :bowled(_, _)
   if @placings.size >= max_placings and not frees_game { fail Refusal.too_many_corrections }
   if not @terms.has_place(placing.place) { fail Refusal.no_such_place }
 
-  @places[placing.place] = placing.entrant
+  @places[placing.place] = placing.entry
   @placings.push(placing)
   @revise()
   :applied
@@ -151,7 +151,7 @@ pub fn Match.place(edit self, number: Ordinal, placing: Placing) -> Outcome {
 pub spec fn Match.accepts_placing(self, number: Int, placing: Placing) -> Bool {
   Place { round, captain, position } = placing.place
   number == @placings.size + 1
-    and (number <= 1_000 or (placing.entrant is :empty and @game_at(placing.place) is not none))
+    and (number <= 1_000 or (placing.entry is :empty and @game_at(placing.place) is not none))
     and not (@has_home_signed and @has_away_signed)
     and 1 <= round <= @terms.rounds
     and 1 <= position <= @terms.size
@@ -162,7 +162,7 @@ pub spec fn Match.accepts_placing(self, number: Int, placing: Placing) -> Bool {
 pub spec fn Match.is_placed(self, was: Match, placing: Placing) -> Bool {
   @follows(was) and @placings == was.placings + [placing] and every place: Place {
     @places.get(place)
-      == if place == placing.place { some(placing.entrant) } else { was.places.get(place) }
+      == if place == placing.place { some(placing.entry) } else { was.places.get(place) }
   }
 }
 
@@ -174,9 +174,9 @@ pub spec fn Match.follows(self, was: Match) -> Bool {
     and not @has_away_signed
 }
 
-// Counts a change to a place, or a new entry in a game that the match holds.
+// Counts a change to a place, or a new report in a game that the match holds.
 pub fn Match.revise(edit self) {
-  require not @is_locked()  // A locked match's games are locked too, so they take no entries.
+  require not @is_locked()  // A locked match's games are locked too, so they take no reports.
 
   @revision += 1
   @has_home_signed = false
@@ -214,7 +214,7 @@ pub spec fn Match.has_signature_of(self, name: Name) -> Bool {
 
 // Whether this is `was` with the captain's signature, for their own team only.
 pub spec fn Match.is_signed(self, was: Match, captain: Name) -> Bool {
-  @has_same_sheet(was)
+  @differs_only_in_signatures(was)
     and @has_home_signed == (was.has_home_signed or captain == @terms.home)
     and @has_away_signed == (was.has_away_signed or captain == @terms.away)
 }

@@ -3,7 +3,7 @@ const first_place = Place { round: 1, captain: "ann", position: 1 }
 fn new_match() -> Match { Match(Terms { home: "ann", away: "bo", rounds: 2, size: 3 }) }
 
 fn absence(pins: Allowance, place: Place = first_place) -> Placing {
-  Placing { place, entrant: :absent(pins) }
+  Placing { place, entry: :absent(pins) }
 }
 
 test "a late resend doesn't undo a later placing" {
@@ -11,7 +11,7 @@ test "a late resend doesn't undo a later placing" {
   expect league_match.place(1, absence(100)) == :applied
   expect league_match.place(2, absence(120)) == :applied
   expect league_match.place(1, absence(100)) == :repeated
-  expect league_match.entrant(first_place) == :absent(120) and league_match.revision == 2
+  expect league_match.entry(first_place) == :absent(120) and league_match.revision == 2
 }
 
 test "a number can't be skipped, or used for another placing" {

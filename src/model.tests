@@ -48,20 +48,20 @@ data Game {
   bowler: Text,
   captains: List<Text>,
   rolls: List<Int> = [],
-  entries: List<Text> = [],
+  reports: List<Text> = [],
   signed: Set<Text> = Set(),
 }
 
 fn Game.card(self) -> Card { card_of(@rolls) else panic("only possible rolls are kept") }
 
 fn Game.record(edit self, verb: Str, number: Int, argument: Str) -> Text {
-  entry = "{verb} {argument}"
-  if number <= @entries.size {
-    return if @entries[number - 1] == entry { "OK repeat" } else { "ERR conflict" }
+  report = "{verb} {argument}"
+  if number <= @reports.size {
+    return if @reports[number - 1] == report { "OK repeat" } else { "ERR conflict" }
   }
 
   if @signed.size == 2 { return "ERR locked" }
-  if number > @entries.size + 1 { return "ERR out_of_order" }
+  if number > @reports.size + 1 { return "ERR out_of_order" }
   if verb == "ROLL" and @card().is_over() { return "ERR game_over" }
   if verb != "ROLL" and number > 1_000 { return "ERR too_many_corrections" }
   if verb == "RENAME" {
@@ -73,14 +73,14 @@ fn Game.record(edit self, verb: Str, number: Int, argument: Str) -> Text {
     @rolls = rolls
   }
 
-  @entries.push(entry)
+  @reports.push(report)
   @signed = Set()
   "OK"
 }
 
 fn Game.sign(edit self, captain: Str, revision: Int) -> Text {
   if not @captains.has(captain) { return "ERR forbidden" }
-  if revision != @entries.size { return "ERR stale" }
+  if revision != @reports.size { return "ERR stale" }
   if not @card().is_over() { return "ERR unfinished" }
   if @signed.add(captain) { "OK" } else { "OK repeat" }
 }
@@ -122,7 +122,7 @@ pub data Server {
   matches: Map<Text, Match> = Map(),
 }
 
-pub fn Server.revision(self, name: Str) -> Int { @games.get(name)?.entries.size else 0 }
+pub fn Server.revision(self, name: Str) -> Int { @games.get(name)?.reports.size else 0 }
 
 // The game's GAME line, if it has been opened.
 pub fn Server.line(self, name: Str) -> Text? {
@@ -138,7 +138,7 @@ pub fn Server.line(self, name: Str) -> Text? {
 
   signers = game.captains.filter(captain => game.signed.has(captain))
   "GAME {name} bowler={game.bowler} captains={game.captains.join(",")} "
-    + "revision={game.entries.size} status={status} signed={signers.join(",")} "
+    + "revision={game.reports.size} status={status} signed={signers.join(",")} "
     + "rolls={commas(game.rolls)} totals={commas(card.totals())}"
 }
 

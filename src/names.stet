@@ -13,6 +13,9 @@ pub GameKey is Ordered
 pub data MatchKey { lane: Name, id: Name }
 pub MatchKey is Ordered
 
+// Reports, placings, rounds and positions are known by their numbers, which count from 1.
+pub type Ordinal = Int where it >= 1
+
 fn is_name(text: Str) -> Bool {
   1 <= text.size <= max_name_size
     and text.bytes.all(c => c is 'a'..='z' | 'A'..='Z' | '0'..='9' | '-' | '_' | '.')

@@ -1,8 +1,8 @@
 // The text of the messages, which README.md describes.
 import ./access { Role }
-import ./game { Entry, EntryNumber, Game, Lineup, Outcome }
-import ./matches { Allowance, Count, Entrant, Match, Ordinal, Place, Placing, Terms }
-import ./names { GameKey, MatchKey, Name }
+import ./game { Game, Lineup, Outcome, Report }
+import ./matches { Allowance, Count, Entry, Match, Place, Placing, Terms }
+import ./names { GameKey, MatchKey, Name, Ordinal }
 import ./refusal { Refusal }
 import ./scoring { Pins }
 import ./standings { Round }
@@ -32,16 +32,16 @@ pub fn parse(line: [u8]) -> Request {
       :change(:to_game(parse_key(lane, id), :open(lineup)))
     }
     ["ROLL", lane, id, number, pins] => {
-      roll = Entry.roll(parse_pins(pins))
-      :change(:to_game(parse_key(lane, id), :record(parse_entry_number(number), roll)))
+      roll = Report.roll(parse_pins(pins))
+      :change(:to_game(parse_key(lane, id), :record(parse_ordinal(number), roll)))
     }
     ["CORRECT", lane, id, number, rolls] => {
-      correction = Entry.correction(parse_rolls(rolls))
-      :change(:to_game(parse_key(lane, id), :record(parse_entry_number(number), correction)))
+      correction = Report.correction(parse_rolls(rolls))
+      :change(:to_game(parse_key(lane, id), :record(parse_ordinal(number), correction)))
     }
     ["RENAME", lane, id, number, bowler] => {
-      renaming = Entry.renaming(parse_name(bowler))
-      :change(:to_game(parse_key(lane, id), :record(parse_entry_number(number), renaming)))
+      renaming = Report.renaming(parse_name(bowler))
+      :change(:to_game(parse_key(lane, id), :record(parse_ordinal(number), renaming)))
     }
     ["SIGN", lane, id, revision] => {
       :change(:to_game(parse_key(lane, id), :sign(parse_number(revision))))
@@ -65,7 +65,7 @@ pub fn parse(line: [u8]) -> Request {
         position: parse_ordinal(position),
       }
 
-      placing = Placing { place, entrant: parse_entrant(entry) }
+      placing = Placing { place, entry: parse_entry(entry) }
       :change(:to_match(parse_match_key(lane, id), :place(parse_ordinal(number), placing)))
     }
     ["SIGNMATCH", lane, id, revision] => {
@@ -95,10 +95,6 @@ fn parse_match_key(lane: Str, id: Str) -> MatchKey {
 
 fn parse_number(word: Str) -> Int { word.parse_digits(10) else fail Refusal.bad_arguments }
 
-fn parse_entry_number(word: Str) -> EntryNumber {
-  EntryNumber.of(parse_number(word)) else fail Refusal.bad_arguments
-}
-
 fn parse_pins(word: Str) -> Pins { Pins.of(parse_number(word)) else fail Refusal.bad_arguments }
 
 fn parse_rolls(word: Str) -> List<Pins> {
@@ -115,11 +111,11 @@ fn parse_ordinal(word: Str) -> Ordinal {
 }
 
 // Reads "8/g2+20", "absent+150" or "none".
-fn parse_entrant(word: Str) -> Entrant {
+fn parse_entry(word: Str) -> Entry {
   if word == "none" { return :empty }
-  (bowler, some(digits)) = word.cut('+') else fail Refusal.bad_arguments
+  (source, some(digits)) = word.cut('+') else fail Refusal.bad_arguments
   pins = Allowance.of(parse_number(digits)) else fail Refusal.bad_arguments
-  match bowler.cut('/') {
+  match source.cut('/') {
     (lane, some(id)) => :bowled(parse_key(lane, id), pins)
     ("absent", none) => :absent(pins)
     else => fail Refusal.bad_arguments
@@ -174,14 +170,14 @@ pub fn match_line(key: MatchKey, league_match: Match, rounds: [Round]) -> Text {
 
 fn team_text(league_match: Match, round: Ordinal, captain: Name) -> Text {
   entries = List.filled_by(league_match.terms.size, at => {
-    entrant_text(league_match.entrant(Place { round, captain, position: at + 1 }))
+    entry_text(league_match.entry(Place { round, captain, position: at + 1 }))
   })
 
   entries.join(",")
 }
 
-fn entrant_text(entrant: Entrant) -> Text {
-  match entrant {
+fn entry_text(entry: Entry) -> Text {
+  match entry {
     :bowled(key, handicap) => "{key.lane}/{key.id}+{handicap}"
     :absent(pins) => "absent+{pins}"
     :empty => "none"

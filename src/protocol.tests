@@ -54,7 +54,7 @@ test "a malformed entry is refused" {
 
 test "an entry is written as it was read, even if its lane is called absent" {
   entry = each("none", "absent+0", "absent+300", "8/g2+0", "8/g2+300", "absent/none+5")
-  expect entrant_text(parse_entrant(entry)) == entry
+  expect entry_text(parse_entry(entry)) == entry
 }
 
 test "a name has at most 64 characters" {

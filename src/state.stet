@@ -4,16 +4,16 @@ part commands, league, match_rules
 import server/saved_state
 import server/store
 import ./access { Caller, Roster }
-import ./game { Entry, EntryNumber, Game, Lineup, Outcome }
-import ./matches { Match, Ordinal, Place, Placing, Terms }
-import ./names { GameKey, MatchKey, Name }
+import ./game { Game, Lineup, Outcome, Report }
+import ./matches { Match, Place, Placing, Terms }
+import ./names { GameKey, MatchKey, Name, Ordinal }
 import ./refusal { Refusal }
 import ./rulebook
 import ./scoring
 import ./standings { Round, Score }
 import ./updates { Query }
 
-pub type Command = open(Lineup) | record(EntryNumber, Entry) | sign(revision: Int)
+pub type Command = open(Lineup) | record(Ordinal, Report) | sign(revision: Int)
 
 pub type Change = to_game(GameKey, Command) | to_match(MatchKey, MatchCommand)
 
@@ -28,19 +28,19 @@ pub data Update { number: Int, subject: Subject }
 pub type Subject = game(GameKey, Game) | league_match(MatchKey, Match)
 
 // A saved game, with the number of its latest update.
-pub data Sheet { game: Game, update: Int }
+pub data GameRow { game: Game, update: Int }
 
-data SheetIndexes { update: updates.Index }
+data GameIndexes { update: updates.Index }
 
-SheetIndexes is store.Indexes<GameKey, Sheet> {
-  fn add_keys(edit self, key: GameKey, sheet: Sheet) { @update.add((key.lane, sheet.update)) }
+GameIndexes is store.Indexes<GameKey, GameRow> {
+  fn add_keys(edit self, key: GameKey, row: GameRow) { @update.add((key.lane, row.update)) }
 }
 
 pub type State {
   // Games are never removed, so they're kept on disk and not in memory.
-  games: store.Table<GameKey, Sheet, store.OnDisk, SheetIndexes> = store.Table(),
+  games: store.Table<GameKey, GameRow, store.OnDisk, GameIndexes> = store.Table(),
   latest_updates: updates.Counters = store.Table(),
-  matches: store.Table<MatchKey, MatchSheet, store.OnDisk, MatchIndexes> = store.Table(),
+  matches: store.Table<MatchKey, MatchRow, store.OnDisk, MatchIndexes> = store.Table(),
   latest_match_updates: updates.Counters = store.Table(),
   // Each game that's in a match. This isn't in the game's own row, as a locked game can be placed.
   holders: store.Table<GameKey, Holder, store.OnDisk> = store.Table(),
@@ -53,7 +53,7 @@ pub const database = saved_state.Database<State>.new()
 pub State is saved_state.Stored {
   // Game's claims cover its methods. This also covers code that would replace or remove a row.
   fn rules(before: State, after: State, edit tx: saved_state.Tx) {
-    only_unlocked = after.games.all_old_rows(before.games, sheet => not sheet.game.is_locked())
+    only_unlocked = after.games.all_old_rows(before.games, row => not row.game.is_locked())
     is_kept = tx.keeps_rule("a locked game is never changed or removed", only_unlocked)
     proved require is_kept
 
@@ -61,8 +61,7 @@ pub State is saved_state.Stored {
     is_nothing_lost = tx.keeps_rule("a saved game is only ever continued", only_added_to)
     proved require is_nothing_lost
 
-    only_open =
-      after.matches.all_old_rows(before.matches, sheet => not sheet.league_match.is_locked())
+    only_open = after.matches.all_old_rows(before.matches, row => not row.league_match.is_locked())
     is_match_kept = tx.keeps_rule("a locked match is never changed or removed", only_open)
     proved require is_match_kept
 
@@ -79,17 +78,17 @@ pub State is saved_state.Stored {
   }
 }
 
-// Whether a saved game stays saved, with its lineup and its entries. Its rolls change only with a
-// new roll or correction. Any new entry voids the signatures, and nothing else takes one away.
-fn is_continued(saved: Sheet?, replacement: Sheet?) -> Bool {
+// Whether a saved game stays saved, with its lineup and its reports. Its rolls change only with a
+// new roll or correction. Any new report voids the signatures, and nothing else takes one away.
+fn is_continued(saved: GameRow?, replacement: GameRow?) -> Bool {
   was = saved?.game else return true
   now = replacement?.game else return false
-  if now.lineup != was.lineup or now.entries.first_items(was.entries.size) != was.entries {
+  if now.lineup != was.lineup or now.reports.first_items(was.reports.size) != was.reports {
     return false
   }
 
-  if now.entries.size > was.entries.size {
-    is_only_renamed = now.entries[was.entries.size..].all(entry => entry is :renaming(_))
+  if now.reports.size > was.reports.size {
+    is_only_renamed = now.reports[was.reports.size..].all(report => report is :renaming(_))
     if is_only_renamed and now.rolls != was.rolls { return false }
     return not now.has_home_signed and not now.has_away_signed
   }
@@ -113,14 +112,14 @@ pub fn State.updates(self, feed: Feed, query: Query) -> List<Update> {
   match feed.topic {
     :games => {
       rows = updates.find(@games, it => it.update, @latest_updates, feed.lane, query)
-      for (key, sheet) in take rows {
-        found.push(Update { number: sheet.update, subject: :game(key, sheet.game) })
+      for (key, row) in take rows {
+        found.push(Update { number: row.update, subject: :game(key, row.game) })
       }
     }
     :matches => {
       rows = updates.find(@matches, it => it.update, @latest_match_updates, feed.lane, query)
-      for (key, sheet) in take rows {
-        found.push(Update { number: sheet.update, subject: :league_match(key, sheet.league_match) })
+      for (key, row) in take rows {
+        found.push(Update { number: row.update, subject: :league_match(key, row.league_match) })
       }
     }
   }
@@ -148,7 +147,7 @@ pub fn State.run(
 
   // It does what it says to its own game, and nothing to any other.
   claim if is_applied {
-    @games.row(key) is some(sheet) and is_carried_out(was, sheet.game, caller, command)
+    @games.row(key) is some(row) and is_carried_out(was, row.game, caller, command)
   }
 
   claim every other: GameKey {
@@ -165,7 +164,7 @@ pub fn State.run(
 
   claim @latest_updates.differs_only_at(old @latest_updates, key.lane)
 
-  // A new entry raises the revision of the match that holds the game. No match changes otherwise.
+  // A new report raises the revision of the match that holds the game. No match changes otherwise.
   claim if (old self).is_valid() and succeeds {
     every match_key: MatchKey {
       if is_applied
@@ -182,8 +181,8 @@ pub fn State.run(
 
   match (caller, command) {
     (:terminal(lane), :open(lineup)) if lane == key.lane => @open(roster, key, lineup)
-    (:terminal(lane), :record(number, entry)) if lane == key.lane => {
-      outcome = @edit_game(key, game => game.record(number, entry))
+    (:terminal(lane), :record(number, report)) if lane == key.lane => {
+      outcome = @edit_game(key, game => game.record(number, report))
       if outcome is :applied { @revise_match_holding(key) }
       outcome
     }
@@ -218,5 +217,5 @@ fn State.edit_game(
 
 fn State.save(edit self, key: GameKey, take game: Game) {
   update = updates.count(edit @latest_updates, key.lane)
-  @games.put(key, Sheet { game, update })
+  @games.put(key, GameRow { game, update })
 }

@@ -100,7 +100,7 @@ fn match_of(pins: [matches.Allowance], signers: [Name] = []) -> Match {
   var league_match = Match(terms)
   for at, given in pins {
     place = Place { round: 1, captain: "ann", position: 1 }
-    _ = league_match.place(at + 1, Placing { place, entrant: :absent(given) })
+    _ = league_match.place(at + 1, Placing { place, entry: :absent(given) })
   }
 
   for name in signers { _ = league_match.sign(name, pins.size, []) }

@@ -227,7 +227,7 @@ test "a match's scores and points follow its games and its places, and can be wi
   })
 }
 
-test "a match's revision counts its placings, and the new entries of the games that it then holds" {
+test "a match's revision counts its placings, and the new reports of the games that it then holds" {
   with_server(() => {
     connect_terminal("8")
     expect send("7", "OPENMATCH 7 m1 ann bo 1 1") == "OK"

@@ -103,8 +103,8 @@ type SignedIn { open: List<(Text, TestOwner)> = [], joined: Int = 0 }
 fn SignedIn.sign_in(edit self, connection: Str, owner: TestOwner) {
   expect send(connection, owner.sign_in_line()) == "OK"
   @open.push((copy connection, owner))
-  if @open.count(entry => entry.1 == owner) > 8 {
-    earliest = @open.find_where(entry => entry.1 == owner) else panic("there are nine")
+  if @open.count(held => held.1 == owner) > 8 {
+    earliest = @open.find_where(held => held.1 == owner) else panic("there are nine")
     expect_hang_up(@open.remove(earliest).0, "", "ERR unavailable")
   }
 }
@@ -139,7 +139,7 @@ test "whoever signs in and however connections end, each owner keeps just its la
     }
 
     for step in steps { signed_in.take_step(step) }
-    expect_served(signed_in.open.map(entry => copy entry.0))
+    expect_served(signed_in.open.map(held => copy held.0))
   })
 }
 

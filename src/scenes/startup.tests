@@ -110,16 +110,16 @@ type Position = Int where 0 <= it <= 2
 data Listing { setting: TestSetting, spelling: Spelling, position: Position }
 
 fn Listing.value(self, token: Str) -> Text {
-  var entries = ["other", "another"].map(name => (name, token_of("spare-{name}")))
-  entries.insert(@position, (@setting.owner, copy token))
-  @spelling.write(entries)
+  var pairs = ["other", "another"].map(name => (name, token_of("spare-{name}")))
+  pairs.insert(@position, (@setting.owner, copy token))
+  @spelling.write(pairs)
 }
 
-// Each entry is a name and its token. Only every other name is escaped, so a name that's listed
+// Each pair is a name and its token. Only every other name is escaped, so a name that's listed
 // twice may be written in two ways.
-fn Spelling.write(self, entries: [(Str, Text)]) -> Text {
-  items = List.filled_by(entries.size, at => {
-    (name, token) = entries[at]
+fn Spelling.write(self, pairs: [(Str, Text)]) -> Text {
+  items = List.filled_by(pairs.size, at => {
+    (name, token) = pairs[at]
     match self {
       :pairs => "{name}:{token}"
       :plain_json => "{json.quote(token)}:\"{name}\""
@@ -217,17 +217,17 @@ test "however its names are written, the server starts only if each has exactly 
 ) {
   // A name that's listed again may have the same token, or another.
   has_new_token = each(true, false)
-  entries = List.filled_by(names.size, at => {
-    (names[at].text, token_of(if has_new_token { "entry-{at}" } else { copy names[at].name }))
+  pairs = List.filled_by(names.size, at => {
+    (names[at].text, token_of(if has_new_token { "pair-{at}" } else { copy names[at].name }))
   })
 
   with_server(() => {
     if names.any(name => names.count(other => other == name) > 1) {
       hidden = names.map(name => copy name.text) + ["secret"]
-      return expect_failed_start(setting.variable, spelling.write(entries), hidden, one_token_rule)
+      return expect_failed_start(setting.variable, spelling.write(pairs), hidden, one_token_rule)
     }
 
-    start(["{setting.variable}={spelling.write(entries)}"])
-    for (_, token) in entries { expect send("owner", "AUTH {setting.role} {token}") == "OK" }
+    start(["{setting.variable}={spelling.write(pairs)}"])
+    for (_, token) in pairs { expect send("owner", "AUTH {setting.role} {token}") == "OK" }
   })
 }
