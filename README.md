@@ -143,7 +143,7 @@ Of one game, in src/game.stet:
 - The game's two captains, and nobody else, can sign its latest revision once it's finished, each for their own team.
 - Its status is `playing` exactly while it needs a roll, and `locked` exactly when both captains have signed. Its signers are just those who have signed.
 
-Of each `OPEN`, `ROLL`, `CORRECT`, `RENAME` and `SIGN` that reaches the saved games, in src/state.stet and src/commands.stet:
+Of each `OPEN`, `ROLL`, `CORRECT`, `RENAME` and `SIGN` that reaches the saved games, in src/state.stet and src/saved_games_spec.stet:
 - Only the lane's terminal can open, score, correct or rename its games, and only one of a game's captains can sign it.
 - From the right sender, a request is accepted exactly when it's a repeat or the rules above allow it. An `OPEN` is a repeat only with the bowler and captains that the game was opened with, and otherwise needs an unused id and two different captains that the server knows.
 - A request does just what it says to its own game, and changes no other. A signature goes under the caller's own name. A repeat or a refusal changes nothing.
@@ -154,11 +154,11 @@ Of every change to the saved games, whatever code makes it. These are also check
 - No game is removed, changes its captains or the bowler that it was opened with, or loses a numbered roll, correction or renaming.
 - A game's rolls change only with a new roll or correction. Those and a new renaming void its signatures, and nothing else does.
 
-Of a match's scores, in src/league.stet and src/standings.stet, against the rules in src/match_rules.stet:
+Of a match's scores, in src/saved_matches.stet and src/standings.stet, against the rules in src/saved_matches_spec.stet:
 - A team's score in a round is the sum of its entries' pins and its saved games' latest settled totals. The round is finished exactly when no place is empty and no game needs a roll.
 - Each finished round gives its 2 points as described above, and an unfinished one gives none. The sums give theirs exactly when every round is finished.
 
-Of each `OPENMATCH`, `PLACE` and `SIGNMATCH` that reaches the saved matches, in src/league.stet, src/matches.stet and src/match_rules.stet:
+Of each `OPENMATCH`, `PLACE` and `SIGNMATCH` that reaches the saved matches, in src/saved_matches.stet, src/league_match.stet and src/saved_matches_spec.stet:
 - Only the lane's terminal can open its matches or fill their places, and only one of a match's captains can sign it.
 - From the right sender, a request is accepted exactly when it's a repeat or the rules allow it. A placing needs the next number, an unlocked match that has the place, and for a game, the match's captains and no other place. After number 1,000, it has to be `none` for a place that holds a game. A signature needs the latest revision, with every round finished.
 - The lane's terminal can always take a game out of its unlocked match, by setting that place to `none` with the next number. The game then holds no place.

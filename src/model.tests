@@ -1,4 +1,4 @@
-// A slow, plain version of the server, written from SPEC.md, README.md and the tickets. It calls
+// A slow, plain version of the server, written from SPEC.md, README.md and NOTES.md. It calls
 // none of the server's code, so that one slip can't change both.
 
 // ## Scoring

@@ -1,7 +1,7 @@
 // The text of the messages, which README.md describes.
 import ./access { Role }
 import ./game { Game, Lineup, Outcome, Report }
-import ./matches { Allowance, Count, Entry, Match, Place, Placing, Terms }
+import ./league_match { Allowance, Count, Entry, Match, Place, Placing, Terms }
 import ./names { GameKey, MatchKey, Name, Ordinal }
 import ./refusal { Refusal }
 import ./scoring { Pins }

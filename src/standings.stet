@@ -51,7 +51,7 @@ fn Points.award(edit self, home_pins: Int, away_pins: Int) {
   }
 }
 
-// ## The rules in the ticket's words, for claims only
+// ## The rules for points in README.md's words, for claims only
 
 spec fn is_over(round: Round) -> Bool { round.home.is_finished and round.away.is_finished }
 

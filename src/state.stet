@@ -1,11 +1,11 @@
-// The saved games, and the commands that change them. league.stet has the same for matches.
-part commands, league, match_rules
+// All that the server saves, and the rules that every change to it has to keep.
+part saved_games, saved_games_spec, saved_matches, saved_matches_spec
 
 import server/saved_state
 import server/store
 import ./access { Caller, Roster }
 import ./game { Game, Lineup, Outcome, Report }
-import ./matches { Match, Place, Placing, Terms }
+import ./league_match { Match, Place, Placing, Terms }
 import ./names { GameKey, MatchKey, Name, Ordinal }
 import ./refusal { Refusal }
 import ./rulebook
@@ -13,28 +13,7 @@ import ./scoring
 import ./standings { Round, Score }
 import ./updates { Query }
 
-pub type Command = open(Lineup) | record(Ordinal, Report) | sign(revision: Int)
-
 pub type Change = to_game(GameKey, Command) | to_match(MatchKey, MatchCommand)
-
-pub type Topic = games | matches
-
-// What a client can follow.
-pub data Feed { topic: Topic, lane: Name }
-
-// A game or a match as it now stands, with the number of its latest update.
-pub data Update { number: Int, subject: Subject }
-
-pub type Subject = game(GameKey, Game) | league_match(MatchKey, Match)
-
-// A saved game, with the number of its latest update.
-pub data GameRow { game: Game, update: Int }
-
-data GameIndexes { update: updates.Index }
-
-GameIndexes is store.Indexes<GameKey, GameRow> {
-  fn add_keys(edit self, key: GameKey, row: GameRow) { @update.add((key.lane, row.update)) }
-}
 
 pub type State {
   // Games are never removed, so they're kept on disk and not in memory.
@@ -78,34 +57,17 @@ pub State is saved_state.Stored {
   }
 }
 
-// Whether a saved game stays saved, with its lineup and its reports. Its rolls change only with a
-// new roll or correction. Any new report voids the signatures, and nothing else takes one away.
-fn is_continued(saved: GameRow?, replacement: GameRow?) -> Bool {
-  was = saved?.game else return true
-  now = replacement?.game else return false
-  if now.lineup != was.lineup or now.reports.first_items(was.reports.size) != was.reports {
-    return false
-  }
+// ## Feeds
 
-  if now.reports.size > was.reports.size {
-    is_only_renamed = now.reports[was.reports.size..].all(report => report is :renaming(_))
-    if is_only_renamed and now.rolls != was.rolls { return false }
-    return not now.has_home_signed and not now.has_away_signed
-  }
+pub type Topic = games | matches
 
-  now.rolls == was.rolls
-    and (now.has_home_signed or not was.has_home_signed)
-    and (now.has_away_signed or not was.has_away_signed)
-}
+// What a client can follow.
+pub data Feed { topic: Topic, lane: Name }
 
-// ## Reading
+// A game or a match as it now stands, with the number of its latest update.
+pub data Update { number: Int, subject: Subject }
 
-pub fn State.game(self, key: GameKey) -> Game {
-  claim succeeds == (@games.row(key) is not none)
-  claim if succeeds { @games.row(key)?.game == result }
-
-  @games.get(key)?.game else fail Refusal.no_such_game
-}
+pub type Subject = game(GameKey, Game) | league_match(MatchKey, Match)
 
 pub fn State.updates(self, feed: Feed, query: Query) -> List<Update> {
   var found = List<Update>()
@@ -125,97 +87,4 @@ pub fn State.updates(self, feed: Feed, query: Query) -> List<Update> {
   }
 
   found
-}
-
-// ## Changing
-
-pub fn State.run(
-  edit self,
-  roster: Roster,
-  caller: Caller,
-  key: GameKey,
-  command: Command,
-) -> Outcome {
-  spec was = (old @games).row(key)?.game
-  spec is_applied = succeeds and result is :applied
-
-  // A command is confirmed exactly when its caller may give it, and it's a repeat or acceptable.
-  claim succeeds
-    == (is_permitted(caller, key, command)
-      and (has_counted(was, caller, command) or is_acceptable(was, roster, caller, command)))
-  claim if succeeds { (result is :repeated) == has_counted(was, caller, command) }
-
-  // It does what it says to its own game, and nothing to any other.
-  claim if is_applied {
-    @games.row(key) is some(row) and is_carried_out(was, row.game, caller, command)
-  }
-
-  claim every other: GameKey {
-    if other != key { @games.row(other) == (old @games).row(other) }
-  }
-
-  claim if not is_applied { identical(self, old self) }
-
-  // The change is its lane's next update, which is where followers will look for it.
-  spec update = ((old @latest_updates).row(key.lane) else 0) + 1
-  claim if is_applied {
-    @games.row(key)?.update == update and @latest_updates.row(key.lane) == update
-  }
-
-  claim @latest_updates.differs_only_at(old @latest_updates, key.lane)
-
-  // A new report raises the revision of the match that holds the game. No match changes otherwise.
-  claim if (old self).is_valid() and succeeds {
-    every match_key: MatchKey {
-      if is_applied
-          and command is :record(_, _)
-          and any place: Place { (old self).holds(match_key, place, key) } {
-        @has_revised(old self, match_key)
-      } else {
-        identical(@matches.row(match_key), (old @matches).row(match_key))
-      }
-    }
-  }
-
-  claim if (old self).is_valid() { @is_valid() }
-
-  match (caller, command) {
-    (:terminal(lane), :open(lineup)) if lane == key.lane => @open(roster, key, lineup)
-    (:terminal(lane), :record(number, report)) if lane == key.lane => {
-      outcome = @edit_game(key, game => game.record(number, report))
-      if outcome is :applied { @revise_match_holding(key) }
-      outcome
-    }
-    (:captain(name), :sign(revision)) => @edit_game(key, game => game.sign(name, revision))
-    else => fail Refusal.forbidden
-  }
-}
-
-fn State.open(edit self, roster: Roster, key: GameKey, lineup: Lineup) -> Outcome {
-  if @games.get(key) is some(existing) {
-    if existing.game.lineup != lineup { fail Refusal.id_in_use }
-    return :repeated
-  }
-
-  // A game with a misspelled captain could never be signed.
-  roster.check_captain(lineup.home)
-  roster.check_captain(lineup.away)
-  @save(key, Game(lineup))
-  :applied
-}
-
-fn State.edit_game(
-  edit self,
-  key: GameKey,
-  make_edit: fn(edit Game) -> Outcome fails Refusal,
-) -> Outcome {
-  var game = @game(key)
-  outcome = make_edit(edit game)
-  if outcome is :applied { @save(key, game) }
-  outcome
-}
-
-fn State.save(edit self, key: GameKey, take game: Game) {
-  update = updates.count(edit @latest_updates, key.lane)
-  @games.put(key, GameRow { game, update })
 }

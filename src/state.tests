@@ -96,7 +96,7 @@ const match_key = MatchKey { lane: "7", id: "m1" }
 const terms = Terms { home: "ann", away: "bo", rounds: 1, size: 1 }
 
 // Each of `pins` is placed in turn for ann's absent bowler, and then the match is signed.
-fn match_of(pins: [matches.Allowance], signers: [Name] = []) -> Match {
+fn match_of(pins: [league_match.Allowance], signers: [Name] = []) -> Match {
   var league_match = Match(terms)
   for at, given in pins {
     place = Place { round: 1, captain: "ann", position: 1 }

@@ -1,4 +1,4 @@
-// What each command has to do to its game, for claims only. `was` is the game as it's saved, or
+// What the claims in saved_games.stet expect of each command. `was` is the game as it's saved, or
 // none if there's no such game.
 part of state
 

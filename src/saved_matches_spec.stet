@@ -1,4 +1,4 @@
-// The rules of a saved match, for claims only.
+// What the claims expect of the saved matches, and of each command in saved_matches.stet.
 part of state
 
 spec fn State.saved_game(self, key: GameKey) -> Game? { @games.row(key)?.game }
