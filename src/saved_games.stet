@@ -55,13 +55,13 @@ pub fn State.run(
 
   // A command is confirmed exactly when its caller may give it, and it's a repeat or acceptable.
   claim succeeds
-    == (is_permitted(caller, key, command)
-      and (has_counted(was, caller, command) or is_acceptable(was, roster, caller, command)))
-  claim if succeeds { (result is :repeated) == has_counted(was, caller, command) }
+    == (command.is_permitted(caller, key)
+      and (command.is_repeat(was, caller) or command.is_acceptable(was, roster, caller)))
+  claim if succeeds { (result is :repeated) == command.is_repeat(was, caller) }
 
   // It does what it says to its own game, and nothing to any other.
   claim if is_applied {
-    @games.row(key) is some(row) and is_carried_out(was, row.game, caller, command)
+    @games.row(key) is some(row) and command.is_carried_out(was, row.game, caller)
   }
 
   claim every other: GameKey {

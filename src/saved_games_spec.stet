@@ -3,14 +3,14 @@
 part of state
 
 // The lane's terminal opens, scores and renames its games, and captains sign them.
-spec fn is_permitted(caller: Caller, key: GameKey, command: Command) -> Bool {
-  if command is :sign(_) { caller is :captain(_) } else { caller == :terminal(key.lane) }
+spec fn Command.is_permitted(self, caller: Caller, key: GameKey) -> Bool {
+  if self is :sign(_) { caller is :captain(_) } else { caller == :terminal(key.lane) }
 }
 
 // Whether the game already holds just what the command asks for.
-spec fn has_counted(was: Game?, caller: Caller, command: Command) -> Bool {
+spec fn Command.is_repeat(self, was: Game?, caller: Caller) -> Bool {
   saved = was else return false
-  match command {
+  match self {
     :open(lineup) => saved.lineup == lineup
     :record(number, report) => saved.reports.get(number - 1) == report
     :sign(revision) => revision == saved.reports.size
@@ -19,9 +19,9 @@ spec fn has_counted(was: Game?, caller: Caller, command: Command) -> Bool {
   }
 }
 
-// Whether a command that hasn't counted yet has to be carried out.
-spec fn is_acceptable(was: Game?, roster: Roster, caller: Caller, command: Command) -> Bool {
-  match command {
+// Whether a command that isn't a repeat has to be carried out.
+spec fn Command.is_acceptable(self, was: Game?, roster: Roster, caller: Caller) -> Bool {
+  match self {
     :open(lineup) => was is none
       and lineup.home != lineup.away
       and roster.has_captain(lineup.home)
@@ -33,8 +33,8 @@ spec fn is_acceptable(was: Game?, roster: Roster, caller: Caller, command: Comma
 }
 
 // Whether `now` is the game once the command has been carried out.
-spec fn is_carried_out(was: Game?, now: Game, caller: Caller, command: Command) -> Bool {
-  match command {
+spec fn Command.is_carried_out(self, was: Game?, now: Game, caller: Caller) -> Bool {
+  match self {
     :open(lineup) => now.is_new(lineup)
     :record(_, report) => was is some(saved)
       and now.lineup == saved.lineup

@@ -107,20 +107,20 @@ pub fn State.run_match(
   command: MatchCommand,
 ) -> Outcome {
   spec was_valid = (old self).is_valid()
-  spec is_repeat = (old self).is_repeat(caller, key, command)
+  spec is_repeat = command.is_repeat(old self, caller, key)
   spec is_applied = succeeds and result is :applied
 
   // A command is confirmed exactly when its caller may give it, and it's a repeat or acceptable.
   claim if was_valid {
     succeeds
-      == (may_give(caller, key, command)
-        and (is_repeat or (old self).accepts(roster, caller, key, command)))
+      == (command.is_permitted(caller, key)
+        and (is_repeat or command.is_acceptable(old self, roster, caller, key)))
   }
 
   claim if succeeds { (result is :repeated) == is_repeat }
 
   // It does what it says to its own match and that one's games, and nothing to any other.
-  claim if is_applied { @has_carried_out(old self, caller, key, command) }
+  claim if is_applied { command.is_carried_out(old self, self, caller, key) }
   claim @matches.differs_only_at(old @matches, key)
   claim if was_valid and not is_applied { identical(self, old self) }
   claim if was_valid { @is_valid() }

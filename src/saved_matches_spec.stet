@@ -66,47 +66,47 @@ spec fn has_signature(game: Game, name: Name) -> Bool {
 // ## Commands
 
 // The lane's terminal opens its matches and fills their places, and captains sign them.
-spec fn may_give(caller: Caller, key: MatchKey, command: MatchCommand) -> Bool {
-  if command is :sign(_) { caller is :captain(_) } else { caller == :terminal(key.lane) }
+spec fn MatchCommand.is_permitted(self, caller: Caller, key: MatchKey) -> Bool {
+  if self is :sign(_) { caller is :captain(_) } else { caller == :terminal(key.lane) }
 }
 
 // Whether the match already holds just what the command asks for.
-spec fn State.is_repeat(self, caller: Caller, key: MatchKey, command: MatchCommand) -> Bool {
-  saved = @saved_match(key) else return false
-  match command {
+spec fn MatchCommand.is_repeat(self, before: State, caller: Caller, key: MatchKey) -> Bool {
+  saved = before.saved_match(key) else return false
+  match self {
     :open(terms) => saved.terms == terms
     :place(number, placing) => saved.placings.get(number - 1) == placing
-      and if placing.entry is :bowled(game_key, _) { @saved_game(game_key) is not none }
-    :sign(revision) => @accepts_signature(saved, caller, revision)
+      and if placing.entry is :bowled(game_key, _) { before.saved_game(game_key) is not none }
+    :sign(revision) => before.accepts_signature(saved, caller, revision)
       and caller is :captain(name)
       and saved.has_signature_of(name)
   }
 }
 
 // Whether a command that isn't a repeat has to be carried out.
-spec fn State.accepts(
+spec fn MatchCommand.is_acceptable(
   self,
+  before: State,
   roster: Roster,
   caller: Caller,
   key: MatchKey,
-  command: MatchCommand,
 ) -> Bool {
-  match command {
-    :open(terms) => @saved_match(key) is none
+  match self {
+    :open(terms) => before.saved_match(key) is none
       and terms.home != terms.away
       and roster.has_captain(terms.home)
       and roster.has_captain(terms.away)
-    :place(number, placing) => @saved_match(key) is some(saved)
+    :place(number, placing) => before.saved_match(key) is some(saved)
       and saved.accepts_placing(number, placing)
       and if placing.entry is :bowled(game_key, _) {
-        @saved_game(game_key) is some(game)
+        before.saved_game(game_key) is some(game)
           and suits(game, saved.terms)
           and every other: MatchKey, place: Place {
-            if @holds(other, place, game_key) { other == key and place == placing.place }
+            if before.holds(other, place, game_key) { other == key and place == placing.place }
           }
       }
     :sign(revision) =>
-      @saved_match(key) is some(saved) and @accepts_signature(saved, caller, revision)
+      before.saved_match(key) is some(saved) and before.accepts_signature(saved, caller, revision)
   }
 }
 
@@ -138,28 +138,29 @@ spec fn State.accepts_signature(self, saved: Match, caller: Caller, revision: In
     }
 }
 
-// Whether this is `before` once the command has been carried out, in its match and in every game.
-spec fn State.has_carried_out(
+// Whether `after` is `before` once the command has been carried out, in its match and in every
+// game.
+spec fn MatchCommand.is_carried_out(
   self,
   before: State,
+  after: State,
   caller: Caller,
   key: MatchKey,
-  command: MatchCommand,
 ) -> Bool {
-  now = @saved_match(key) else return false
-  match command {
-    :open(terms) => now.is_new(terms) and identical(@games, before.games)
+  now = after.saved_match(key) else return false
+  match self {
+    :open(terms) => now.is_new(terms) and identical(after.games, before.games)
     :place(_, placing) => before.saved_match(key) is some(was)
       and now.is_placed(was, placing)
-      and identical(@games, before.games)
+      and identical(after.games, before.games)
     :sign(_) => before.saved_match(key) is some(was)
       and caller is :captain(name)
       and now.is_signed(was, name)
       and every game_key: GameKey {
         if any place: Place { was.game_at(place) == game_key } {
-          is_signed(before.games.row(game_key), @games.row(game_key), name)
+          is_signed(before.games.row(game_key), after.games.row(game_key), name)
         } else {
-          @games.row(game_key) == before.games.row(game_key)
+          after.games.row(game_key) == before.games.row(game_key)
         }
       }
   }
@@ -254,6 +255,7 @@ spec fn State.has_signed_just(self, before: State, keys: [GameKey], captain: Nam
 spec fn is_signed(was: GameRow?, now: GameRow?, captain: Name) -> Bool {
   saved = was?.game else return false
   game = now?.game else return false
-  is_carried_out(saved, game, :captain(captain), :sign(saved.reports.size))
-    and if has_counted(saved, :captain(captain), :sign(saved.reports.size)) { now == was }
+  signing = Command.sign(saved.reports.size)
+  signing.is_carried_out(saved, game, :captain(captain))
+    and if signing.is_repeat(saved, :captain(captain)) { now == was }
 }
