@@ -14,6 +14,8 @@ const rolls = [10, 7, 3, 9, 0, 10, 0, 8, 8, 2, 0, 6, 10, 10, 10, 8, 1]
 const totals = [20, 39, 48, 66, 74, 84, 90, 120, 148, 167]
 const rolls_needed = [3, 4, 5, 8, 8, 11, 12, 15, 16, 17]
 
+// ## The server and its clients
+
 // Every token is as long as one can be.
 fn token_of(name: Str) -> Text { "the-secret-token-of-{name}-".pad_end(1_000, 'x') }
 
@@ -52,254 +54,269 @@ fn start_server() -> exec.Child {
   server
 }
 
-fn with_client<E>(first_request: Str, act: fn(edit Connection) fails E) {
+// A client stays connected until it's dropped.
+type Client { socket: net.Conn, connection: Connection }
+
+fn connect() -> Client {
   socket = net.connect("127.0.0.1", server_port())
-  var client = listener.wrap_outgoing(socket.id(), 60s)
-  confirm(edit client, first_request)
-  act(edit client)
+  connection = listener.wrap_outgoing(socket.id(), 60s)
+  Client { socket, connection }
 }
 
-fn next_line(edit client: Connection, max_size: Int = 1_024) -> Text {
-  client.read_line(max_size).utf8_lossy()
+fn connect_with(first_request: Str) -> Client {
+  var client = connect()
+  client.confirm(first_request)
+  client
 }
 
-fn confirm(edit client: Connection, request: Str, expected: Str = "OK") {
-  client.send("{request}\n")
-  reply = next_line(edit client)
+fn connect_terminal(lane: Int) -> Client { connect_with("AUTH lane {token_of("{lane}")}") }
+
+fn connect_captain(name: Str) -> Client { connect_with("AUTH captain {token_of(name)}") }
+
+fn Client.send(edit self, lines: Str) { @connection.send("{lines}\n") }
+
+fn Client.next_line(edit self, max_size: Int = 1_024) -> Text {
+  @connection.read_line(max_size).utf8_lossy()
+}
+
+fn Client.confirm(edit self, request: Str, expected: Str = "OK") {
+  @send(request)
+  reply = @next_line()
   if reply != expected { panic("{request} gave {reply}") }
 }
 
+// ## A night of games
+
 fn bowl_and_sign(lane: Int) {
-  with_client("AUTH lane {token_of("{lane}")}", terminal => {
-    for game in 0..games_per_lane {
-      confirm(edit terminal, "OPEN {lane} {game} dee {captains_at(lane).join(" ")}")
-      for at, pins in rolls {
-        for reply in ["OK", "OK repeat"] {
-          confirm(edit terminal, "ROLL {lane} {game} {at + 1} {pins}", reply)
-        }
+  var terminal = connect_terminal(lane)
+  for game in 0..games_per_lane {
+    terminal.confirm("OPEN {lane} {game} dee {captains_at(lane).join(" ")}")
+    for at, pins in rolls {
+      for reply in ["OK", "OK repeat"] {
+        terminal.confirm("ROLL {lane} {game} {at + 1} {pins}", reply)
       }
     }
-  })
+  }
 
   for name in captains_at(lane) {
-    with_client("AUTH captain {token_of(name)}", captain => {
-      for game in 0..games_per_lane { confirm(edit captain, "SIGN {lane} {game} {rolls.size}") }
-    })
+    var captain = connect_captain(name)
+    for game in 0..games_per_lane { captain.confirm("SIGN {lane} {game} {rolls.size}") }
   }
 }
 
 // Checks the totals of every line that's pushed, until all of the lane's games are locked.
 fn follow(lane: Int) {
-  with_client("FOLLOW {lane}", board => {
-    var locked = 0
-    while locked < games_per_lane {
-      line = next_line(edit board)
-      revision = line.words().filter_map(word => word.strip_prefix("revision=")?.to_int())[0]
-      settled = totals[..rolls_needed.count(needed => needed <= revision)]
-      if not line.ends_with(" totals={settled.map(total => "{total}").join(",")}") {
-        panic("wrong totals: {line}")
-      }
-
-      if line.contains("status=locked") { locked += 1 }
+  var board = connect_with("FOLLOW {lane}")
+  var locked = 0
+  while locked < games_per_lane {
+    line = board.next_line()
+    revision = line.words().filter_map(word => word.strip_prefix("revision=")?.to_int())[0]
+    settled = totals[..rolls_needed.count(needed => needed <= revision)]
+    if not line.ends_with(" totals={settled.map(total => "{total}").join(",")}") {
+      panic("wrong totals: {line}")
     }
-  })
+
+    if line.contains("status=locked") { locked += 1 }
+  }
 }
+
+fn check_games_are_locked() {
+  follow(7)
+  var terminal = connect_terminal(7)
+  terminal.confirm("ROLL 7 0 17 1", "OK repeat")
+  terminal.confirm("CORRECT 7 0 18 none", "ERR locked")
+}
+
+// ## The largest games
 
 fn fill_largest_game() {
   name = "x".repeat(64)
   longest = "{"5,".repeat(20)}5"
-  with_client("AUTH lane {token_of("0")}", terminal => {
-    confirm(edit terminal, "OPEN 0 {name} {name} ann bo".pad_end(1_024))
-    confirm(edit terminal, "CORRECT 0 {name} 1 {"0,".repeat(470)}0", "ERR impossible")
-    for number in 1..=1_000 {
-      confirm(edit terminal, "CORRECT 0 {name} {number} {longest}")
-    }
+  var terminal = connect_terminal(0)
+  terminal.confirm("OPEN 0 {name} {name} ann bo".pad_end(1_024))
+  terminal.confirm("CORRECT 0 {name} 1 {"0,".repeat(470)}0", "ERR impossible")
+  for number in 1..=1_000 { terminal.confirm("CORRECT 0 {name} {number} {longest}") }
 
-    confirm(edit terminal, "CORRECT 0 {name} 1001 none", "ERR too_many_corrections")
-  })
+  terminal.confirm("CORRECT 0 {name} 1001 none", "ERR too_many_corrections")
 }
 
 // Each name is as long as one can be.
 fn renaming(number: Int) -> Text { "RENAME 4 renamed {number} {"{number}".pad_start(64, 'n')}" }
 
 fn fill_game_with_renamings() {
-  with_client("AUTH lane {token_of("4")}", terminal => {
-    confirm(edit terminal, "OPEN 4 renamed dee ann bo")
-    for number in 1..=1_000 { confirm(edit terminal, renaming(number)) }
-    confirm(edit terminal, renaming(1_001), "ERR too_many_corrections")
-    confirm(edit terminal, "ROLL 4 renamed 1001 7")
-  })
+  var terminal = connect_terminal(4)
+  terminal.confirm("OPEN 4 renamed dee ann bo")
+  for number in 1..=1_000 { terminal.confirm(renaming(number)) }
+  terminal.confirm(renaming(1_001), "ERR too_many_corrections")
+  terminal.confirm("ROLL 4 renamed 1001 7")
 }
 
 fn check_game_has_its_last_name() {
   expected = "OK GAME 4 renamed bowler={"n".repeat(60)}1000 captains=ann,bo revision=1001 "
     + "status=playing signed= rolls=7 totals="
-  with_client("AUTH lane {token_of("4")}", terminal => {
-    confirm(edit terminal, renaming(1), "OK repeat")
-    confirm(edit terminal, "SHOW 4 renamed", expected)
-  })
+  var terminal = connect_terminal(4)
+  terminal.confirm(renaming(1), "OK repeat")
+  terminal.confirm("SHOW 4 renamed", expected)
 }
+
+// ## The largest match
 
 const match_id = "m".repeat(64)
 const max_match_line_size = 16_384
 
-// The largest match has 72 places, which count from 0 here, and its games are spread over the
-// lanes.
+// The largest match has six rounds, and two teams of six.
+const round_count = 6
+const team_size = 6
+const place_count = round_count * 2 * team_size
+const max_placings = 1_000
+const last_revision = max_placings + place_count * rolls.size
+
+// Its places count from 0 here, and its games are spread over the lanes.
 fn lane_at(place: Int) -> Int { place % lane_count }
 
 fn game_at(place: Int) -> Text { "{place}".pad_start(64, 'g') }
 
+// This is 0 for ann's team, and 1 for bo's.
+fn side_at(place: Int) -> Int { place / team_size % 2 }
+
 fn entry_at(place: Int) -> Text {
-  "{lane_at(place)}/{game_at(place)}+{if place / 6 % 2 == 0 { 300 } else { 299 }}"
+  "{lane_at(place)}/{game_at(place)}+{[300, 299][side_at(place)]}"
 }
 
 fn spot_at(place: Int) -> Text {
-  "{place / 12 + 1} {["ann", "bo"][place / 6 % 2]} {place % 6 + 1}"
+  "{place / (2 * team_size) + 1} {["ann", "bo"][side_at(place)]} {place % team_size + 1}"
 }
 
 fn match_line(status: Str) -> Text {
-  teams = List.filled_by(12, team => List.filled_by(6, at => entry_at(team * 6 + at)).join(","))
+  entries = List.filled_by(place_count, place => entry_at(place))
+  teams = entries.chunks(team_size).map(team => team.join(","))
   places = teams.chunks(2).map(round => round.join(":")).join(";")
-  "MATCH 5 {match_id} captains=ann,bo placed=1000 revision={1_000 + 72 * rolls.size} {status} "
-    + "scores={List.filled(6, "2802-2796").join(",")} points=14-0 places={places}"
+  "MATCH 5 {match_id} captains=ann,bo placed={max_placings} revision={last_revision} {status} "
+    + "scores={List.filled(round_count, "2802-2796").join(",")} points=14-0 places={places}"
 }
 
-// Opens a match on lane 5, and puts the 72 games in it with 1,000 placings.
-fn fill_match(edit terminal: Connection, id: Str) {
-  confirm(edit terminal, "OPENMATCH 5 {id} ann bo 6 6")
-  for number in 1..=1_000 {
-    confirm(edit terminal, "PLACE 5 {id} {number} {spot_at(number % 72)} {entry_at(number % 72)}")
+// Opens a match on lane 5, and spends all of its placings on putting the games in it.
+fn fill_match(edit terminal: Client, id: Str) {
+  terminal.confirm("OPENMATCH 5 {id} ann bo {round_count} {team_size}")
+  for number in 1..=max_placings {
+    place = number % place_count
+    terminal.confirm("PLACE 5 {id} {number} {spot_at(place)} {entry_at(place)}")
   }
 
-  confirm(edit terminal, "PLACE 5 {id} 1001 1 ann 1 absent+0", "ERR too_many_corrections")
+  terminal.confirm("PLACE 5 {id} {max_placings + 1} 1 ann 1 absent+0", "ERR too_many_corrections")
 }
 
 // Its games are first put in the wrong match and taken out again, which is as many placings as a
 // match can have. They're all bowled at once, after the last placing in the right one.
 fn play_largest_match() {
-  for place in 0..72 {
-    with_client("AUTH lane {token_of("{lane_at(place)}")}", terminal => {
-      confirm(edit terminal, "OPEN {lane_at(place)} {game_at(place)} dee bo ann")
-    })
+  for place in 0..place_count {
+    var terminal = connect_terminal(lane_at(place))
+    terminal.confirm("OPEN {lane_at(place)} {game_at(place)} dee bo ann")
   }
 
-  with_client("AUTH lane {token_of("5")}", terminal => {
-    fill_match(edit terminal, "wrong")
-    for place in 0..72 {
-      confirm(edit terminal, "PLACE 5 wrong {1_001 + place} {spot_at(place)} none")
-    }
+  var terminal = connect_terminal(5)
+  fill_match(edit terminal, "wrong")
+  for place in 0..place_count {
+    terminal.confirm("PLACE 5 wrong {max_placings + 1 + place} {spot_at(place)} none")
+  }
 
-    confirm(edit terminal, "PLACE 5 wrong 1073 1 ann 1 none", "ERR too_many_corrections")
-    fill_match(edit terminal, match_id)
-  })
+  one_more = max_placings + place_count + 1
+  terminal.confirm("PLACE 5 wrong {one_more} 1 ann 1 none", "ERR too_many_corrections")
+  fill_match(edit terminal, match_id)
 
   _ = tasks.all(
     () => await_match(match_line("status=finished signed=")),
-    () => tasks.map_index(72, place => bowl_at(place)),
+    () => tasks.map_index(place_count, place => bowl_at(place)),
   )
   for name in ["ann", "bo"] {
-    with_client("AUTH captain {token_of(name)}", captain => {
-      confirm(edit captain, "SIGNMATCH 5 {match_id} {1_000 + 72 * rolls.size}")
-    })
+    var captain = connect_captain(name)
+    captain.confirm("SIGNMATCH 5 {match_id} {last_revision}")
   }
 }
 
 fn bowl_at(place: Int) {
-  with_client("AUTH lane {token_of("{lane_at(place)}")}", terminal => {
-    for at, pins in rolls {
-      confirm(edit terminal, "ROLL {lane_at(place)} {game_at(place)} {at + 1} {pins}")
-    }
-  })
+  var terminal = connect_terminal(lane_at(place))
+  for at, pins in rolls {
+    terminal.confirm("ROLL {lane_at(place)} {game_at(place)} {at + 1} {pins}")
+  }
 }
 
 // Follows the largest match until it's over, when its line has to be this one.
 fn await_match(expected: Str) {
-  with_client("FOLLOWMATCH 5", board => {
-    var line = next_line(edit board, max_match_line_size)
-    while line.contains("status=playing") { line = next_line(edit board, max_match_line_size) }
-    if line != expected { panic("the match was {line}") }
-  })
+  var board = connect_with("FOLLOWMATCH 5")
+  var line = board.next_line(max_match_line_size)
+  while line.contains("status=playing") { line = board.next_line(max_match_line_size) }
+  if line != expected { panic("the match was {line}") }
 }
 
 fn check_largest_match_is_locked() {
   await_match(match_line("status=locked signed=ann,bo"))
-  for place in 0..72 {
-    with_client("AUTH lane {token_of("{lane_at(place)}")}", terminal => {
-      confirm(edit terminal, "CORRECT {lane_at(place)} {game_at(place)} 18 none", "ERR locked")
-    })
+  for place in 0..place_count {
+    var terminal = connect_terminal(lane_at(place))
+    terminal.confirm("CORRECT {lane_at(place)} {game_at(place)} 18 none", "ERR locked")
   }
 }
 
+// ## Clients that hang up or crowd in
+
 // A script can fetch a lane's games by sending FOLLOW and closing its half of the connection.
 fn fetch_latest_games() {
-  with_client("AUTH lane {token_of("2")}", terminal => {
-    for game in 0..50 { confirm(edit terminal, "OPEN 2 late{game} dee ann bo") }
-  })
+  var terminal = connect_terminal(2)
+  for game in 0..50 { terminal.confirm("OPEN 2 late{game} dee ann bo") }
 
-  socket = net.connect("127.0.0.1", server_port())
-  var script = listener.wrap_outgoing(socket.id(), 60s)
-  script.send("FOLLOW 2\n")
-  Net.shutdown(socket)
-  if next_line(edit script) != "OK" { panic("FOLLOW was refused") }
+  var script = connect()
+  script.send("FOLLOW 2")
+  Net.shutdown(script.socket)
+  if script.next_line() != "OK" { panic("FOLLOW was refused") }
   for game in 0..50 {
-    line = next_line(edit script) catch _ { panic("only {game} games were sent") }
+    line = script.next_line() catch _ { panic("only {game} games were sent") }
     if not line.starts_with("GAME 2 late{game} ") { panic("game {game} was {line}") }
   }
 }
 
 // The refusal has to arrive, although the server closes the connection with lines still unread.
 fn mistype_a_sign_in() {
-  with_client("AUTH lane {token_of("3")}", terminal => {
-    terminal.send("AUTH lane\n{"OPEN 3 mistyped dee ann bo\n".repeat(1_000)}")
-    if next_line(edit terminal) != "ERR bad_arguments" { panic("a mistyped AUTH wasn't refused") }
-    line = next_line(edit terminal) catch _ { return }
-    panic("a mistyped AUTH was followed by {line}")
-  })
+  var terminal = connect_terminal(3)
+  terminal.send("AUTH lane{"\nOPEN 3 mistyped dee ann bo".repeat(1_000)}")
+  if terminal.next_line() != "ERR bad_arguments" { panic("a mistyped AUTH wasn't refused") }
+  later: Text? = terminal.next_line() catch _ { none }
+  if later is some(line) { panic("a mistyped AUTH was followed by {line}") }
 
-  with_client("AUTH lane {token_of("3")}", terminal => {
-    confirm(edit terminal, "SHOW 3 mistyped", "ERR no_such_game")
-  })
+  var again = connect_terminal(3)
+  again.confirm("SHOW 3 mistyped", "ERR no_such_game")
 }
 
 // A faulty terminal signs in 50 times a second, and then neither reads nor closes.
 fn sign_in_past_a_leak() {
-  var leaked = List<net.Conn>()
-  for number in 1..=600 {
-    socket = net.connect("127.0.0.1", server_port())
-    var terminal = listener.wrap_outgoing(socket.id(), 60s)
-    confirm(edit terminal, "AUTH lane {token_of("7")}")
-    leaked.push(socket)
+  var leaked = List<Client>()
+  for _ in 0..600 {
+    leaked.push(connect_terminal(7))
     _ = tasks.sleep(20ms)
-    if number < 600 { continue }
-
-    with_client("AUTH lane {token_of("8")}", _ => {
-      with_client(
-        "AUTH captain {token_of("ann")}",
-        _ => confirm(edit terminal, "OPEN 7 g dee ann bo"),
-      )
-    })
   }
+
+  // Others still get in, and the faulty terminal's latest connection still works.
+  _others = (connect_terminal(8), connect_captain("ann"))
+  leaked[leaked.size - 1].confirm("OPEN 7 g dee ann bo")
 }
 
 // Strangers follow a lane until the server turns one away, and they all stay connected.
 fn sign_in_past_a_crowd() {
-  var crowd = List<net.Conn>()
+  var crowd = List<Client>()
   loop {
-    socket = net.connect("127.0.0.1", server_port())
-    var stranger = listener.wrap_outgoing(socket.id(), 60s)
-    stranger.send("FOLLOW 0\n")
-    if next_line(edit stranger) == "ERR unavailable" { break }
-    crowd.push(socket)
+    var stranger = connect()
+    stranger.send("FOLLOW 0")
+    if stranger.next_line() == "ERR unavailable" { break }
+    crowd.push(stranger)
   }
 
   if crowd.size < 2 * lane_count { panic("only {crowd.size} scoreboards got in") }
-  with_client("AUTH lane {token_of("1")}", terminal => {
-    confirm(edit terminal, "OPEN 1 crowded dee ann bo")
-    with_client("AUTH captain {token_of("ann")}", captain => {
-      confirm(edit captain, "SIGN 1 crowded 0", "ERR unfinished")
-    })
-  })
+  var terminal = connect_terminal(1)
+  terminal.confirm("OPEN 1 crowded dee ann bo")
+  var captain = connect_captain("ann")
+  captain.confirm("SIGN 1 crowded 0", "ERR unfinished")
 }
+
+// ## The night in order
 
 fn main() {
   server = start_server()
@@ -310,12 +327,7 @@ fn main() {
   _ = exec.stop(server, :kill, 10s)
 
   restarted = start_server()
-  follow(7)
-  with_client("AUTH lane {token_of("7")}", terminal => {
-    confirm(edit terminal, "ROLL 7 0 17 1", "OK repeat")
-    confirm(edit terminal, "CORRECT 7 0 18 none", "ERR locked")
-  })
-
+  check_games_are_locked()
   check_game_has_its_last_name()
   check_largest_match_is_locked()
   fetch_latest_games()
