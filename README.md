@@ -1,81 +1,109 @@
 # Lane frame score server
-A TCP server that collects bowling rolls from lane terminals, publishes frame totals once their bonuses are settled, and locks each game when both captains have signed it. It also scores league matches, which the captains sign once for all of their games.
+This server keeps the scores on league night at a bowling center. It publishes each frame's total once its bonuses are settled, and locks a game when both teams' captains have signed it. It also scores league matches, which the captains sign once for all of their games.
 
-## Running it
-Give each lane and each captain a random token, and start the server:
+Three kinds of client connect to it over TCP, and send it one line of text for each request:
+- The **terminal** at each lane opens games and matches, sends the rolls and corrects mistakes.
+- Each team's **captain** looks at a finished game or match, and signs it.
+- A **scoreboard** follows one or more lanes, and is sent their scores as they change.
 
-    stet build
-    token() { od -An -N16 -tx1 /dev/urandom | tr -d ' '; }
-    export LANES="7:$(token),8:$(token)" CAPTAINS="ann:$(token),bo:$(token)"
-    echo "$LANES $CAPTAINS"
-    tmp/main --listen 127.0.0.1:9000
+Terminals and captains sign in with a secret token. Anyone who can connect may read the scores.
 
-Games and matches are saved in the folder that `DATA` names, or in ./data. A build from before matches or renamings may refuse that folder afterwards, so back it up before you upgrade. A token has to be 16 to 1,000 bytes of UTF-8, with no spaces or ASCII control characters, or the server exits with code 2. It does the same if either setting lists a name twice, so take an old token out when you add a new one. Case matters in a name, and a lane and a captain may share one. Tokens are read at startup, so keep them for the next one. They aren't encrypted on the wire, so run the server on a network that you trust.
+## A first game
+Run these commands from the project's folder, all in one shell, which has to be bash 4.1 or later. The comments show what they print.
 
-### Restoring a backup
-To take a backup, stop the server and copy its folder. Restoring one loses every change since, and revisions and numbers are then used again for other changes. The server can't tell those apart, so **a `SIGN` or a `SIGNMATCH` from before the restore could sign a score that the captain never saw.** To restore:
+First build the server, make a random token for each lane and captain, and start it with an empty folder for its data. It logs a few lines of its own as it starts.
 
-1. Stop the server, and put the backup in place of its folder.
-2. Give every lane and captain a new token, and only then start the server.
-3. Resend nothing from before the restore, even a line that got no reply.
-4. Have scoreboards start afresh, forgetting all that they showed.
-5. Have captains look again, by `SHOW` or `SHOWMATCH`, before signing.
+```bash
+stet build
+token() { od -An -N16 -tx1 /dev/urandom | tr -d ' '; }
+token_7=$(token) token_8=$(token) token_ann=$(token) token_bo=$(token)
+export LANES="7:$token_7,8:$token_8" CAPTAINS="ann:$token_ann,bo:$token_bo"
+DATA=$(mktemp -d) tmp/main --listen 127.0.0.1:9000 &
+sleep 2  # listening on 127.0.0.1:9000
+```
 
-## A game
-Each name on the left is a connection. `>` is what it sends, and `<` what it receives.
+Any TCP client will do, such as `nc 127.0.0.1 9000`, but bash can open connections by itself. Here `hear` prints a connection's next line, and `say` sends a request and prints the reply.
 
-    lane  > AUTH lane TOKEN
-    lane  < OK
-    lane  > OPEN 7 jan6-dee-1 dee ann bo
-    lane  < OK
-    lane  > ROLL 7 jan6-dee-1 1 10
-    lane  < OK
-    lane  > ROLL 7 jan6-dee-1 2 7
-    lane  < OK
-    board > FOLLOW 7
-    board < OK
-    board < GAME 7 jan6-dee-1 bowler=dee captains=ann,bo revision=2 status=playing signed= rolls=10,7 totals=
-    lane  > ROLL 7 jan6-dee-1 3 2
-    lane  < OK
-    board < GAME 7 jan6-dee-1 bowler=dee captains=ann,bo revision=3 status=playing signed= rolls=10,7,2 totals=19,28
-    lane  > ROLL 7 jan6-dee-1 3 2
-    lane  < OK repeat
-    lane  > CORRECT 7 jan6-dee-1 4 10,7,3,9,0,10,0,8,8,2,0,6,10,10,10,8,1
-    lane  < OK
-    ann   > AUTH captain TOKEN
-    ann   < OK
-    ann   > SHOW 7 jan6-dee-1
-    ann   < OK GAME 7 jan6-dee-1 bowler=dee captains=ann,bo revision=4 status=finished signed= rolls=10,7,3,9,0,10,0,8,8,2,0,6,10,10,10,8,1 totals=20,39,48,66,74,84,90,120,148,167
-    ann   > SIGN 7 jan6-dee-1 4
-    ann   < OK
-    bo    > AUTH captain TOKEN
-    bo    < OK
-    bo    > SIGN 7 jan6-dee-1 4
-    bo    < OK
-    lane  > CORRECT 7 jan6-dee-1 5 none
-    lane  < ERR locked
+```bash
+server=/dev/tcp/127.0.0.1/9000
+hear() { read -r line <&"$1" && echo "$line"; }
+say() { echo "$2" >&"$1" && hear "$1"; }
+```
 
-## A match
-This one has one round, and two bowlers in a team. Lane 7's g1 has finished at 300, and lane 8's g2 at 111.
+Lane 7's terminal signs in, and opens a game called g1 for the bowler dee, with ann and bo as its captains. It sends a strike as roll 1, and seven pins as roll 2.
 
-    lane  > OPENMATCH 7 m1 ann bo 1 2
-    lane  < OK
-    lane  > PLACE 7 m1 1 1 ann 1 7/g1+0
-    lane  < OK
-    lane  > PLACE 7 m1 2 1 ann 2 absent+150
-    lane  < OK
-    lane  > PLACE 7 m1 3 1 bo 1 8/g2+20
-    lane  < OK
-    lane  > PLACE 7 m1 4 1 bo 2 absent+189
-    lane  < OK
-    ann   > SHOWMATCH 7 m1
-    ann   < OK MATCH 7 m1 captains=ann,bo placed=4 revision=4 status=finished signed= scores=450-320 points=4-0 places=7/g1+0,absent+150:8/g2+20,absent+189
-    ann   > SIGNMATCH 7 m1 4
-    ann   < OK
+```bash
+exec {lane}<>$server
+say $lane "AUTH lane $token_7"    # OK
+say $lane "OPEN 7 g1 dee ann bo"  # OK
+say $lane "ROLL 7 g1 1 10"        # OK
+say $lane "ROLL 7 g1 2 7"         # OK
+```
+
+A scoreboard follows the lane. The strike has no total until its second bonus roll is in, and a roll that's sent twice counts once.
+
+```bash
+exec {board}<>$server
+say $board "FOLLOW 7"      # OK
+hear $board
+# GAME 7 g1 bowler=dee captains=ann,bo revision=2 status=playing signed= rolls=10,7 totals=
+say $lane "ROLL 7 g1 3 2"  # OK
+say $lane "ROLL 7 g1 3 2"  # OK repeat
+hear $board
+# GAME 7 g1 bowler=dee captains=ann,bo revision=3 status=playing signed= rolls=10,7,2 totals=19,28
+```
+
+A correction replaces all of the game's rolls, and this one finishes the game too. Each captain then signs the revision that they have looked at, and the second signature locks it.
+
+```bash
+say $lane "CORRECT 7 g1 4 10,7,3,9,0,10,0,8,8,2,0,6,10,10,10,8,1"  # OK
+exec {ann}<>$server {bo}<>$server
+say $ann "AUTH captain $token_ann"  # OK
+say $bo "AUTH captain $token_bo"    # OK
+say $ann "SHOW 7 g1"
+# OK GAME 7 g1 bowler=dee captains=ann,bo revision=4 status=finished signed= rolls=10,7,3,9,0,10,0,8,8,2,0,6,10,10,10,8,1 totals=20,39,48,66,74,84,90,120,148,167
+say $ann "SIGN 7 g1 4"           # OK
+say $bo "SIGN 7 g1 4"            # OK
+say $lane "CORRECT 7 g1 5 none"  # ERR locked
+```
+
+## A first match
+Carry on in the same shell. This match has one round, and two bowlers in a team. Ann's team has dee's game of 167 and an absent bowler. Bo's has a game of 90 that eli bowls on lane 8, with a handicap of 20, and another absent bowler.
+
+```bash
+exec {lane_8}<>$server
+say $lane_8 "AUTH lane $token_8"    # OK
+say $lane_8 "OPEN 8 g2 eli ann bo"  # OK
+say $lane_8 "CORRECT 8 g2 1 9,0,9,0,9,0,9,0,9,0,9,0,9,0,9,0,9,0,9,0"  # OK
+say $lane "OPENMATCH 7 m1 ann bo 1 2"        # OK
+say $lane "PLACE 7 m1 1 1 ann 1 7/g1+0"      # OK
+say $lane "PLACE 7 m1 2 1 ann 2 absent+150"  # OK
+say $lane "PLACE 7 m1 3 1 bo 1 8/g2+20"      # OK
+say $lane "PLACE 7 m1 4 1 bo 2 absent+189"   # OK
+say $ann "SHOWMATCH 7 m1"
+# OK MATCH 7 m1 captains=ann,bo placed=4 revision=4 status=finished signed= scores=317-299 points=4-0 places=7/g1+0,absent+150:8/g2+20,absent+189
+say $ann "SIGNMATCH 7 m1 4"        # OK
+say $bo "SIGNMATCH 7 m1 4"         # OK
+say $lane_8 "CORRECT 8 g2 2 none"  # ERR locked
+kill $!
+```
+
+Signing the match signed eli's game too, so that's locked as well. The last command stops the server.
 
 A team's score in a round is the sum of its entries' pins and its games' latest settled totals. A round is finished when none of its places is empty and none of its games needs a roll. It then gives 2 points to the higher score, or 1 each for a tie. Once every round is finished, so is the match, and the teams' sums over all rounds give 2 more points in the same way. Corrections and placings can withdraw points.
 
 A match's `revision` rises with each placing, and with each roll, correction or renaming in a game that it holds. Each rise voids any signature on the match, but a game keeps its own until that game is corrected or renamed. Signing games singly never signs the match, which locks when both captains' signatures stand on it.
+
+## Settings
+| Setting | What it is |
+|-|-|
+| `--listen HOST:PORT` | This flag gives the address that clients connect to. |
+| `LANES`, `CAPTAINS` | These variables list `name:token` pairs, separated by commas. |
+| `DATA` | This variable names the folder where games and matches are saved, which is otherwise ./data. |
+
+A token has to be 16 to 1,000 bytes of UTF-8, with no spaces or ASCII control characters, or the server exits with code 2. It does the same if two lanes or captains share a token, or if either setting lists a name twice, so take an old token out when you add a new one. Case matters in a name, and a lane and a captain may share one.
+
+Tokens are read at startup, so keep them for the next one. They aren't encrypted on the wire, so run the server on a network that you trust.
 
 ## Messages
 A request is a line of up to 1,024 bytes that ends in LF or CR LF. Each gets one reply, in order, which begins with `OK` or `ERR`. A name or an id is 1 to 64 ASCII letters, digits, `-`, `_` or `.`, and case matters.
@@ -100,12 +128,14 @@ A terminal numbers each game's rolls, corrections and renamings together, from 1
 
 A terminal numbers each match's placings from 1 too, and the latest number is `placed`. `scores` and `places` have the rounds in order, and the first captain's team comes first in those and in `points`. A `MATCH` line can be about 10 KB long.
 
+### Reconnecting
 `OK` means that a change is on disk. **If no reply comes, reconnect, sign in and send the same line again.** The reply is `OK repeat` if it had already counted, though a signature that has since been voided gets `ERR stale`. A terminal that has lost count can get the latest number from `SHOW` or `SHOWMATCH`. But never resend a line from before a backup was restored.
 
 A scoreboard that reconnects is sent only a lane's 50 games or matches that changed last, and isn't told if it missed others. Signing one match can change 72 games, so it could go on showing an old score. **After following again, ask by `SHOW` or `SHOWMATCH` for everything that's still on display.**
 
 Each lane and each captain keeps at most 8 signed-in connections, and a connection counts from its latest `AUTH` until it closes. A ninth gets `OK`. The one that signed in earliest then finishes any request under way, is sent `ERR unavailable` and is closed. If it still has lines that can't be delivered 5 seconds later, it's closed without them. Silence alone never closes a connection that has signed in.
 
+### Errors
 A request that's wrong in several ways gets the first of these that applies, down to `already_placed`.
 
 | `ERR` | Why |
@@ -128,6 +158,17 @@ A request that's wrong in several ways gets the first of these that applies, dow
 | `already_placed` | The game holds another place, in any match. |
 | `unknown_command`, `too_long`, `bad_token` | The line isn't a request, or the token is wrong. The connection is closed. |
 | `unavailable` | The server is overloaded or can't use its disk, or a ninth sign-in has displaced this one. The connection is closed. Treat it as no reply. |
+
+## Backups
+To take a backup, stop the server and copy its folder. Take one before you upgrade, since a build from before matches or renamings may refuse the folder afterwards.
+
+Restoring a backup loses every change since, and revisions and numbers are then used again for other changes. The server can't tell those apart, so **a `SIGN` or a `SIGNMATCH` from before the restore could sign a score that the captain never saw.** To restore:
+
+1. Stop the server, and put the backup in place of its folder.
+2. Give every lane and captain a new token, and only then start the server.
+3. Resend nothing from before the restore, even a line that got no reply.
+4. Have scoreboards start afresh, forgetting all that they showed.
+5. Have captains look again, by `SHOW` or `SHOWMATCH`, before signing.
 
 ## What's proved
 Of the scoring, in src/scoring.stet, against the rules as src/rulebook.stet words them:
