@@ -171,74 +171,47 @@ Restoring a backup loses every change since, and revisions and numbers are then 
 5. Have captains look again, by `SHOW` or `SHOWMATCH`, before signing.
 
 ## What's proved
-Of the scoring, in src/scoring.stet, against the rules as src/rulebook.stet words them:
+`stet prove` shows that these hold for every input.
+
+**Scores**
 - A frame has a total exactly when every roll that it depends on is in. That total is right, and no later roll changes it.
-- Rolls are accepted as possible exactly when they could have been bowled.
-- A frame adds 0 to 30 to the total, and a possible game can always be bowled to its end, within 21 rolls.
+- Rolls are accepted only if they could have been bowled, and a game can always be bowled to its end.
+- A match's scores and points are as described above, for its games as they now stand.
 
-Of one game, in src/game.stet:
-- A roll, a correction or a renaming that's sent again is confirmed again and changes nothing. One that's refused changes nothing either.
-- A new one is accepted exactly when it has the next number, the game isn't locked and the resulting rolls could have been bowled. A correction or a renaming also has to be within the limit. Each one that's accepted voids any signature.
-- A renaming never changes the rolls, from which the totals are worked out.
-- A game's bowler is the one in its latest renaming, or the one that it was opened with if it has had none. No roll, correction, resend or refusal changes that.
-- The game's two captains, and nobody else, can sign its latest revision once it's finished, each for their own team.
-- Its status is `playing` exactly while it needs a roll, and `locked` exactly when both captains have signed. Its signers are just those who have signed.
+**Requests for a change**
+- Only a lane's terminal can open or change its games and matches, and only one of their two captains can sign, under their own name.
+- From the right sender, a request is accepted exactly when it's a repeat or the rules above allow it. It then does what it says, and changes no unrelated game or match.
+- A repeat or a refusal changes nothing, and the reply is `OK` only once the store has taken the change.
+- A game's bowler is the one in its latest renaming, if it has had one, and a renaming never changes its rolls.
+- A game holds at most one place, in a match with the same captains. That match's lane can always take it out until the match is locked.
+- No game or match is ever removed, loses a numbered request or changes what it was opened with.
 
-Of each `OPEN`, `ROLL`, `CORRECT`, `RENAME` and `SIGN` that reaches the saved games, in src/state.stet and src/saved_games_spec.stet:
-- Only the lane's terminal can open, score, correct or rename its games, and only one of a game's captains can sign it.
-- From the right sender, a request is accepted exactly when it's a repeat or the rules above allow it. An `OPEN` is a repeat only with the bowler and captains that the game was opened with, and otherwise needs an unused id and two different captains that the server knows.
-- A request does just what it says to its own game, and changes no other. A signature goes under the caller's own name. A repeat or a refusal changes nothing.
-- Each change is numbered as its lane's next update, which is how scoreboards find it.
+**Signatures**
+- A captain can sign only the latest revision of a finished game or match. Signing a match signs all of its games, and no others.
+- A correction or a renaming voids the signatures on its game and on the match that holds it. A placing voids those on its match. Nothing else takes a signature away.
+- A game or a match is `locked` exactly when both captains have signed it. It then never changes, and nor do a locked match's games.
 
-Of every change to the saved games, whatever code makes it. These are also checked as each change is saved:
-- A game that both captains have signed is never changed.
-- No game is removed, changes its captains or the bowler that it was opened with, or loses a numbered roll, correction or renaming.
-- A game's rolls change only with a new roll or correction. Those and a new renaming void its signatures, and nothing else does.
-
-Of a match's scores, in src/saved_matches.stet and src/standings.stet, against the rules in src/saved_matches_spec.stet:
-- A team's score in a round is the sum of its entries' pins and its saved games' latest settled totals. The round is finished exactly when no place is empty and no game needs a roll.
-- Each finished round gives its 2 points as described above, and an unfinished one gives none. The sums give theirs exactly when every round is finished.
-
-Of each `OPENMATCH`, `PLACE` and `SIGNMATCH` that reaches the saved matches, in src/saved_matches.stet, src/league_match.stet and src/saved_matches_spec.stet:
-- Only the lane's terminal can open its matches or fill their places, and only one of a match's captains can sign it.
-- From the right sender, a request is accepted exactly when it's a repeat or the rules allow it. A placing needs the next number, an unlocked match that has the place, and for a game, the match's captains and no other place. After number 1,000, it has to be `none` for a place that holds a game. A signature needs the latest revision, with every round finished.
-- The lane's terminal can always take a game out of its unlocked match, by setting that place to `none` with the next number. The game then holds no place.
-- A placing sets its one place, raises the revision by one, voids the match's signatures and changes no game.
-- A signature goes on the match and on every game in it, under the caller's own name, and on no other game.
-- No other match changes. A repeat or a refusal changes nothing.
-
-A new roll, correction or renaming raises the revision of the match that holds its game by one, voids that match's signatures and leaves its places alone. No other `OPEN`, `ROLL`, `CORRECT`, `RENAME` or `SIGN` changes a match.
-
-Of every change to the saved matches, whatever code makes it. The first two are also checked as each change is saved:
-- A match that both captains have signed is never changed.
-- No match is removed, changes its captains, rounds or size, or loses a placing. Its places change only with a higher revision, which leaves no signature. Nothing else takes a signature away.
-- The rolls and bowlers of a match's games change only when its revision rises, and a locked match's games never change.
-- A game holds at most one place. It has its match's captains, and every signature that its match has.
-
-Of a connection, in src/talk.stet and src/access.stet:
-- A change is made as the parsed request asks, in the name of the lane or the captain whose token that connection gave.
-- Once a connection has sent a line whose first word is `AUTH`, it makes a change only if the token on the latest such line was accepted, and only as that token's owner.
-- The reply to a change is `OK` or `OK repeat` only once the store has taken it.
-- The code that answers a request for a change never refuses it without asking the store, which alone knows whether it's a repeat.
-- The code that serves a connection can't read the environment, which holds the tokens.
-
-Of the list of who's signed in, in src/sign_ins.stet:
-- It never has more than 8 connections for one lane or captain. A sign-in leaves its owner the latest 8, and takes none from anyone else.
+**Signing in**
+- A connection makes a change only if the token on its latest `AUTH` line was accepted, and only as that token's owner. The code that serves it can't read the environment, which holds the tokens.
+- The list of who's signed in never has more than 8 connections for one lane or captain. A sign-in leaves its owner the latest 8, and takes none from anyone else.
 
 ### Where the proofs stop
-- They assume that Stet's store and its check of a token work as documented.
-- Only the scoring of a game is proved never to panic. Elsewhere, a request that the rules accept could still be cut short by a bug.
-- They start once a request has been read and parsed, and end before its reply is sent. For an `AUTH`, they also show that the token that's checked is the one on the line. Reading its `lane` or `captain` is only tested.
+- They assume that Stet's store and its check of a token work as documented. Those about matches also assume that the data began with no matches, and that only this server has changed it.
+- They start once a request has been read and parsed, and end before its reply is sent. For an `AUTH`, they also show that the token that's checked is the one on the line.
 - They say when a request is refused, but not with which `ERR`.
 - They take the limit on corrections and renamings from the code, whatever it is.
-- Those about matches assume that the data began with no matches, and that only this server has changed it.
+- Only the scoring of a game is proved never to panic. Elsewhere, a request that the rules accept could still be cut short by a bug.
 
-### What's only tested
-- Reading requests, which `ERR` is given, and that a `GAME` or `MATCH` line shows the right game or match with its proved bowler, totals, scores and points. Generated requests are compared with a plain model of the server, in src/model.tests.
-- That the limit on corrections and renamings is 1,000, and that the check made at each save catches what's listed above.
-- That a right token is accepted, and that a refused `AUTH` gets its `ERR` and closes the connection.
-- That a connection is on the list of who's signed in from its latest `AUTH` until it ends, and that one which a sign-in displaces finishes its request, runs no later line and is closed.
-- That scoreboards are sent the changes, even when they fall behind.
-- That what's confirmed or shown survives crashes, power cuts and disk faults, that a match and its games are then signed together or not at all, and that requests which race each other end well.
-- Loading the tokens, refusing to start if a name is listed twice or a token is shared, is short or couldn't sign in, closing silent connections, and keeping room for terminals and captains.
-- That an outsider is sent the same lines whatever the tokens are, and that no token reaches the log or the disk. How long a reply takes isn't checked.
+## What's only tested
+`stet test --scripts` runs the server on a simulated network and disk, compares it with a plain model, and plays a league night on the real build. Only those tests check that:
+- Requests are read correctly, including the `lane` or `captain` of an `AUTH`, and each refusal gets the right `ERR`.
+- A `GAME` or `MATCH` line shows the right game or match, with the values that are proved above.
+- Corrections and renamings stop at revision 1,000.
+- Scoreboards are sent the changes, even when they fall behind.
+- What's confirmed or shown survives crashes, power cuts and disk faults, and a match and its games are then signed together or not at all.
+- Requests that race each other end well.
+- A second check, which is made as each change is saved, would stop a bug from altering what's locked, losing a numbered request or keeping a voided signature.
+- The server starts only with usable settings, a right token is accepted, and a refused `AUTH` closes the connection.
+- A connection is on the list of who's signed in from its latest `AUTH` until it ends. One that's displaced finishes its request, runs no later line and is closed.
+- Silent connections are closed, and room is kept for terminals and captains.
+- No token reaches the log or the disk, and an outsider is sent the same lines whatever the tokens are. How long a reply takes isn't checked.
