@@ -90,6 +90,7 @@ kill $!
 
 Signing the match signed eli's game too, so that's locked as well. The last command stops the server.
 
+### How a match is scored and signed
 A team's score in a round is the sum of its entries' pins and its games' latest settled totals. A round is finished when none of its places is empty and none of its games needs a roll. It then gives 2 points to the higher score, or 1 each for a tie. Once every round is finished, so is the match, and the teams' sums over all rounds give 2 more points in the same way. Corrections and placings can withdraw points.
 
 A match's `revision` rises with each placing, and with each roll, correction or renaming in a game that it holds. Each rise voids any signature on the match, but a game keeps its own until that game is corrected or renamed. Signing games singly never signs the match, which locks when both captains' signatures stand on it.
@@ -179,7 +180,7 @@ Restoring a backup loses every change since, and revisions and numbers are then 
 - A match's scores and points are as described above, for its games as they now stand.
 
 **Requests for a change**
-- Only a lane's terminal can open or change its games and matches, and only one of their two captains can sign, under their own name.
+- Only a lane's terminal can open, score, correct or rename its games, or open its matches and fill their places. Only the two captains of a game or a match can sign it, each under their own name.
 - From the right sender, a request is accepted exactly when it's a repeat or the rules above allow it. It then does what it says, and changes no unrelated game or match.
 - A repeat or a refusal changes nothing, and the reply is `OK` only once the store has taken the change.
 - A game's bowler is the one in its latest renaming, if it has had one, and a renaming never changes its rolls.
