@@ -66,6 +66,7 @@ fn State.team_score(self, league_match: Match, round: Ordinal, captain: Name) ->
 
   var pins = 0, is_finished = true
   for at in 0..league_match.terms.size {
+    // So far, it has looked at the first `at` positions.
     invariant is_finished == @is_team_finished(league_match, round, captain, at)
 
     score = @score(league_match, Place { round, captain, position: at + 1 })
@@ -191,6 +192,8 @@ fn State.sign_games(edit self, keys: [GameKey], captain: Name) {
 
   for at, key in keys {
     invariant @has_signed_just(old self, keys[..at], captain)
+
+    // One game that couldn't be signed would have failed the whole change.
     invariant every signed in keys[..at] { is_signable((old self).saved_game(signed), captain) }
 
     _ = @edit_game(key, game => game.sign(captain, game.revision()))
